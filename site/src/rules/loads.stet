@@ -1,0 +1,116 @@
+// Where the weight goes: each grain hands its own weight, and all that it's handed, to its
+// supports.
+import ./cell { Cell, Newtons }
+import ./footing { Footing, footing_of }
+import ./lattice { Place }
+import ./shares { Share, shares_of }
+
+// `load` is all that a place bears, including its own weight. `to_first` and `to_second` are what
+// it hands to each of its supports.
+pub data Bearing { footing: Footing, load: Newtons, to_first: Newtons = 0, to_second: Newtons = 0 }
+
+pub fn Bearing.on_floor(self) -> Newtons {
+  if @footing is :floor { @load } else { 0 }
+}
+
+pub fn Bearing.on_walls(self) -> Newtons {
+  if @footing is :wall { @load } else { 0 }
+}
+
+pub fn Bearing.falling(self) -> Newtons {
+  if @footing is :unsupported { @load } else { 0 }
+}
+
+// The part of the load that hasn't been handed on.
+spec fn kept(bearing: Bearing) -> Int {
+  if bearing.footing is :supported(_) {
+    bearing.load - bearing.to_first - bearing.to_second
+  } else if bearing.footing is :vacant {
+    0
+  } else {
+    bearing.load
+  }
+}
+
+spec fn is_done(bearing: Bearing) -> Bool {
+  bearing.footing is not :supported(_) or kept(bearing) == 0
+}
+
+pub fn weigh(cells: [Cell]) -> List<Bearing> {
+  claim result.size == cells.size
+  claim every place, bearing in result { bearing.footing == footing_of(cells, place) }
+
+  // Whatever is supported hands on all that it bears.
+  claim every bearing in result { is_done(bearing) }
+
+  // Every newton reaches the floor or a wall, unless it's riding on something that's falling.
+  claim result.sum(Bearing.on_floor) + result.sum(Bearing.on_walls) + result.sum(Bearing.falling)
+    == cells.sum(Cell.weight)
+
+  footings = List.filled_by(cells.size, place => footing_of(cells, place))
+  var bearings = List<Bearing>()
+  for place, content in cells {
+    invariant bearings.sum(kept) == cells[..place].sum(Cell.weight)
+
+    bearings.push(Bearing { footing: footings[place], load: content.weight() })
+  }
+
+  hand_down(edit bearings, shares_of(cells, footings))
+  proof kept_is_accounted_for(bearings)
+  bearings
+}
+
+// Works from the top down. A roof can hand its load to a place on its left, which has had its
+// turn, and then the sweep steps back to that place.
+fn hand_down(edit bearings: List<Bearing>, first_shares: [Share]) {
+  proved require has_solid_supports(bearings)
+  claim has_same_footings(bearings, old bearings)
+  claim bearings.sum(kept) == old bearings.sum(kept)
+  claim every bearing in bearings { is_done(bearing) }
+
+  var place = 0
+  while place < bearings.size {
+    invariant has_same_footings(bearings, old bearings)
+    invariant bearings.sum(kept) == old bearings.sum(kept)
+    invariant 0 <= place <= bearings.size
+      and every earlier in 0..place { is_done(bearings[earlier]) }
+
+    before = bearings[place]
+    if before.footing is :supported(support) and before.load != before.to_first + before.to_second {
+      to_first = before.load * first_shares[place] / shares.whole
+      to_second = before.load - to_first
+      bearings[place] = Bearing { ..before, to_first, to_second }
+      bearings[support.first].load += to_first - before.to_first
+      bearings[support.second].load += to_second - before.to_second
+      place = min(place + 1, min(support.first, support.second))
+    } else {
+      place += 1
+    }
+  }
+}
+
+spec fn has_solid_supports(bearings: [Bearing]) -> Bool {
+  every bearing in bearings {
+    if bearing.footing is :supported(it) {
+      0 <= it.first < bearings.size
+        and bearings[it.first].footing is not :vacant
+        and 0 <= it.second < bearings.size
+        and bearings[it.second].footing is not :vacant
+    }
+  }
+}
+
+spec fn has_same_footings(these: [Bearing], those: [Bearing]) -> Bool {
+  these.size == those.size
+    and every place in 0..these.size { these[place].footing == those[place].footing }
+}
+
+proof fn kept_is_accounted_for(bearings: [Bearing]) {
+  require every bearing in bearings { is_done(bearing) }
+  claim bearings.sum(kept)
+    == bearings.sum(Bearing.on_floor)
+      + bearings.sum(Bearing.on_walls)
+      + bearings.sum(Bearing.falling)
+
+  if bearings.size > 0 { kept_is_accounted_for(bearings[..bearings.size - 1]) }
+}
