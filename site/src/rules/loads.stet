@@ -36,21 +36,44 @@ spec fn is_done(bearing: Bearing) -> Bool {
   bearing.footing is not :supported(_) or kept(bearing) == 0
 }
 
-pub fn weigh(cells: [Cell]) -> List<Bearing> {
-  claim result.size == cells.size
-  claim every place, bearing in result { bearing.footing == footing_of(cells, place) }
+// What all of these hand to one place.
+spec fn burden(bearings: [Bearing], place: Place) -> Int { bearings.sum(it => handed(it, place)) }
 
-  // Whatever is supported hands on all that it bears.
-  claim every bearing in result { is_done(bearing) }
+spec fn handed(from: Bearing, to: Place) -> Int {
+  :supported(support) = from.footing else return 0
+  (if support.first == to { from.to_first } else { 0 })
+    + (if support.second == to { from.to_second } else { 0 })
+}
 
-  // Every newton reaches the floor or a wall, unless it's riding on something that's falling.
-  claim result.sum(Bearing.on_floor) + result.sum(Bearing.on_walls) + result.sum(Bearing.falling)
+pub spec fn has_footings_of(bearings: [Bearing], cells: [Cell]) -> Bool {
+  bearings.size == cells.size
+    and every place, bearing in bearings { bearing.footing == footing_of(cells, place) }
+}
+
+// Each place bears its own weight and what it's handed, and hands all of that to its supports.
+pub spec fn is_handed_down(bearings: [Bearing], cells: [Cell]) -> Bool {
+  bearings.size == cells.size and every place, bearing in bearings {
+    bearing.load == cells[place].weight() + burden(bearings, place) and is_done(bearing)
+  }
+}
+
+// Every newton reaches the floor or a wall, unless it's riding on something that's falling.
+pub spec fn is_balanced(bearings: [Bearing], cells: [Cell]) -> Bool {
+  bearings.sum(Bearing.on_floor) + bearings.sum(Bearing.on_walls) + bearings.sum(Bearing.falling)
     == cells.sum(Cell.weight)
+}
+
+pub fn weigh(cells: [Cell]) -> List<Bearing> {
+  claim has_footings_of(result, cells)
+  claim is_handed_down(result, cells)
+  claim is_balanced(result, cells)
 
   footings = List.filled_by(cells.size, place => footing_of(cells, place))
   var bearings = List<Bearing>()
   for place, content in cells {
     invariant bearings.sum(kept) == cells[..place].sum(Cell.weight)
+
+    invariant every other: Place { burden(bearings, other) == 0 }
 
     bearings.push(Bearing { footing: footings[place], load: content.weight() })
   }
@@ -67,10 +90,12 @@ fn hand_down(edit bearings: List<Bearing>, first_shares: [Share]) {
   claim has_same_footings(bearings, old bearings)
   claim bearings.sum(kept) == old bearings.sum(kept)
   claim every bearing in bearings { is_done(bearing) }
+  claim has_same_weights(bearings, old bearings)
 
   var place = 0
   while place < bearings.size {
     invariant has_same_footings(bearings, old bearings)
+    invariant has_same_weights(bearings, old bearings)
     invariant bearings.sum(kept) == old bearings.sum(kept)
     invariant 0 <= place <= bearings.size
       and every earlier in 0..place { is_done(bearings[earlier]) }
@@ -103,6 +128,12 @@ spec fn has_solid_supports(bearings: [Bearing]) -> Bool {
 spec fn has_same_footings(these: [Bearing], those: [Bearing]) -> Bool {
   these.size == those.size
     and every place in 0..these.size { these[place].footing == those[place].footing }
+}
+
+spec fn has_same_weights(these: [Bearing], those: [Bearing]) -> Bool {
+  these.size == those.size and every place in 0..these.size {
+    these[place].load - burden(these, place) == those[place].load - burden(those, place)
+  }
 }
 
 proof fn kept_is_accounted_for(bearings: [Bearing]) {

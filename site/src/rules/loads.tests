@@ -1,6 +1,5 @@
-import ./cell { Grain }
 import ./lattice
-import ./sketches { sketch, spot }
+import ./sketches { sketch, spot, tunneled }
 
 test "a grain divides its weight between the two beneath it" {
   bearings = weigh(sketch([" . o", ". o o"]))
@@ -21,22 +20,13 @@ test "a wall bears what hangs from it, and nothing bears what's falling" {
   expect bearings.sum(Bearing.on_floor) == 0
 }
 
-// Packed gravel from row 10 down, with a hole in rows 36 to 40 that's ten columns wide.
-fn bank(hole_from: Int?) -> List<Cell> {
-  cell.framed(place => {
-    (column, row) = (lattice.column_of(place), lattice.row_of(place))
-    is_dug = hole_from is some(from) and from <= column < from + 10 and 36 <= row <= 40
-    if row < 10 or is_dug { Cell.air } else { Cell.grain(Grain { id: 0, soil: :gravel }, :packed) }
-  })
-}
-
 fn load_along(bearings: [Bearing], row: Int, from: Int, to: Int) -> Newtons {
   bearings[lattice.place_at(from, row)..lattice.place_at(to, row)].sum(it => it.load)
 }
 
 test "the load arches around a hole, sparing its roof and its floor" {
   from = each(15, 30, 45, 60)
-  (whole, dug) = (weigh(bank(none)), weigh(bank(from)))
+  (whole, dug) = (weigh(tunneled(0, 0)), weigh(tunneled(from, 10)))
   expect load_along(dug, 33, from + 3, from + 7) * 2 < load_along(whole, 33, from + 3, from + 7)
   expect load_along(dug, 42, from + 3, from + 7) * 5 < load_along(whole, 42, from + 3, from + 7)
   expect load_along(dug, 36, from - 4, from) > load_along(whole, 36, from - 4, from)
@@ -44,7 +34,7 @@ test "the load arches around a hole, sparing its roof and its floor" {
 }
 
 test "the load gathers into chains, so a fifth of the grains in a row bear half of it" {
-  row = weigh(bank(none))[lattice.place_at(1, 40)..lattice.place_at(90, 40)]
+  row = weigh(tunneled(0, 0))[lattice.place_at(1, 40)..lattice.place_at(90, 40)]
     .map(it => it.load)
     .sorted()
   expect row[row.size * 4 / 5..].sum() * 2 > row.sum()

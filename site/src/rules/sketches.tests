@@ -1,5 +1,6 @@
 // Small heaps for tests, drawn in text.
 import ./cell { Cell, Grain }
+import ./heap { Heap }
 import ./lattice { Place }
 
 // The place that's `x` characters along a sketch's line, and `up` lines above its last.
@@ -23,4 +24,23 @@ pub fn sketch(lines: [Str]) -> List<Cell> {
   }
 
   cells
+}
+
+// Packed gravel from row 10 down, with a tunnel in rows 36 to 40.
+pub fn tunneled(first_column: Int, length: Int) -> List<Cell> {
+  cell.framed(place => {
+    (column, row) = (lattice.column_of(place), lattice.row_of(place))
+    is_dug = first_column <= column < first_column + length and 36 <= row <= 40
+    if row < 10 or is_dug { return Cell.air }
+    Cell.grain(Grain { id: place, soil: :gravel }, :packed)
+  })
+}
+
+// Steps a heap until it's at rest, which has to be soon.
+pub fn settle(edit heap: Heap) {
+  for _ in 0..2000 {
+    if heap.step().is_empty() { break }
+  }
+
+  expect heap.is_at_rest()
 }

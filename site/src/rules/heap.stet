@@ -1,0 +1,142 @@
+// The heap. Other modules can only change one through these methods, so the rules here hold
+// whatever they do.
+import shading
+import ./cell { Cell, Grain, Newtons }
+import ./footing
+import ./lattice { Place, Side }
+import ./loads { Bearing, weigh }
+import ./slips { is_slipping, limit_of }
+
+// `spoil` has the grains that have been dug out.
+pub type Heap {
+  pub readonly cells: List<Cell>,
+  pub readonly bearings: List<Bearing>,
+  pub readonly spoil: List<Grain> = [],
+}
+  // The loads are never out of date.
+  claim loads.has_footings_of(@bearings, @cells)
+  claim loads.is_handed_down(@bearings, @cells)
+  claim loads.is_balanced(@bearings, @cells)
+
+// Something that slipped, as it was beforehand.
+pub data Slip { from: Place, content: Cell }
+
+pub fn Heap.new(take cells: List<Cell>) -> Heap { Heap { bearings: weigh(cells), cells } }
+
+pub fn Heap.weight(self) -> Newtons { @cells.sum(Cell.weight) }
+pub fn Heap.floor_load(self) -> Newtons { @bearings.sum(Bearing.on_floor) }
+pub fn Heap.wall_load(self) -> Newtons { @bearings.sum(Bearing.on_walls) }
+pub fn Heap.falling_load(self) -> Newtons { @bearings.sum(Bearing.falling) }
+
+pub fn Heap.limit(self, place: Place) -> Newtons? { limit_of(@cells, place, @bearings[place]) }
+
+spec fn Heap.lacks_support(self, place: Place) -> Bool {
+  footing.footing_of(@cells, place) is :unsupported
+}
+
+spec fn Heap.exceeds_limit(self, place: Place) -> Bool {
+  @limit(place) is some(limit) and @bearings[place].load > limit
+}
+
+spec fn Heap.is_secure(self, place: Place) -> Bool {
+  not @lacks_support(place) and not @exceeds_limit(place)
+}
+
+spec fn copies(cells: [Cell], grain: Grain) -> Int { cells.count(it => it.holds(grain)) }
+
+// Whether a place holds the same thing as before, though it may have been shaken.
+spec fn has_stayed(before: Cell, after: Cell) -> Bool {
+  after == before or (before is :grain(grain, :packed) and after == :grain(grain, :shaken))
+}
+
+pub fn Heap.is_at_rest(self) -> Bool {
+  claim result == (every place in 0..@cells.size { @is_secure(place) })
+
+  // At rest, the loads on the floor and the walls add up exactly to the weight.
+  claim if result { @floor_load() + @wall_load() == @weight() }
+
+  for place, bearing in @bearings {
+    if is_slipping(@cells, place, bearing) { return false }
+  }
+
+  true
+}
+
+// Lets everything that's slipping move by one place, and says what did.
+pub fn Heap.step(edit self) -> List<Slip> {
+  // A collapse loses no grain, and makes none.
+  claim every grain: Grain { copies(@cells, grain) == copies(old @cells, grain) }
+  claim @spoil == old @spoil and @weight() == old @weight()
+
+  // Nothing slips unless it lacks support or exceeds its limit.
+  claim @cells.size == old @cells.size
+  claim every place, before in old @cells {
+    if before is not :air and (old self).is_secure(place) { has_stayed(before, @cells[place]) }
+  }
+
+  // And everything that does is among the slips.
+  claim every place in 0..@cells.size {
+    (old self).is_secure(place) or result.any(it => it.from == place)
+  }
+
+  found = @find_slips()
+  if found.is_empty() { return found }
+  for slip in found {
+    invariant @cells.size == old @cells.size and @cells.sum(Cell.weight) == old @weight()
+    invariant every grain: Grain { copies(@cells, grain) == copies(old @cells, grain) }
+    invariant every place, before in old @cells {
+      if before is not :air and (old self).is_secure(place) { has_stayed(before, @cells[place]) }
+    }
+
+    let_go(edit @cells, slip.from)
+  }
+
+  @bearings = weigh(@cells)
+  found
+}
+
+// The lowest come first, so that they make room for those above.
+fn Heap.find_slips(self) -> List<Slip> {
+  claim every slip in result { 0 <= slip.from < @cells.size and not @is_secure(slip.from) }
+  claim every place in 0..@cells.size { @is_secure(place) or result.any(it => it.from == place) }
+
+  var found = List<Slip>()
+  for place, bearing in reverse @bearings {
+    invariant every later in place + 1..@cells.size {
+      @is_secure(later) or found.any(it => it.from == later)
+    }
+
+    if is_slipping(@cells, place, bearing) {
+      found.push(Slip { from: place, content: @cells[place] })
+    }
+  }
+
+  found
+}
+
+// A prop that's let go is gone. A grain comes loose, and moves unless another has taken its gap.
+fn let_go(edit cells: List<Cell>, from: Place) {
+  claim cells.size == old cells.size and cells.sum(Cell.weight) == old cells.sum(Cell.weight)
+  claim every grain: Grain { copies(cells, grain) == copies(old cells, grain) }
+  claim every place, before in old cells {
+    place == from or before is :air or has_stayed(before, cells[place])
+  }
+
+  :grain(grain, bond) = cells[from] else {
+    cells[from] = :air
+    return
+  }
+
+  favored: Side = if shading.random(grain.id +% from *% 7919) < 0.5 { :left } else { :right }
+  to = slips.way_out(cells, from, favored) else from
+  cells[from] = :air
+  cells[to] = :grain(grain, :loose)
+  if bond != :loose {
+    shake(edit cells, lattice.above(from, :left))
+    shake(edit cells, lattice.above(from, :right))
+  }
+}
+
+fn shake(edit cells: List<Cell>, place: Place) {
+  if cells.get(place) is some(:grain(grain, :packed)) { cells[place] = :grain(grain, :shaken) }
+}
