@@ -56,7 +56,7 @@ spec fn can_lean_on(place: Place, other: Place) -> Bool {
   any side: Side { other == below(place, side) or other == beside(place, side) }
 }
 
-fn is_over_air(cells: [Cell], place: Place) -> Bool {
+pub fn is_over_air(cells: [Cell], place: Place) -> Bool {
   cells[below(place, :left)] is :air and cells[below(place, :right)] is :air
 }
 

@@ -5,6 +5,7 @@ import ./cell { Cell, Grain, Newtons }
 import ./footing
 import ./lattice { Place, Side }
 import ./loads { Bearing, weigh }
+import ./props
 import ./slips { is_slipping, limit_of }
 
 // `spoil` has the grains that have been dug out.
@@ -139,4 +140,57 @@ fn let_go(edit cells: List<Cell>, from: Place) {
 
 fn shake(edit cells: List<Cell>, place: Place) {
   if cells.get(place) is some(:grain(grain, :packed)) { cells[place] = :grain(grain, :shaken) }
+}
+
+// ## Digging, pouring and propping
+
+spec fn Heap.copies_in_all(self, grain: Grain) -> Int {
+  copies(@cells, grain) + @spoil.count(it => it == grain)
+}
+
+// Moves the grains in these places to the spoil.
+pub fn Heap.dig(edit self, places: [Place]) {
+  claim every grain: Grain { @copies_in_all(grain) == (old self).copies_in_all(grain) }
+  claim @cells.size == old @cells.size
+  claim every place, before in old @cells {
+    @cells[place] == if places.has(place) and before is :grain(_, _) { Cell.air } else { before }
+  }
+
+  for place in places {
+    :grain(grain, _) = @cells[place] else continue
+    @spoil.push(grain)
+    @cells[place] = :air
+  }
+
+  @bearings = weigh(@cells)
+}
+
+// Puts a loose grain from the spoil in a place. It's false if there's none, or no room.
+pub fn Heap.pour(edit self, place: Place) -> ignorable Bool {
+  claim every grain: Grain { @copies_in_all(grain) == (old self).copies_in_all(grain) }
+  claim result == old (@cells[place] is :air and not @spoil.is_empty())
+
+  if @cells[place] is not :air { return false }
+  poured = @spoil.pop() else return false
+  @cells[place] = :grain(poured, :loose)
+  @bearings = weigh(@cells)
+  true
+}
+
+// Sets a prop from floor to roof through a place. It's false if one won't fit there.
+pub fn Heap.set_prop(edit self, through: Place) -> Bool {
+  claim every grain: Grain { @copies_in_all(grain) == (old self).copies_in_all(grain) }
+
+  prop = props.fit(@cells, through) else return false
+  @cells[prop.head] = :prop(prop.base)
+  @bearings = weigh(@cells)
+  true
+}
+
+pub fn Heap.remove_prop(edit self, head: Place) {
+  require @cells[head] is :prop(_)
+  claim every grain: Grain { @copies_in_all(grain) == (old self).copies_in_all(grain) }
+
+  @cells[head] = :air
+  @bearings = weigh(@cells)
 }
