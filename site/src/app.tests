@@ -1,0 +1,51 @@
+import shading { Rgb, Vec2, rgb }
+import test_tabs { BrowserTab, css, open_blank_tab, open_tab, wait }
+import ./game/space
+import ./picture/seats
+
+with test_tabs
+
+// In a window of this size, a grain is ten pixels wide.
+fn open_page() -> BrowserTab {
+  tab = open_blank_tab()
+  tab.add_gpu()
+  tab.resize(950, 520)
+  tab.set_frame_rate(10)
+  tab.visit("/")
+  tab.set_gpu_drawing(false)
+  wait(1s)
+  tab
+}
+
+fn on_screen(point: Vec2) -> (F64, F64) { (F64(point.x) * 10.0 + 25.0, F64(point.y) * 10.0 + 4.7) }
+
+// Drawing is slow without a real GPU, so it's only turned on for a look.
+fn look(tab: BrowserTab) {
+  tab.set_gpu_drawing(true)
+  wait(200ms)
+  tab.set_gpu_drawing(false)
+}
+
+// Its channels go from 0 to 255.
+fn color(tab: BrowserTab, point: Vec2) -> Rgb {
+  (x, y) = on_screen(point)
+  seen = tab.color_at(css("canvas"), x, y)
+  rgb(F32(seen.r), F32(seen.g), F32(seen.b))
+}
+
+fn grain_near(x: F32, y: F32) -> Vec2 { seats.seat(space.place_near(vec2(x, y))) }
+
+test "the first screen has an evening sky, and a bank with pale sand on top" {
+  tab = open_page()
+  look(tab)
+  (zenith, horizon) = (color(tab, vec2(30, 8)), color(tab, vec2(9, 22)))
+  expect zenith.b > zenith.r and horizon.r > horizon.b
+  sand = color(tab, grain_near(70, banks.all[0].surface_y(70) + 1.5))
+  expect sand.r > 100 and sand.r > sand.b + 20
+}
+
+test "a browser with no GPU is told so" {
+  tab = open_tab("/")
+  wait(1s)
+  expect tab.is_visible("This page needs WebGPU.")
+}
