@@ -2,6 +2,7 @@ import shading { Rgb, Vec2, rgb }
 import test_tabs { BrowserTab, css, open_blank_tab, open_tab, wait }
 import ./game/space
 import ./picture/seats
+import ./rules/lattice
 
 with test_tabs
 
@@ -36,6 +37,7 @@ fn color(tab: BrowserTab, point: Vec2) -> Rgb {
 fn grain_near(x: F32, y: F32) -> Vec2 { seats.seat(space.place_near(vec2(x, y))) }
 
 test "the first screen has an evening sky, and a bank with pale sand on top" {
+  set_time_limit(3m)
   tab = open_page()
   look(tab)
   (zenith, horizon) = (color(tab, vec2(30, 8)), color(tab, vec2(9, 22)))
@@ -48,4 +50,20 @@ test "a browser with no GPU is told so" {
   tab = open_tab("/")
   wait(1s)
   expect tab.is_visible("This page needs WebGPU.")
+}
+
+test "the grain that bears most is bright, one that bears little is dim, and the floor has gauges" {
+  set_time_limit(3m)
+  tab = open_page()
+  look(tab)
+  bearings = banks.all[0].lay_down().bearings
+  row = List.filled_by(50, k => lattice.place_at(35 + k, 44)).sorted_by(it => bearings[it].load)
+  expect color(tab, seats.seat(row[49])).r > 220
+  expect color(tab, seats.seat(row[0])).r < 130
+
+  floor = List
+    .filled_by(80, k => lattice.place_at(5 + k, lattice.floor_row))
+    .sorted_by(it => bearings[it].load)
+  expect color(tab, space.center(floor[79]) + vec2(0, 2)).r > 150
+  expect color(tab, space.center(floor[0]) + vec2(0, 2)).r < 70
 }

@@ -9,12 +9,17 @@ pub fn Shot.cover(self, distance: F32) -> F32 { saturate(0.5 - distance / @pixel
 
 // The light that a load gives off. It goes from a dim blue through amber to white.
 pub fn load_light(newtons: F32) -> Rgb {
-  level = max(newtons / 14_000, 0).sqrt()
-  hue = rgb(0.1, 0.2, 0.75)
-    .mix(rgb(0.95, 0.42, 0.12), smoothstep(0.15, 0.55, level))
-    .mix(rgb(1, 0.7, 0.28), smoothstep(0.55, 1.2, level))
-  hue * min(level * 0.35 + level * level * 1.7, 4)
+  level = max(newtons / 9000, 0).sqrt()
+  hue = rgb(0.12, 0.32, 1)
+    .mix(rgb(1, 0.43, 0.1), smoothstep(0.24, 0.56, level))
+    .mix(rgb(1, 0.66, 0.26), smoothstep(0.6, 1.4, level))
+  hue * min(level * 0.55 + level * level * 1.8, 5)
 }
 
 // How much of the way to its goal something goes in this time, if it's easing there at this rate.
 pub fn easing(rate: F32, seconds: F32) -> F32 { 1 - shading.exp(-rate * seconds) }
+
+pub fn distance_to_line(at: Vec2, from: Vec2, to: Vec2) -> F32 {
+  along = saturate((at - from).dot(to - from) / max((to - from).length_squared(), 0.000001))
+  (at - from.mix(to, along)).length()
+}

@@ -10,10 +10,10 @@ import ./paint { Shot }
 pub data Pebble { at: Vec2, color: Rgb, grit: F32, turn: F32, load: F32 = 0 }
 
 table color_of(soil: Soil) -> Rgb {
-  :sand      => rgb(0.3, 0.22, 0.11)
-  :gravel    => rgb(0.07, 0.07, 0.088)
-  :clay      => rgb(0.135, 0.058, 0.045)
-  :ironstone => rgb(0.025, 0.085, 0.085)
+  :sand      => rgb(0.2, 0.15, 0.075)
+  :gravel    => rgb(0.026, 0.029, 0.045)
+  :clay      => rgb(0.062, 0.022, 0.026)
+  :ironstone => rgb(0.008, 0.05, 0.052)
 }
 
 fn Pebble.new(grain: Grain, at: Vec2) -> Pebble {
@@ -69,6 +69,6 @@ pub fn Pebble.color_at(self, pixel: Fragment, shot: Shot) -> Rgba? {
   outward = offset / radius
   dome = saturate(1 - outward.length_squared()).sqrt()
   skylight = 0.22 + saturate(dome * 0.6 + outward.dot(vec2(-0.4, -0.6)))
-  glow = paint.load_light(@load) * (0.03 + dome * dome * 0.16)
+  glow = paint.load_light(@load) * (0.02 + dome * dome * 0.13)
   (@color * skylight + glow).with_alpha(cover)
 }

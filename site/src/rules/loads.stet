@@ -78,7 +78,7 @@ pub fn weigh(cells: [Cell]) -> List<Bearing> {
     bearings.push(Bearing { footing: footings[place], load: content.weight() })
   }
 
-  hand_down(edit bearings, shares_of(cells, footings))
+  hand_down(edit bearings, shares_of(footings))
   proof kept_is_accounted_for(bearings)
   bearings
 }

@@ -1,7 +1,6 @@
 // How each grain divides its load between its two supports. The firmer support takes more, and
 // that alone is what makes chains of force, and makes them arch around a hole.
 import shading
-import ./cell { Cell }
 import ./footing { Footing }
 import ./lattice { Place }
 
@@ -10,39 +9,45 @@ pub const whole = 256
 // The part of a load that goes to the first support. The rest goes to the second.
 pub type Share = Int where 0 <= it <= whole
 
-// The floor's firmness is 1. A roof sags, so it's hardly firm at all.
-const roof_firmness = 0.0004
-const prop_firmness = 0.6
-const wall_firmness = 0.3
-const falling_firmness = 0.0001
+// Ordinary ground has a firmness of 1. A roof sags, as does whatever rests only on a roof. The
+// grains around that slack patch are pressed together into an arch, which is firmer than anything.
+const sagging = 0.05
+const arched = 4.0
 
-// Each row is this much firmer than the one it rests on, so a hole is forgotten some way above it.
-const recovery = 1.25
+// How much of an arch's extra firmness is still felt a row higher.
+const memory = 0.9
 
-pub fn shares_of(cells: [Cell], footings: [Footing]) -> List<Share> {
+pub fn shares_of(footings: [Footing]) -> List<Share> {
   claim result.size == footings.size
 
   var firmness = List.filled(footings.size, 1.0)
   var shares: List<Share> = List.filled(footings.size, whole)
   for place, footing in reverse footings {
     match footing {
-      :vacant | :floor => continue
-      :wall => firmness[place] = wall_firmness
-      :unsupported => firmness[place] = falling_firmness
-      :supported(support) if support.stance == :wedged => firmness[place] = roof_firmness
-      :supported(support) => {
-        first = firmness[support.first] * seating(place)
-        second = firmness[support.second] * (1.0 - seating(place))
-        shares[place] = (F64(whole) * first / (first + second)).round().to_int_clamped(1, whole - 1)
-        firmness[place] = min(
-          (first + second) * recovery,
-          if cells[place] is :prop(_) { prop_firmness } else { 1.0 },
-        )
+      :vacant | :floor | :wall => continue
+      :supported(support) if support.stance != :wedged => {
+        (first, second) = (firmness[support.first], firmness[support.second])
+        shares[place] = divide(first, second, seating(place))
+        firmness[place] = firmness_on(first, second)
       }
+      else => firmness[place] = sagging
     }
   }
 
   shares
+}
+
+fn firmness_on(first: F64, second: F64) -> F64 {
+  if max(first, second) <= sagging { return sagging }
+  if min(first, second) <= sagging { return arched }
+  1.0 + ((first + second) / 2.0 - 1.0) * memory
+}
+
+// Firmness is cubed, so that it outweighs a grain's seating wherever a hole is near.
+fn divide(first_firmness: F64, second_firmness: F64, seat: F64) -> Share {
+  first = first_firmness.powi(3) * seat
+  second = second_firmness.powi(3) * (1.0 - seat)
+  (F64(whole) * first / (first + second)).round().to_int_clamped(1, whole - 1)
 }
 
 // No grain sits quite evenly. This is how much of its seat is on its first support, and it's
