@@ -1,5 +1,6 @@
-import shading { Rgb, Vec2, rgb }
+import shading { Rgb, Vec2, rgb, vec2 }
 import test_tabs { BrowserTab, css, open_blank_tab, open_tab, wait }
+import ./game/banks
 import ./game/space
 import ./picture/seats
 import ./rules/lattice
@@ -34,6 +35,18 @@ fn color(tab: BrowserTab, point: Vec2) -> Rgb {
   rgb(F32(seen.r), F32(seen.g), F32(seen.b))
 }
 
+fn point(tab: BrowserTab, at: Vec2) {
+  (x, y) = on_screen(at)
+  tab.point_at(css("canvas"), x, y)
+}
+
+fn use(tab: BrowserTab, tool: Str, at: Vec2) {
+  tab.click(tool)
+  point(tab, at)
+  tab.pointer_down()
+  tab.pointer_up()
+}
+
 fn grain_near(x: F32, y: F32) -> Vec2 { seats.seat(space.place_near(vec2(x, y))) }
 
 test "the first screen has an evening sky, and a bank with pale sand on top" {
@@ -66,4 +79,20 @@ test "the grain that bears most is bright, one that bears little is dim, and the
     .sorted_by(it => bearings[it].load)
   expect color(tab, space.center(floor[79]) + vec2(0, 2)).r > 150
   expect color(tab, space.center(floor[0]) + vec2(0, 2)).r < 70
+}
+
+test "a scoop leaves a hole, and Undo fills it again" {
+  set_time_limit(3m)
+  tab = open_page()
+  sand = grain_near(70, banks.all[0].surface_y(70) + 0.6)
+  use(tab, "Scoop", sand)
+  wait(2s)
+  look(tab)
+  expect color(tab, sand).r < 70
+
+  tab.click("Undo")
+  wait(1s)
+  look(tab)
+  expect color(tab, sand).r > 100
+  expect tab.is_disabled("Undo")
 }

@@ -1,6 +1,7 @@
 // The chains of force: a beam of light across each contact, as bright as what's handed over it.
 import graphics { Fragment }
 import shading { Quad, Rgb, Rgba, Vec2, exp }
+import ../game/space
 import ../rules/heap { Heap }
 import ../rules/lattice { Place, below, beside }
 import ./paint { Shot }
@@ -73,7 +74,7 @@ pub fn Beam.color_at(self, pixel: Fragment, shot: Shot) -> Rgba {
 
   // A beam that's thinner than a pixel is drawn wider and dimmer, so that it doesn't break up.
   width = max(@width, shot.pixel * 0.6)
-  across = paint.distance_to_line(at, @from, @to) / width
+  across = space.distance_to_line(at, @from, @to) / width
 
   // Pulses run down the chains, the way that the weight goes.
   pulse = 1 + 0.22 * (at.y * 0.8 - shot.time * 2.6 + (at.x * 0.3).sin() * 2).sin()

@@ -18,8 +18,3 @@ pub fn load_light(newtons: F32) -> Rgb {
 
 // How much of the way to its goal something goes in this time, if it's easing there at this rate.
 pub fn easing(rate: F32, seconds: F32) -> F32 { 1 - shading.exp(-rate * seconds) }
-
-pub fn distance_to_line(at: Vec2, from: Vec2, to: Vec2) -> F32 {
-  along = saturate((at - from).dot(to - from) / max((to - from).length_squared(), 0.000001))
-  (at - from.mix(to, along)).length()
-}

@@ -1,9 +1,9 @@
-// The picture. It follows the heap, and never changes it.
+// The picture. It follows the excavation, and never changes it.
 import browser
 import gpu { Buffer }
 import graphics { Frame, RenderPass }
 import shading { Camera2d, Vec2 }
-import ../rules/heap { Heap }
+import ../game/excavation { Excavation }
 import ./backdrop
 import ./chains { Chains }
 import ./gauges { Gauges }
@@ -20,32 +20,38 @@ pub type Scene {
   time: F32 = 0,
 }
 
-pub fn Scene.new(heap: Heap) -> Scene {
-  Scene { seats: seats.all(), pebbles: Pebbles(heap), chains: Chains(), gauges: Gauges(heap) }
+pub fn Scene.new(work: Excavation) -> Scene {
+  Scene {
+    seats: seats.all(),
+    pebbles: Pebbles(work.heap),
+    chains: Chains(),
+    gauges: Gauges(work.heap),
+  }
 }
 
-pub fn Scene.follow(edit self, heap: Heap, seconds: F32) {
+pub fn Scene.follow(edit self, work: Excavation, seconds: F32) {
   @time += seconds
-  @pebbles.follow(heap, @seats, seconds)
-  @chains.follow(heap, seconds)
-  @gauges.follow(heap, seconds)
+  @pebbles.follow(work.heap, @seats, seconds)
+  @chains.follow(work.heap, seconds)
+  @gauges.follow(work.heap, seconds)
 }
 
-pub fn Scene.draw(self, canvas: HTMLCanvasElement, camera: Camera2d, bank_height: F32) {
+pub fn Scene.draw(self, canvas: HTMLCanvasElement, camera: Camera2d, work: Excavation) {
+  bank_height = work.bank.height
   var frame = Frame.new(canvas)
   shot = Shot { time: @time, pixel: camera.size.y / F32(frame.height) }
   picture = frame.render_to_texture(frame.width, frame.height, shading.transparent, (edit pass) => {
     pass.camera = camera
     pass.fill(pixel => backdrop.color_at(pixel.position_2d(), bank_height, shot))
-    @draw_heap(edit pass, shot)
+    @draw_heap(edit pass, work, shot)
   })
 
   glow.develop(frame, picture)
 }
 
-fn Scene.draw_heap(self, edit pass: RenderPass, shot: Shot) {
+fn Scene.draw_heap(self, edit pass: RenderPass, work: Excavation, shot: Shot) {
   pass.draw_quads(
-    Buffer.of(@pebbles.all()),
+    Buffer.of(@pebbles.in_spoil(work.heap) + @pebbles.in_heap(work.heap)),
     :alpha,
     it => it.quad(),
     (pixel, it) => it.color_at(pixel, shot),
