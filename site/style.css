@@ -22,3 +22,6 @@ main > footer p { margin: 0; text-align: center; text-shadow: 0 0 4px black, 0 0
   pointer-events: auto;
 }
 .tools [aria-pressed="true"] { background: #ffb347; color: #241503; }
+.count { min-width: 1.4em; border-radius: 1em; background: color-mix(in srgb, currentColor 18%, transparent); }
+
+.toasts { --toasts-inset: auto 1rem 4rem auto; }

@@ -1,4 +1,5 @@
 // The page.
+import widgets/toasts { ToastList }
 import widgets/tooltips { Tooltips }
 import ./page/stage { Stage }
 import ./page/toolbar { Toolbar }
@@ -11,5 +12,6 @@ view Page() {
       <Toolbar/>
     </footer>
     <Tooltips/>
+    <ToastList/>
   </main>
 }

@@ -96,3 +96,34 @@ test "a scoop leaves a hole, and Undo fills it again" {
   expect color(tab, sand).r > 100
   expect tab.is_disabled("Undo")
 }
+
+// The reddest of the grains along a roof, as its red less its green.
+fn redness(tab: BrowserTab, from_x: Int, to_x: Int, y: F32) -> F32 {
+  var most: F32 = 0
+  for x in from_x..=to_x {
+    seen = color(tab, grain_near(F32(x), y) + vec2(0, 0.25))
+    most = max(most, seen.r - seen.g)
+  }
+
+  most
+}
+
+test "a strained roof glows red until a prop is set under it" {
+  set_time_limit(3m)
+  tab = open_page()
+  for x in 56..=64 { use(tab, "Scoop", vec2(F32(x), 30.3)) }
+  wait(1s)
+  look(tab)
+  expect redness(tab, 55, 58, 28.6) > 100
+  expect color(tab, vec2(60, 30.6)).r < 100
+
+  use(tab, "Prop", vec2(60, 31.2))
+  wait(1s)
+  look(tab)
+  expect redness(tab, 55, 58, 28.6) < 70
+  expect color(tab, vec2(60, 30.6)).r > 180
+  expect tab.texts(css(".count")) == ["4"]
+
+  use(tab, "Prop", vec2(10, 20))
+  expect tab.is_visible("A prop needs a floor, and a roof not far above it.")
+}

@@ -30,3 +30,22 @@ test "pouring all the spoil back restores the weight" {
   expect work.heap.spoil.is_empty() and not work.is_open_at(10, 31)
   expect work.heap.floor_load() + work.heap.wall_load() == weight
 }
+
+test "there are only so many props, and one that's taken back can be set again" {
+  var work = first_bank()
+  work.scoop(vec2(50, 30), vec2(70, 30))
+  for k in 0..work.bank.props { expect work.set_prop(vec2(52 + F32(k) * 3, 30)) }
+  expect not work.set_prop(vec2(69, 30))
+  expect not work.take_prop(vec2(69, 30))
+  expect work.take_prop(vec2(52, 30))
+  expect work.set_prop(vec2(69, 30))
+}
+
+test "an undermined prop goes back to the spares" {
+  var work = first_bank()
+  work.scoop(vec2(58, 30), vec2(62, 30))
+  expect work.set_prop(vec2(60, 30))
+  work.scoop(vec2(60, 32), vec2(60, 32))
+  work.run_for(1)
+  expect work.spare_props == work.bank.props
+}

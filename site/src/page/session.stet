@@ -1,10 +1,12 @@
 // The page's state: the excavation, the tool in hand and the pointer.
 import shading { Vec2 }
 import extra/undo { History }
+import widgets/toasts
 import ../game/banks
 import ../game/excavation { Excavation }
 
 pub table Tool | label: Str | hint: Str {
+  prop         | "Prop"     | "Click in a tunnel to set a prop, or on a prop to take it back."
   scoop        | "Scoop"    | "Drag anywhere in the bank to lift grains out."
   pour         | "Pour"     | "Hold in the open to pour the spoil back."
 }
@@ -25,7 +27,7 @@ pub fn choose(chosen: Tool) { @tool = chosen }
 pub fn press(at: Vec2) {
   @history.record(@work)
   (@pointer, @is_pressed) = (at, true)
-  use_tool(at, at)
+  if @tool == :prop { move_prop(at) } else { use_tool(at, at) }
 }
 
 pub fn move(to: Vec2) {
@@ -39,9 +41,21 @@ pub fn leave() { (@pointer, @is_pressed) = (none, false) }
 
 fn use_tool(from: Vec2, to: Vec2) {
   match @tool {
+    :prop => return
     :scoop => @work.scoop(from, to)
     :pour => @work.pour(to)
   }
+}
+
+fn move_prop(at: Vec2) {
+  if @work.take_prop(at) or @work.set_prop(at) { return }
+  toasts.show(
+    if @work.spare_props == 0 {
+      "No props are left. Click one to take it back."
+    } else {
+      "A prop needs a floor, and a roof not far above it."
+    }
+  )
 }
 
 pub fn take_back() { @history.undo(edit @work) }

@@ -5,6 +5,7 @@ import ./session { Tool }
 pub view Toolbar() {
   <div class="toolbar">
     <div class="tools" role="group" aria-label="Tools">
+      <ToolButton tool={:prop}><Icon name={icons.utility_pole}/></ToolButton>
       <ToolButton tool={:scoop}><Icon name={icons.shovel}/></ToolButton>
       <ToolButton tool={:pour}><Icon name={icons.paint_bucket}/></ToolButton>
     </div>
@@ -26,12 +27,14 @@ pub view Toolbar() {
 view ToolButton(tool: Tool, children: view()) {
   <button
     class="ghost"
+    aria-label={tool.label}
     aria-pressed={session.tool == tool}
     data-tip={tool.hint}
     on.click={session.choose(tool)}
   >
     children()
     {tool.label}
+    if tool == :prop { <span class="count">"{session.work.spare_props}"</span> }
   </button>
 }
 

@@ -8,7 +8,7 @@ pub fn color_at(at: Vec2, bank_height: F32, shot: Shot) -> Rgb {
   beyond_walls = abs(at.x - space.width / 2) - (space.width / 2 - 0.6)
   beyond_frame = max(beyond_walls, at.y - space.floor_y)
   depth = at.y - banks.surface_y(bank_height, at.x)
-  ground = earth(at) * if beyond_frame > 0 { 0.45 } else { 1 }
+  ground = earth(at) * if beyond_frame > 0 { 0.25 } else { 1 }
   scenery = landscape(at, shot).mix(ground, shot.cover(0.6 - depth))
   scenery.mix(steel(beyond_frame), shot.cover(max(abs(beyond_frame - 0.3) - 0.3, -1 - depth)))
 }
@@ -51,7 +51,7 @@ fn landscape(at: Vec2, shot: Shot) -> Rgb {
 
 fn earth(at: Vec2) -> Rgb {
   beds = noise(vec2(at.x * 0.07, at.y * 0.9 + noise(at * 0.2) * 2))
-  rgb(0.022, 0.015, 0.016) * (0.55 + beds * 0.6 + noise(at * 2.3) * 0.35)
+  rgb(0.042, 0.024, 0.018) * (0.55 + beds * 0.6 + noise(at * 2.3) * 0.35)
 }
 
 // `across` runs from 0 on the frame's inner face to 0.6 on its outer one.

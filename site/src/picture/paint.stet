@@ -18,3 +18,10 @@ pub fn load_light(newtons: F32) -> Rgb {
 
 // How much of the way to its goal something goes in this time, if it's easing there at this rate.
 pub fn easing(rate: F32, seconds: F32) -> F32 { 1 - shading.exp(-rate * seconds) }
+
+pub const alarm_light = rgb(2.2, 0.05, 0.07)
+
+// How red something is at this strain. It throbs as it nears its limit.
+pub fn alarm(strain: F32, time: F32) -> F32 {
+  smoothstep(0.35, 0.9, strain) * (0.8 + 0.2 * (time * 7).sin())
+}

@@ -8,7 +8,15 @@ import ../rules/heap { Heap }
 import ./paint { Shot }
 
 // `grit` is a random number that gives each pebble its own size and outline.
-pub data Pebble { at: Vec2, color: Rgb, grit: F32, turn: F32, size: F32 = 1, load: F32 = 0 }
+pub data Pebble {
+  at: Vec2,
+  color: Rgb,
+  grit: F32,
+  turn: F32,
+  size: F32 = 1,
+  load: F32 = 0,
+  strain: F32 = 0,
+}
 
 table color_of(soil: Soil) -> Rgb {
   :sand      => rgb(0.2, 0.15, 0.075)
@@ -53,6 +61,7 @@ pub fn Pebbles.follow(edit self, heap: Heap, seats: [Vec2], seconds: F32) {
       pebble.roll_toward(seats[place], glide)
       pebble.size = mix(pebble.size, 1, glide)
       pebble.load = mix(pebble.load, F32(heap.bearings[place].load), fade)
+      pebble.strain = mix(pebble.strain, min(heap.peril(place), 2), fade)
     }
   }
 
@@ -62,6 +71,7 @@ pub fn Pebbles.follow(edit self, heap: Heap, seats: [Vec2], seconds: F32) {
       pebble.fly_toward(on_spoil_heap(order), seconds)
       pebble.size = mix(pebble.size, spoil_size, fade)
       pebble.load *= 1 - fade
+      pebble.strain = 0
     }
   }
 }
@@ -109,5 +119,7 @@ pub fn Pebble.color_at(self, pixel: Fragment, shot: Shot) -> Rgba? {
   dome = saturate(1 - outward.length_squared()).sqrt()
   skylight = 0.22 + saturate(dome * 0.6 + outward.dot(vec2(-0.4, -0.6)))
   glow = paint.load_light(@load) * (0.02 + dome * dome * 0.13)
-  (@color * skylight + glow).with_alpha(cover)
+  (@color.mix(paint.alarm_light, paint.alarm(@strain, shot.time)) * skylight + glow).with_alpha(
+    cover
+  )
 }

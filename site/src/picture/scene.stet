@@ -4,6 +4,7 @@ import gpu { Buffer }
 import graphics { Frame, RenderPass }
 import shading { Camera2d, Vec2 }
 import ../game/excavation { Excavation }
+import ../rules/props
 import ./backdrop
 import ./chains { Chains }
 import ./gauges { Gauges }
@@ -11,6 +12,8 @@ import ./glow
 import ./paint { Shot }
 import ./pebbles { Pebbles }
 import ./seats
+import ./strokes { Stroke }
+import ./timber
 
 pub type Scene {
   seats: List<Vec2>,
@@ -57,10 +60,28 @@ fn Scene.draw_heap(self, edit pass: RenderPass, work: Excavation, shot: Shot) {
     (pixel, it) => it.color_at(pixel, shot),
   )
 
-  beams = @chains.beams(@seats) + @gauges.beams()
+  standing = props.standing(work.heap.cells)
+  draw_strokes(
+    edit pass,
+    standing.flat_map(
+      it => timber.strokes_of(it, alarm: paint.alarm(work.heap.strain(it.head), @time))
+    ),
+    shot,
+  )
+  beams =
+    @chains.beams(@seats) + @gauges.beams() + standing.map(it => timber.beam_of(it, work.heap))
   pass.draw_quads(
     Buffer.of(beams),
     :max,
+    it => it.quad(shot),
+    (pixel, it) => it.color_at(pixel, shot),
+  )
+}
+
+fn draw_strokes(edit pass: RenderPass, items: [Stroke], shot: Shot) {
+  pass.draw_quads(
+    Buffer.of(items),
+    :alpha,
     it => it.quad(shot),
     (pixel, it) => it.color_at(pixel, shot),
   )

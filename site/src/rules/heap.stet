@@ -31,6 +31,21 @@ pub fn Heap.falling_load(self) -> Newtons { @bearings.sum(Bearing.falling) }
 
 pub fn Heap.limit(self, place: Place) -> Newtons? { limit_of(@cells, place, @bearings[place]) }
 
+// A load as a part of its limit, or 0 where there's no limit.
+pub fn Heap.strain(self, place: Place) -> F32 {
+  limit = @limit(place) else return 0
+  F32(@bearings[place].load) / F32(limit)
+}
+
+// The same, except that a grain in a roof is in as much peril as those that it leans on.
+pub fn Heap.peril(self, place: Place) -> F32 {
+  if @bearings[place].footing is :supported(support) and support.stance == :wedged {
+    return max(@strain(place), @peril(support.first))
+  }
+
+  @strain(place)
+}
+
 spec fn Heap.lacks_support(self, place: Place) -> Bool {
   footing.footing_of(@cells, place) is :unsupported
 }
