@@ -25,3 +25,16 @@ main > footer p { margin: 0; text-align: center; text-shadow: 0 0 4px black, 0 0
 .count { min-width: 1.4em; border-radius: 1em; background: color-mix(in srgb, currentColor 18%, transparent); }
 
 .toasts { --toasts-inset: auto 1rem 4rem auto; }
+
+main > header { inset: 0.9rem auto auto 1.2rem; display: grid; gap: 0.5rem; text-shadow: 0 0 8px #0b1028; }
+h1 { margin: 0; font: italic 400 clamp(1.3rem, 4.4vmin, 2.4rem) / 1.1 Georgia, serif; color: #ffd9a0; }
+
+header dl { display: flex; margin: 0; font-size: clamp(0.75rem, 2vmin, 1rem); font-variant-numeric: tabular-nums; }
+header dt { font-size: 0.75em; letter-spacing: 0.08em; text-transform: uppercase; color: #aab2d6; }
+header dd { margin: 0; white-space: nowrap; }
+
+/* The ledger reads as a sum. */
+.ledger dd::after { content: "+"; margin: 0 0.6em; color: #aab2d6; }
+.ledger > :nth-child(3) dd::after { content: "="; }
+.ledger > :last-child dd::after { content: none; }
+.ledger .falling { color: #ff8a80; }

@@ -127,3 +127,24 @@ test "a strained roof glows red until a prop is set under it" {
   use(tab, "Prop", vec2(10, 20))
   expect tab.is_visible("A prop needs a floor, and a roof not far above it.")
 }
+
+// The floor, the walls, what's falling, and the weight.
+fn books(tab: BrowserTab) -> List<Int> {
+  tab.texts(css(".ledger dd")).filter_map(it => it.replace(",", "").replace(" N", "").to_int())
+}
+
+test "the ledger adds up before, during and after a collapse" {
+  set_time_limit(3m)
+  tab = open_page()
+  heap = banks.all[0].lay_down()
+  expect books(tab) == [heap.floor_load(), heap.wall_load(), 0, heap.weight()]
+
+  for x in 50..=66 by 2 { use(tab, "Scoop", vec2(F32(x), 30.3)) }
+  wait(500ms)
+  during = books(tab)
+  expect during[2] > 0 and during[..3].sum() == during[3] and during[3] < heap.weight()
+
+  wait(8s)
+  after = books(tab)
+  expect after[2] == 0 and after[0] + after[1] == during[3] and after[3] == during[3]
+}
