@@ -1,0 +1,80 @@
+// Where the student can go without digging. Her place is where her feet are.
+import ../rules/cell { Cell }
+import ../rules/footing { is_over_air }
+import ../rules/lattice { Place, raised }
+import ./banks
+import ./space
+
+// She's this many rows tall.
+pub const height = 4
+
+const ladder_effort = 2
+
+pub data Ground { cells: [Cell], bank_height: F32 }
+
+pub fn Ground.has_grain(self, place: Place) -> Bool { @cells.get(place) is some(:grain(_, _)) }
+
+pub fn Ground.has_room(self, place: Place) -> Bool {
+  if not lattice.is_inside(place) { return false }
+  for row in 0..height {
+    if @has_grain(raised(place, row)) { return false }
+  }
+
+  true
+}
+
+// She can step over a dip that's one grain deep.
+pub fn Ground.has_foothold(self, place: Place) -> Bool {
+  not is_over_air(@cells, place) or not is_over_air(@cells, raised(place, -1))
+}
+
+// Whether a place was once inside the bank, so that there's a back wall to fix a ladder to.
+pub fn Ground.is_in_cut(self, place: Place) -> Bool {
+  center = space.center(place)
+  center.y > banks.surface_y(@bank_height, center.x) - 1
+}
+
+pub fn Ground.can_hold_her(self, place: Place) -> Bool { @has_foothold(place) or @is_in_cut(place) }
+
+// Ladders only go straight up and down.
+fn Ground.can_step(self, from: Place, to: Place) -> Bool {
+  if not @has_room(to) or not @can_hold_her(to) { return false }
+  @has_foothold(from) or @has_foothold(to) or lattice.column_of(from) == lattice.column_of(to)
+}
+
+pub data Arrival { from: Place, effort: Int }
+
+// Every place that she can get to from `start`, with the last step of the easiest way there.
+pub type Routes { start: Place, pub readonly arrivals: Map<Place, Arrival> }
+
+pub fn Ground.routes_from(self, start: Place) -> Routes {
+  var arrivals = Map<Place, Arrival>(), waiting = Deque<Place>()
+  arrivals[start] = Arrival { from: start, effort: 0 }
+  waiting.push_back(start)
+  while waiting.pop_front() is some(from) {
+    for to in lattice.neighbors(from) {
+      if not @can_step(from, to) { continue }
+      effort = arrivals[from].effort + @effort_at(to)
+      if arrivals.get(to) is some(known) and known.effort <= effort { continue }
+      arrivals[to] = Arrival { from, effort }
+      waiting.push_back(to)
+    }
+  }
+
+  Routes { start, arrivals }
+}
+
+fn Ground.effort_at(self, place: Place) -> Int {
+  if is_over_air(@cells, place) { ladder_effort } else { 1 }
+}
+
+// The steps to a place that she can get to, with the first one last.
+pub fn Routes.steps_to(self, end: Place) -> List<Place> {
+  var steps = List<Place>(), place = end
+  while place != @start {
+    steps.push(place)
+    place = @arrivals[place].from
+  }
+
+  steps
+}
