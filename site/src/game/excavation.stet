@@ -1,27 +1,69 @@
 // One attempt at one bank.
-import shading { Vec2 }
+import shading { Vec2, vec2 }
 import ../rules/footing
 import ../rules/heap { Heap }
 import ../rules/lattice { Place }
 import ../rules/props { Prop }
 import ./banks { Bank }
+import ./plans
+import ./routes { Ground }
 import ./space
+import ./student { Student }
 
 pub const ticks_a_second = 15
 
 pub const scoop_radius: F32 = 1.5
 
+// She stops work when the strain anywhere rises past this.
+const groaning_strain: F32 = 0.7
+
+pub const camp = vec2(19, banks.ground_y - 2)
+
+// `weakest` is the place that's nearest to its limit.
 pub type Excavation {
   pub readonly bank: Bank,
   pub readonly heap: Heap,
   pub readonly spare_props: Size,
+  pub readonly student: Student,
+  pub readonly weakest: Place = 0,
+  pub readonly is_groaning: Bool = false,
 }
 
 pub fn Excavation.new(bank: Bank) -> Excavation {
-  Excavation { bank, heap: bank.lay_down(), spare_props: bank.props }
+  Excavation {
+    bank,
+    heap: bank.lay_down(),
+    spare_props: bank.props,
+    student: Student(space.place_near(camp - plans.to_chest)),
+  }
 }
 
 pub fn Excavation.tick(edit self) {
+  @let_slip()
+  if @student.tick(ground_of(@heap, @bank)) is some(grain) { @dig([grain]) }
+  @listen()
+}
+
+fn ground_of(heap: Heap, bank: Bank) -> Ground {
+  Ground { cells: heap.cells, bank_height: bank.height }
+}
+
+pub fn Excavation.send_student(edit self, goal: Vec2) {
+  @student.send(ground_of(@heap, @bank), goal)
+}
+
+fn Excavation.listen(edit self) {
+  var worst: F32 = 0
+  for place in 0..@heap.cells.size {
+    strain = @heap.strain(place)
+    if strain > worst { (@weakest, worst) = (place, strain) }
+  }
+
+  if worst > groaning_strain and not @is_groaning { @student.stop() }
+  @is_groaning = worst > groaning_strain
+}
+
+fn Excavation.let_slip(edit self) {
   for slip in @heap.step() {
     // A prop that was undermined can be used again, but one that was crushed can't.
     if slip.content is :prop(base) and footing.is_over_air(@heap.cells, base) { @spare_props += 1 }

@@ -1,5 +1,3 @@
-import shading { vec2 }
-
 fn first_bank() -> Excavation { Excavation(banks.all[0]) }
 
 fn Excavation.run_for(edit self, seconds: Int) {
@@ -48,4 +46,48 @@ test "an undermined prop goes back to the spares" {
   work.scoop(vec2(60, 32), vec2(60, 32))
   work.run_for(1)
   expect work.spare_props == work.bank.props
+}
+
+fn Excavation.is_student_at(self, x: F32, y: F32) -> Bool {
+  (@student.chest() - vec2(x, y)).length() < 1
+}
+
+test "the student walks over open ground without digging, even if she's sent to the sky" {
+  var work = first_bank()
+  work.send_student(vec2(6, each(F32(31), F32(10))))
+  work.run_for(3)
+  expect work.is_student_at(6, 30.5) and work.heap.spoil.is_empty()
+}
+
+test "she digs to where she's sent, and walks back without digging more" {
+  var work = first_bank()
+  work.send_student(vec2(30, 30.5))
+  work.run_for(8)
+  expect work.is_student_at(30, 30.5) and work.is_open_at(27, 30)
+
+  dug = work.heap.spoil.size
+  work.send_student(camp)
+  work.run_for(2)
+  expect work.is_student_at(camp.x, camp.y) and work.heap.spoil.size == dug
+}
+
+test "she climbs out of a shaft by a ladder" {
+  var work = first_bank()
+  work.send_student(vec2(19, 39))
+  work.run_for(10)
+  expect work.is_student_at(19, 39)
+  work.send_student(vec2(10, 30.5))
+  work.run_for(3)
+  expect work.is_student_at(10, 30.5) and work.student.ladders.size > 4
+}
+
+test "she stops when the roof groans, and brings it down if she's sent on without a prop" {
+  var work = first_bank()
+  work.send_student(vec2(60, 30.5))
+  work.run_for(30)
+  expect work.is_groaning and work.student.plan is none and work.is_open_at(30, 32)
+
+  work.send_student(vec2(60, 30.5))
+  work.run_for(10)
+  expect not work.is_open_at(30, 32)
 }

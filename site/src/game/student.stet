@@ -1,0 +1,123 @@
+// The student. She weighs nothing and holds nothing up, so only her digging affects the heap.
+import shading { Vec2 }
+import ../rules/cell { Cell }
+import ../rules/footing
+import ../rules/lattice { Place, raised }
+import ./plans { Cut, Plan }
+import ./routes { Ground }
+import ./space
+
+pub type Activity = resting | walking | digging | buried
+
+// `effort` counts the ticks that she has spent on one grain.
+pub type Student {
+  pub readonly place: Place,
+  pub readonly activity: Activity = :resting,
+  pub readonly plan: Plan? = none,
+  pub readonly ladders: Set<Place> = Set(),
+  previous: Place,
+  effort: Int = 0,
+}
+
+pub fn Student.new(place: Place) -> Student { Student { place, previous: place } }
+
+pub fn Student.chest(self) -> Vec2 { space.center(@place) + plans.to_chest }
+
+pub fn Student.send(edit self, ground: Ground, goal: Vec2) {
+  @plan = plans.make(ground, @place, goal)
+}
+
+pub fn Student.stop(edit self) { @plan = none }
+
+// Returns the place of a grain that she has worked free, if there is one.
+pub fn Student.tick(edit self, ground: Ground) -> Place? {
+  @activity = :resting
+  if not ground.has_room(@place) { return @struggle(ground) }
+  if @is_falling(ground) {
+    @shift(ground, raised(@place, -1))
+    return none
+  }
+
+  plan = try @plan
+  if plan.steps.last() is some(next) {
+    @walk(ground, next)
+  } else if plan.cut is some(cut) {
+    return @tunnel(ground, cut)
+  } else {
+    @stop()
+  }
+
+  none
+}
+
+fn Student.is_falling(self, ground: Ground) -> Bool {
+  if @ladders.has(@place) { return false }
+  if @plan is none {
+    footing.is_over_air(ground.cells, @place)
+  } else {
+    not ground.has_foothold(@place)
+  }
+}
+
+// She scrambles on top of fallen grains if she can. Otherwise she waits to be told to dig.
+fn Student.struggle(edit self, ground: Ground) -> Place? {
+  nearby = lattice.neighbors(@place)[..] + [raised(@place, 2), raised(@place, 3)]
+  if nearby.first_where(it => ground.has_room(it)) is some(clear) {
+    @shift(ground, clear)
+    return none
+  }
+
+  @activity = :buried
+  if @plan is none { return none }
+  @work_at(ground, try plans.obstacle(ground, @place))
+}
+
+// Moves her somewhere that wasn't in her plan, which then needs making again.
+fn Student.shift(edit self, ground: Ground, to: Place) {
+  @place = to
+  if @plan?.goal is some(goal) { @send(ground, goal) }
+}
+
+fn Student.walk(edit self, ground: Ground, next: Place) {
+  if not ground.has_room(next) {
+    @stop()
+    return
+  }
+
+  if edit @plan is some(plan) { _ = plan.steps.pop() }
+  @step_to(ground, next)
+}
+
+fn Student.step_to(edit self, ground: Ground, next: Place) {
+  is_vertical =
+    next != @previous and lattice.halves_across(next) == lattice.halves_across(@previous)
+  if is_vertical or not ground.has_foothold(next) { @ladders.add(next) }
+  (@previous, @place, @activity) = (@place, next, :walking)
+}
+
+fn Student.tunnel(edit self, ground: Ground, cut: Cut) -> Place? {
+  if cut.step_from(@place) is some(next) and ground.can_hold_her(next) {
+    if plans.obstacle(ground, next) is some(grain) { return @work_at(ground, grain) }
+    @step_to(ground, next)
+  } else {
+    @stop()
+  }
+
+  none
+}
+
+fn Student.work_at(edit self, ground: Ground, grain: Place) -> Place? {
+  @activity = :digging
+  @effort += 1
+  if @effort < ticks_to_free(ground.cells[grain]) { return none }
+  @effort = 0
+  grain
+}
+
+fn ticks_to_free(content: Cell) -> Int {
+  match content {
+    :grain(_, :loose) => 1
+    :grain(grain, _) if grain.soil == :ironstone => 4
+    else => 2
+  }
+}
