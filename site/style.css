@@ -37,4 +37,5 @@ header dd { margin: 0; white-space: nowrap; }
 .ledger dd::after { content: "+"; margin: 0 0.6em; color: #aab2d6; }
 .ledger > :nth-child(3) dd::after { content: "="; }
 .ledger > :last-child dd::after { content: none; }
+.ledger dt { padding-right: 1.4em; }
 .ledger .falling { color: #ff8a80; }

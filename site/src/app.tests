@@ -148,3 +148,24 @@ test "the ledger adds up before, during and after a collapse" {
   after = books(tab)
   expect after[2] == 0 and after[0] + after[1] == during[3] and after[3] == during[3]
 }
+
+// Whether her orange vest shows, when she stands here on the level of the camp.
+fn shows_student(tab: BrowserTab, x: F32) -> Bool {
+  [vec2(x - 0.15, 30.95), vec2(x - 0.15, 30.5)].any(at => {
+    seen = color(tab, at)
+    seen.r > 200 and seen.r > seen.b + 70
+  })
+}
+
+test "the student leaves her tent, and digs to where the bank is clicked" {
+  set_time_limit(3m)
+  tab = open_page()
+  look(tab)
+  expect shows_student(tab, 21.5) and not shows_student(tab, 30.5)
+  expect color(tab, vec2(12, 31.7)).g > color(tab, vec2(12, 31.7)).r + 20
+
+  use(tab, "Dig", vec2(30.5, 30.4))
+  wait(7s)
+  look(tab)
+  expect shows_student(tab, 30.5) and not shows_student(tab, 21.5)
+}

@@ -17,7 +17,7 @@ pub const scoop_radius: F32 = 1.5
 // She stops work when the strain anywhere rises past this.
 const groaning_strain: F32 = 0.7
 
-pub const camp = vec2(19, banks.ground_y - 2)
+pub const camp = vec2(21.5, banks.ground_y - 2)
 
 // `weakest` is the place that's nearest to its limit.
 pub type Excavation {

@@ -6,6 +6,7 @@ import ../game/banks
 import ../game/excavation { Excavation }
 
 pub table Tool | label: Str | hint: Str {
+  dig          | "Dig"      | "Click or drag, and the student digs her way there."
   prop         | "Prop"     | "Click in a tunnel to set a prop, or on a prop to take it back."
   scoop        | "Scoop"    | "Drag anywhere in the bank to lift grains out."
   pour         | "Pour"     | "Hold in the open to pour the spoil back."
@@ -13,7 +14,7 @@ pub table Tool | label: Str | hint: Str {
 
 pub var work = Excavation(banks.all[0])
 pub var history = History<Excavation>.new(max_steps: 40)
-pub var tool = Tool.scoop
+pub var tool = Tool.dig
 
 // Where the pointer is in the world, while it's over the picture.
 pub var pointer: Vec2? = none
@@ -41,6 +42,7 @@ pub fn leave() { (@pointer, @is_pressed) = (none, false) }
 
 fn use_tool(from: Vec2, to: Vec2) {
   match @tool {
+    :dig => @work.send_student(to)
     :prop => return
     :scoop => @work.scoop(from, to)
     :pour => @work.pour(to)
@@ -66,7 +68,7 @@ pub fn pass_time(seconds: F32) {
   @unspent += seconds * excavation.ticks_a_second
   while @unspent >= 1 {
     @unspent -= 1
-    if @is_pressed and @pointer is some(at) { use_tool(at, at) }
+    if @is_pressed and @tool is :scoop | :pour and @pointer is some(at) { use_tool(at, at) }
     @work.tick()
   }
 }

@@ -5,6 +5,7 @@ import ./session { Tool }
 pub view Toolbar() {
   <div class="toolbar">
     <div class="tools" role="group" aria-label="Tools">
+      <ToolButton tool={:dig}><Icon name={icons.pickaxe}/></ToolButton>
       <ToolButton tool={:prop}><Icon name={icons.utility_pole}/></ToolButton>
       <ToolButton tool={:scoop}><Icon name={icons.shovel}/></ToolButton>
       <ToolButton tool={:pour}><Icon name={icons.paint_bucket}/></ToolButton>

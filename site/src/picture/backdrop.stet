@@ -8,7 +8,8 @@ pub fn color_at(at: Vec2, bank_height: F32, shot: Shot) -> Rgb {
   beyond_walls = abs(at.x - space.width / 2) - (space.width / 2 - 0.6)
   beyond_frame = max(beyond_walls, at.y - space.floor_y)
   depth = at.y - banks.surface_y(bank_height, at.x)
-  ground = earth(at) * if beyond_frame > 0 { 0.25 } else { 1 }
+  ground = earth(at)
+    * if beyond_frame > 0 { shading.gray(0.25) } else { shot.lamp.light_on(at) + 1 }
   scenery = landscape(at, shot).mix(ground, shot.cover(0.6 - depth))
   scenery.mix(steel(beyond_frame), shot.cover(max(abs(beyond_frame - 0.3) - 0.3, -1 - depth)))
 }

@@ -1,8 +1,18 @@
 // What all of the shaders share.
-import shading { Rgb, Vec2, rgb, saturate, smoothstep }
+import shading { Rgb, Vec2, rgb, saturate, smoothstep, vec2 }
 
 // `pixel` is the width of one of the screen's pixels, in grains.
-pub data Shot { time: F32, pixel: F32 }
+pub data Shot { time: F32, pixel: F32, lamp: Lamp }
+
+// The lamp on the student's helmet.
+pub data Lamp { at: Vec2, facing: F32 }
+
+// A pool of light around her, and a cone in front.
+pub fn Lamp.light_on(self, point: Vec2) -> Rgb {
+  offset = point - @at
+  cone = smoothstep(0.75, 0.97, offset.normalize_or_zero().dot(vec2(@facing * 0.97, 0.24)))
+  rgb(1, 0.78, 0.48) * ((3 + cone * 11) / (1 + offset.length_squared() * 0.11))
+}
 
 // How much of a pixel a shape covers, given the distance to its edge, which is negative inside it.
 pub fn Shot.cover(self, distance: F32) -> F32 { saturate(0.5 - distance / @pixel) }

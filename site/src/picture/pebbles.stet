@@ -119,7 +119,6 @@ pub fn Pebble.color_at(self, pixel: Fragment, shot: Shot) -> Rgba? {
   dome = saturate(1 - outward.length_squared()).sqrt()
   skylight = 0.22 + saturate(dome * 0.6 + outward.dot(vec2(-0.4, -0.6)))
   glow = paint.load_light(@load) * (0.02 + dome * dome * 0.13)
-  (@color.mix(paint.alarm_light, paint.alarm(@strain, shot.time)) * skylight + glow).with_alpha(
-    cover
-  )
+  lit = @color * (shot.lamp.light_on(@at) * 0.6 + 1)
+  (lit.mix(paint.alarm_light, paint.alarm(@strain, shot.time)) * skylight + glow).with_alpha(cover)
 }

@@ -6,11 +6,13 @@ import shading { Camera2d, Vec2 }
 import ../game/excavation { Excavation }
 import ../rules/props
 import ./backdrop
+import ./camp
 import ./chains { Chains }
+import ./figure { Figure }
 import ./gauges { Gauges }
 import ./glow
 import ./paint { Shot }
-import ./pebbles { Pebbles }
+import ./pebbles { Pebble, Pebbles }
 import ./seats
 import ./strokes { Stroke }
 import ./timber
@@ -20,6 +22,7 @@ pub type Scene {
   pebbles: Pebbles,
   chains: Chains,
   gauges: Gauges,
+  figure: Figure,
   time: F32 = 0,
 }
 
@@ -29,11 +32,13 @@ pub fn Scene.new(work: Excavation) -> Scene {
     pebbles: Pebbles(work.heap),
     chains: Chains(),
     gauges: Gauges(work.heap),
+    figure: Figure(work.student),
   }
 }
 
 pub fn Scene.follow(edit self, work: Excavation, seconds: F32) {
   @time += seconds
+  @figure.follow(work.student, seconds)
   @pebbles.follow(work.heap, @seats, seconds)
   @chains.follow(work.heap, seconds)
   @gauges.follow(work.heap, seconds)
@@ -42,23 +47,27 @@ pub fn Scene.follow(edit self, work: Excavation, seconds: F32) {
 pub fn Scene.draw(self, canvas: HTMLCanvasElement, camera: Camera2d, work: Excavation) {
   bank_height = work.bank.height
   var frame = Frame.new(canvas)
-  shot = Shot { time: @time, pixel: camera.size.y / F32(frame.height) }
+  shot = Shot { time: @time, pixel: camera.size.y / F32(frame.height), lamp: @figure.lamp() }
   picture = frame.render_to_texture(frame.width, frame.height, shading.transparent, (edit pass) => {
     pass.camera = camera
     pass.fill(pixel => backdrop.color_at(pixel.position_2d(), bank_height, shot))
+    draw_pebbles(edit pass, @pebbles.in_spoil(work.heap), shot)
+    draw_strokes(edit pass, @behind_the_grains(work), shot)
     @draw_heap(edit pass, work, shot)
+    draw_strokes(edit pass, @figure.strokes(@time), shot)
   })
 
   glow.develop(frame, picture)
 }
 
+fn Scene.behind_the_grains(self, work: Excavation) -> List<Stroke> {
+  var parts = camp.strokes_of(work.spare_props, @time)
+  for place in work.student.ladders { parts.append(timber.ladder_at(place)) }
+  parts
+}
+
 fn Scene.draw_heap(self, edit pass: RenderPass, work: Excavation, shot: Shot) {
-  pass.draw_quads(
-    Buffer.of(@pebbles.in_spoil(work.heap) + @pebbles.in_heap(work.heap)),
-    :alpha,
-    it => it.quad(),
-    (pixel, it) => it.color_at(pixel, shot),
-  )
+  draw_pebbles(edit pass, @pebbles.in_heap(work.heap), shot)
 
   standing = props.standing(work.heap.cells)
   draw_strokes(
@@ -83,6 +92,15 @@ fn draw_strokes(edit pass: RenderPass, items: [Stroke], shot: Shot) {
     Buffer.of(items),
     :alpha,
     it => it.quad(shot),
+    (pixel, it) => it.color_at(pixel, shot),
+  )
+}
+
+fn draw_pebbles(edit pass: RenderPass, items: [Pebble], shot: Shot) {
+  pass.draw_quads(
+    Buffer.of(items),
+    :alpha,
+    it => it.quad(),
     (pixel, it) => it.color_at(pixel, shot),
   )
 }
