@@ -4,7 +4,7 @@ import ../rules/footing
 import ../rules/heap { Heap }
 import ../rules/lattice { Place }
 import ../rules/props { Prop }
-import ./banks { Bank }
+import ./banks { Bank, Fossil }
 import ./plans
 import ./routes { Ground }
 import ./space
@@ -19,12 +19,21 @@ const groaning_strain: F32 = 0.7
 
 pub const camp = vec2(21.5, banks.ground_y - 2)
 
-// `weakest` is the place that's nearest to its limit.
+// She has a fossil once her chest is this near to it.
+const arms_reach: F32 = 2.4
+
+pub type Stage = searching | returning | finished
+
+// `dug` has every place that a grain has been taken from. `weakest` is the place that's nearest to
+// its limit.
 pub type Excavation {
   pub readonly bank: Bank,
   pub readonly heap: Heap,
   pub readonly spare_props: Size,
   pub readonly student: Student,
+  pub readonly stage: Stage = :searching,
+  pub readonly found: List<Fossil> = [],
+  dug: Set<Place> = Set(),
   pub readonly weakest: Place = 0,
   pub readonly is_groaning: Bool = false,
 }
@@ -42,6 +51,34 @@ pub fn Excavation.tick(edit self) {
   @let_slip()
   if @student.tick(ground_of(@heap, @bank)) is some(grain) { @dig([grain]) }
   @listen()
+  @collect()
+  @go_home()
+}
+
+pub fn Excavation.buried_fossils(self) -> List<Fossil> {
+  @bank.fossils.filter(it => not @found.has(it))
+}
+
+fn Excavation.collect(edit self) {
+  reached = @buried_fossils().first_where(it => (it.at - @student.chest()).length() < arms_reach)
+    else return
+  @found.push(reached)
+}
+
+fn Excavation.go_home(edit self) {
+  if @stage == :searching and @found.size == @bank.fossils.size {
+    @stage = :returning
+    @send_student(camp)
+  }
+
+  is_home = (@student.chest() - camp).length() < 4 and @student.plan is none
+  if @stage == :returning and is_home and @heap.is_at_rest() { @stage = :finished }
+}
+
+// How much of what was dug is still open, rounded down.
+pub fn Excavation.percent_standing(self) -> Int {
+  if @dug.is_empty() { return 100 }
+  100 * @dug.count(place => @heap.cells[place] is not :grain(_, _)) / @dug.size
 }
 
 fn ground_of(heap: Heap, bank: Bank) -> Ground {
@@ -77,6 +114,7 @@ pub fn Excavation.scoop(edit self, from: Vec2, to: Vec2) {
 
 fn Excavation.dig(edit self, places: [Place]) {
   grains = places.filter(place => @heap.cells[place] is :grain(_, _))
+  for place in grains { @dug.add(place) }
   if not grains.is_empty() { @heap.dig(grains) }
 }
 

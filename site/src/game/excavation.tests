@@ -89,5 +89,18 @@ test "she stops when the roof groans, and brings it down if she's sent on withou
 
   work.send_student(vec2(60, 30.5))
   work.run_for(10)
-  expect not work.is_open_at(30, 32)
+  expect not work.is_open_at(30, 32) and work.percent_standing() < 90
+}
+
+test "a fossil is found when the student reaches it, and with the last one she walks home" {
+  var work =
+    Excavation(Bank { ..banks.all[0], fossils: [Fossil { species: :fern, at: vec2(30, 30) }] })
+  work.scoop(vec2(30, 30), vec2(30, 30))
+  work.run_for(1)
+  expect work.found.is_empty() and work.stage == :searching
+
+  work.send_student(vec2(30, 30))
+  work.run_for(8)
+  expect work.found == work.bank.fossils and work.is_student_at(camp.x, camp.y)
+  expect work.stage == :finished and work.percent_standing() == 100
 }
