@@ -39,3 +39,4 @@ header dd { margin: 0; white-space: nowrap; }
 .ledger > :last-child dd::after { content: none; }
 .ledger dt { padding-right: 1.4em; }
 .ledger .falling { color: #ff8a80; }
+.progress { gap: 1.4em; }

@@ -2,6 +2,8 @@
 import widgets/toasts { ToastList }
 import widgets/tooltips { Tooltips }
 import ./page/ledger { Ledger }
+import ./page/report { Progress }
+import ./page/session
 import ./page/stage { Stage }
 import ./page/toolbar { Toolbar }
 
@@ -11,9 +13,16 @@ view Page() {
     <header>
       <h1>"Where the Weight Goes"</h1>
       <Ledger/>
+      <Progress/>
     </header>
     <footer>
-      if stage.has_gpu == false { <p role="status">"This page needs WebGPU."</p> }
+      <p role="status">
+        if stage.has_gpu == false {
+          "This page needs WebGPU."
+        } else {
+          {report.advice(session.work)}
+        }
+      </p>
       <Toolbar/>
     </footer>
     <Tooltips/>

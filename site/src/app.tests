@@ -169,3 +169,34 @@ test "the student leaves her tent, and digs to where the bank is clicked" {
   look(tab)
   expect shows_student(tab, 30.5) and not shows_student(tab, 21.5)
 }
+
+// How many of 25 points around a center have a color that passes a test.
+fn count_around(tab: BrowserTab, center: Vec2, passes: fn(Rgb) -> Bool) -> Int {
+  List
+    .filled_by(25, k => center + vec2(F32(k % 5 - 2), F32(k / 5 - 2)) * 0.43)
+    .count(at => passes(color(tab, at)))
+}
+
+fn shows_buried_fossil(tab: BrowserTab, at: Vec2) -> Bool {
+  count_around(tab, at, it => it.g > 170 and it.g > it.r + 15) >= 5
+}
+
+fn advice(tab: BrowserTab) -> Text { tab.texts(css("footer [role=status]"))[0] }
+
+test "with a prop when the roof groans, she reaches a fossil, and it rises into the sky" {
+  set_time_limit(3m)
+  tab = open_page()
+  ammonite = banks.all[0].fossils[0].at
+  expect advice(tab) == "Click a fossil, and the student will dig toward it."
+  use(tab, "Dig", ammonite)
+  wait(8s)
+  expect advice(tab) == "The roof is groaning. Set a prop where it's red."
+
+  use(tab, "Prop", vec2(30, 30))
+  use(tab, "Dig", ammonite)
+  wait(9s)
+  expect tab.texts(css(".progress dd")) == ["The Gravel Pit", "1 of 3", "100% standing"]
+  look(tab)
+  expect banks.all[0].fossils.map(it => shows_buried_fossil(tab, it.at)) == [false, true, true]
+  expect count_around(tab, vec2(3, 18.5), it => it.r > 200 and it.g > 200) >= 5
+}

@@ -13,6 +13,7 @@ import ./gauges { Gauges }
 import ./glow
 import ./paint { Shot }
 import ./pebbles { Pebble, Pebbles }
+import ./relics { Relic }
 import ./seats
 import ./strokes { Stroke }
 import ./timber
@@ -23,6 +24,7 @@ pub type Scene {
   chains: Chains,
   gauges: Gauges,
   figure: Figure,
+  relics: List<Relic>,
   time: F32 = 0,
 }
 
@@ -33,11 +35,13 @@ pub fn Scene.new(work: Excavation) -> Scene {
     chains: Chains(),
     gauges: Gauges(work.heap),
     figure: Figure(work.student),
+    relics: relics.all_in(work),
   }
 }
 
 pub fn Scene.follow(edit self, work: Excavation, seconds: F32) {
   @time += seconds
+  for edit relic in @relics { relic.follow(work, seconds) }
   @figure.follow(work.student, seconds)
   @pebbles.follow(work.heap, @seats, seconds)
   @chains.follow(work.heap, seconds)
@@ -54,6 +58,7 @@ pub fn Scene.draw(self, canvas: HTMLCanvasElement, camera: Camera2d, work: Excav
     draw_pebbles(edit pass, @pebbles.in_spoil(work.heap), shot)
     draw_strokes(edit pass, @behind_the_grains(work), shot)
     @draw_heap(edit pass, work, shot)
+    draw_relics(edit pass, @relics, shot)
     draw_strokes(edit pass, @figure.strokes(@time), shot)
   })
 
@@ -101,6 +106,15 @@ fn draw_pebbles(edit pass: RenderPass, items: [Pebble], shot: Shot) {
     Buffer.of(items),
     :alpha,
     it => it.quad(),
+    (pixel, it) => it.color_at(pixel, shot),
+  )
+}
+
+fn draw_relics(edit pass: RenderPass, items: [Relic], shot: Shot) {
+  pass.draw_quads(
+    Buffer.of(items),
+    :premultiplied,
+    it => it.quad(shot),
     (pixel, it) => it.color_at(pixel, shot),
   )
 }
