@@ -111,7 +111,7 @@ fn redness(tab: BrowserTab, from_x: Int, to_x: Int, y: F32) -> F32 {
 test "a strained roof glows red until a prop is set under it" {
   set_time_limit(3m)
   tab = open_page()
-  for x in 56..=64 { use(tab, "Scoop", vec2(F32(x), 30.3)) }
+  for x in 55..=64 { use(tab, "Scoop", vec2(F32(x), 30.3)) }
   wait(1s)
   look(tab)
   expect redness(tab, 55, 58, 28.6) > 100
@@ -183,14 +183,14 @@ fn shows_buried_fossil(tab: BrowserTab, at: Vec2) -> Bool {
 
 fn advice(tab: BrowserTab) -> Text { tab.texts(css("footer [role=status]"))[0] }
 
-test "with a prop when the roof groans, she reaches a fossil, and it rises into the sky" {
+test "with a prop when she asks for one, she reaches a fossil, and it rises into the sky" {
   set_time_limit(3m)
   tab = open_page()
   ammonite = banks.all[0].fossils[0].at
   expect advice(tab) == "Click a fossil, and the student will dig toward it."
   use(tab, "Dig", ammonite)
-  wait(8s)
-  expect advice(tab) == "The roof is groaning. Set a prop where it's red."
+  wait(12s)
+  expect advice(tab) == "One more grain will bring it down. Set a prop where it's red."
 
   use(tab, "Prop", vec2(30, 30))
   use(tab, "Dig", ammonite)

@@ -45,6 +45,71 @@ pub const all: List<Bank> = [
     ],
     fossils: [fossil(:ammonite, 38, 30), fossil(:fish, 53, 28), fossil(:trilobite, 68, 31)],
   },
+  Bank {
+    name: "Ironstone Ledge",
+    advice: "Green ironstone is slow to dig, but it makes a roof that spans twice as far.",
+    height: 30,
+    dune_depth: 3,
+    props: 3,
+    lenses: [
+      lens(:clay, vec2(70, 13), vec2(34, 2.5), dip: 0.05),
+      lens(:ironstone, vec2(60, 26.5), vec2(42, 3.2)),
+      lens(:sand, vec2(14, 38), vec2(16, 2)),
+      lens(:clay, vec2(62, 38.5), vec2(30, 2)),
+    ],
+    fossils: [fossil(:fern, 42, 30.4), fossil(:starfish, 60, 30.4), fossil(:ammonite, 80, 30.4)],
+  },
+  Bank {
+    name: "Running Sands",
+    advice: "Yellow sand has no grip at all. Open a pocket and it pours.",
+    height: 29,
+    dune_depth: 6,
+    props: 4,
+    lenses: [
+      lens(:clay, vec2(30, 39), vec2(40, 2.2)),
+      lens(:sand, vec2(46, 20), vec2(7, 2.6), dip: -0.1),
+      lens(:sand, vec2(62, 25), vec2(8, 3), dip: 0.15),
+      lens(:sand, vec2(80, 19), vec2(8, 3.5), dip: -0.1),
+      lens(:sand, vec2(44, 37), vec2(6, 1.8)),
+    ],
+    fossils: [fossil(:starfish, 39, 29), fossil(:trilobite, 57, 34.5), fossil(:fish, 74, 34.5)],
+  },
+  Bank {
+    name: "The Clay Seam",
+    advice: "Red clay grips better than gravel. Keep it overhead as the seam dips.",
+    height: 30,
+    dune_depth: 4,
+    props: 3,
+    lenses: [
+      lens(:ironstone, vec2(72, 17), vec2(26, 1.8), dip: 0.3),
+      lens(:clay, vec2(60, 26), vec2(44, 4.4), dip: 0.33),
+      lens(:sand, vec2(44, 33), vec2(17, 2), dip: 0.33),
+      lens(:ironstone, vec2(20, 38), vec2(20, 1.8), dip: 0.2),
+    ],
+    fossils: [
+      fossil(:fern, 42, 22), fossil(:fish, 55, 26.5), fossil(:ammonite, 68, 31),
+      fossil(:trilobite, 81, 35.5),
+    ],
+  },
+  Bank {
+    name: "The Final Exam",
+    advice: "The deeper she goes, the more there is to hold up. Even a prop has a limit.",
+    height: 31,
+    dune_depth: 4,
+    props: 5,
+    lenses: [
+      lens(:ironstone, vec2(68, 13), vec2(30, 3.6), dip: -0.05),
+      lens(:clay, vec2(40, 25), vec2(18, 3), dip: 0.15),
+      lens(:sand, vec2(60, 22), vec2(9, 2.6)),
+      lens(:sand, vec2(82, 25), vec2(6, 2.4), dip: -0.2),
+      lens(:ironstone, vec2(70, 34), vec2(11, 2.4)),
+      lens(:clay, vec2(18, 38), vec2(26, 2), dip: 0.05),
+    ],
+    fossils: [
+      fossil(:starfish, 36, 28), fossil(:fern, 47, 32), fossil(:fish, 59, 38.5),
+      fossil(:ammonite, 72, 38.5), fossil(:trilobite, 85, 37),
+    ],
+  },
 ]
 
 pub fn Bank.surface_y(self, x: F32) -> F32 { surface_y(@height, x) }

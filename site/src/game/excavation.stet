@@ -14,18 +14,17 @@ pub const ticks_a_second = 15
 
 pub const scoop_radius: F32 = 1.5
 
-// She stops work when the strain anywhere rises past this.
-const groaning_strain: F32 = 0.7
-
 pub const camp = vec2(21.5, banks.ground_y - 2)
 
 // She has a fossil once her chest is this near to it.
 const arms_reach: F32 = 2.4
 
+// A grain that the student has stopped at, and what would give way without it.
+pub data Doubt { grain: Place, weak: List<Place> }
+
 pub type Stage = searching | returning | finished
 
-// `dug` has every place that a grain has been taken from. `weakest` is the place that's nearest to
-// its limit.
+// `dug` has every place that a grain has been taken from.
 pub type Excavation {
   pub readonly bank: Bank,
   pub readonly heap: Heap,
@@ -34,8 +33,7 @@ pub type Excavation {
   pub readonly stage: Stage = :searching,
   pub readonly found: List<Fossil> = [],
   dug: Set<Place> = Set(),
-  pub readonly weakest: Place = 0,
-  pub readonly is_groaning: Bool = false,
+  pub readonly doubt: Doubt? = none,
 }
 
 pub fn Excavation.new(bank: Bank) -> Excavation {
@@ -49,8 +47,7 @@ pub fn Excavation.new(bank: Bank) -> Excavation {
 
 pub fn Excavation.tick(edit self) {
   @let_slip()
-  if @student.tick(ground_of(@heap, @bank)) is some(grain) { @dig([grain]) }
-  @listen()
+  if @student.tick(ground_of(@heap, @bank)) is some(grain) { @dig_with_care(grain) }
   @collect()
   @go_home()
 }
@@ -89,15 +86,27 @@ pub fn Excavation.send_student(edit self, goal: Vec2) {
   @student.send(ground_of(@heap, @bank), goal)
 }
 
-fn Excavation.listen(edit self) {
-  var worst: F32 = 0
-  for place in 0..@heap.cells.size {
-    strain = @heap.strain(place)
-    if strain > worst { (@weakest, worst) = (place, strain) }
+// She does her sums before she takes a grain, and stops if that would overload something. If she's
+// sent at the same grain again, she takes it.
+fn Excavation.dig_with_care(edit self, grain: Place) {
+  @doubt = if @doubt?.grain == grain or not @heap.is_at_rest() { none } else { @doubt_about(grain) }
+  if @doubt is none { @dig([grain]) } else { @student.stop() }
+}
+
+fn Excavation.doubt_about(self, grain: Place) -> Doubt? {
+  weak = weak_without(copy @heap, grain, 1)
+  if weak.is_empty() { none } else { Doubt { grain, weak } }
+}
+
+// The places that would bear more than this part of their limits, if a grain were dug.
+pub fn weak_without(take trial: Heap, grain: Place, strain: F32) -> List<Place> {
+  trial.dig([grain])
+  var weak = List<Place>()
+  for place in 0..trial.cells.size {
+    if trial.strain(place) > strain { weak.push(place) }
   }
 
-  if worst > groaning_strain and not @is_groaning { @student.stop() }
-  @is_groaning = worst > groaning_strain
+  weak
 }
 
 fn Excavation.let_slip(edit self) {
@@ -144,6 +153,7 @@ pub fn Excavation.set_prop(edit self, at: Vec2) -> Bool {
   prop = @prop_for(at) else return false
   if not @heap.set_prop(prop.base) { return false }
   @spare_props -= 1
+  if @doubt?.grain is some(grain) { @doubt = @doubt_about(grain) }
   true
 }
 

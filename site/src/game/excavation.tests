@@ -81,11 +81,11 @@ test "she climbs out of a shaft by a ladder" {
   expect work.is_student_at(10, 30.5) and work.student.ladders.size > 4
 }
 
-test "she stops when the roof groans, and brings it down if she's sent on without a prop" {
+test "she stops before the roof would fall, and brings it down if she's sent on without a prop" {
   var work = first_bank()
   work.send_student(vec2(60, 30.5))
   work.run_for(30)
-  expect work.is_groaning and work.student.plan is none and work.is_open_at(30, 32)
+  expect work.doubt is not none and work.student.plan is none and work.is_open_at(30, 32)
 
   work.send_student(vec2(60, 30.5))
   work.run_for(10)

@@ -17,12 +17,12 @@ pub fn advice(work: Excavation) -> Text {
   if work.stage == :finished { return verdict(work.percent_standing()) }
   if work.student.activity == :buried { return "She's buried! Dig her out, or undo." }
   if work.stage == :returning { return "That's every fossil. Now bring her back to camp." }
-  if work.is_groaning and work.spare_props > 0 {
-    return "The roof is groaning. Set a prop where it's red."
+  if work.doubt is not none and work.spare_props > 0 {
+    return "One more grain will bring it down. Set a prop where it's red."
   }
 
-  if work.is_groaning {
-    return "The roof is groaning, and the props have run out. Move one, or risk it."
+  if work.doubt is not none {
+    return "One more grain will bring it down, and no props are left. Move one, or risk it."
   }
 
   if work.heap.spoil.is_empty() { return "Click a fossil, and the student will dig toward it." }

@@ -7,9 +7,9 @@ pub type Newtons = Int
 // `grip` is the most that a packed grain can bear with nothing beneath it.
 pub table Soil | weight: Newtons | grip: Newtons {
   sand         | 80              | 1500
-  gravel       | 100             | 3600
-  clay         | 90              | 5500
-  ironstone    | 140             | 14_000
+  gravel       | 100             | 4500
+  clay         | 90              | 7500
+  ironstone    | 140             | 20_000
 }
 
 pub data Grain { id: Size, soil: Soil }

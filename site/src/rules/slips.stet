@@ -9,8 +9,8 @@ pub const prop_limit = 75_000
 // How many times its soil's grip a packed grain can bear.
 table strength(stance: Stance) -> Int {
   :wedged  => 1
-  :perched => 10
-  :cradled => 16
+  :perched => 9
+  :cradled => 14
 }
 
 // A shaken grain's limit is divided by this.

@@ -1,0 +1,49 @@
+// The student's own judgment, for someone who'd rather watch. She makes for each fossil in turn,
+// and props the roof when she must. She can do nothing that a player can't.
+import ../rules/heap { Heap }
+import ../rules/lattice { Place }
+import ../rules/props
+import ./excavation { Excavation }
+import ./space
+
+const thinking_ticks = excavation.ticks_a_second
+
+// How far behind her she looks for somewhere to set a prop.
+const prop_range: F32 = 12
+
+const safe_strain: F32 = 0.93
+
+pub type Autopilot { idle_ticks: Int = 0 }
+
+pub fn Autopilot.new() -> Autopilot { Autopilot {} }
+
+pub fn Autopilot.tick(edit self, edit work: Excavation) {
+  @idle_ticks = if work.student.plan is none and work.stage != :finished {
+    @idle_ticks + 1
+  } else {
+    0
+  }
+
+  if @idle_ticks == thinking_ticks { prop_up(edit work) }
+  if @idle_ticks == 2 * thinking_ticks {
+    work.send_student(work.buried_fossils().first()?.at else excavation.camp)
+    @idle_ticks = 0
+  }
+}
+
+// She sets the nearest prop that leaves a margin of safety, so that they go as far as they can.
+fn prop_up(edit work: Excavation) {
+  grain = work.doubt?.grain else return
+  chest = work.student.chest()
+  nearby = space.places_along(chest, chest, prop_range).sorted_by(it => space.distance(it, chest))
+  base = nearby.first_where(it => is_good_base(work.heap, it, grain)) else return
+  _ = work.set_prop(space.center(base))
+}
+
+fn is_good_base(heap: Heap, base: Place, grain: Place) -> Bool {
+  // She'd soon undermine a prop that stood right at the face.
+  is_at_face = (space.center(base).x - space.center(grain).x).abs() < 2
+  if is_at_face or props.fit(heap.cells, base)?.base != base { return false }
+  var trial = copy heap
+  trial.set_prop(base) and excavation.weak_without(trial, grain, safe_strain).is_empty()
+}
