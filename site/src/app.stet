@@ -1,6 +1,9 @@
 // The page.
+import widgets/shortcuts
 import widgets/toasts { ToastList }
 import widgets/tooltips { Tooltips }
+import ./page/commands
+import ./page/help { Help }
 import ./page/ledger { Ledger }
 import ./page/report { Progress }
 import ./page/session
@@ -8,7 +11,12 @@ import ./page/stage { Stage }
 import ./page/toolbar { Toolbar }
 
 view Page() {
-  <main class="dark">
+  var keys = shortcuts.Listener()
+
+  <main
+    class="dark"
+    on.keydown={if @keys.press(event, commands.all) is some(chosen) { commands.perform(chosen) }}
+  >
     <Stage/>
     <header>
       <h1>"Where the Weight Goes"</h1>
@@ -25,6 +33,7 @@ view Page() {
       </p>
       <Toolbar/>
     </footer>
+    if commands.shows_help { <Help on.close={commands.perform(:help)}/> }
     <Tooltips/>
     <ToastList/>
   </main>

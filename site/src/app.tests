@@ -1,5 +1,5 @@
 import shading { Rgb, Vec2, rgb, vec2 }
-import test_tabs { BrowserTab, css, open_blank_tab, open_tab, wait }
+import test_tabs { BrowserTab, becomes_true, css, open_blank_tab, open_tab, wait }
 import ./game/banks
 import ./game/space
 import ./picture/seats
@@ -199,4 +199,36 @@ test "with a prop when she asks for one, she reaches a fossil, and it rises into
   look(tab)
   expect banks.all[0].fossils.map(it => shows_buried_fossil(tab, it.at)) == [false, true, true]
   expect count_around(tab, vec2(3, 18.5), it => it.r > 200 and it.g > 200) >= 5
+}
+
+test "left alone, she digs the whole bank and goes on to the next, until someone takes over" {
+  set_time_limit(5m)
+  tab = open_page()
+  expect becomes_true(
+    90s,
+    () => advice(tab) == "Every fossil is home, and the tunnel stands. Full marks!",
+  )
+  expect tab.texts(css(".progress dd")) == ["The Gravel Pit", "3 of 3", "100% standing"]
+  wait(7s)
+  expect tab.texts(css(".progress dd")) == ["Ironstone Ledge", "0 of 3", "100% standing"]
+  look(tab)
+  expect banks.all[1].fossils.all(it => shows_buried_fossil(tab, it.at))
+
+  expect tab.attribute("Watch", "aria-pressed") == "true"
+  tab.click("Dig")
+  expect tab.attribute("Watch", "aria-pressed") == "false"
+}
+
+test "keys choose a tool, start over and open the help" {
+  set_time_limit(3m)
+  tab = open_page()
+  weight = books(tab)[3]
+  use(tab, "Scoop", vec2(60, 25))
+  expect books(tab)[3] < weight
+  tab.press("r")
+  expect books(tab)[3] == weight
+  tab.press("2")
+  expect tab.attribute("Prop", "aria-pressed") == "true"
+  tab.press("?")
+  expect tab.is_visible("Reach every fossil, and leave the tunnel standing")
 }

@@ -86,6 +86,8 @@ pub fn Excavation.send_student(edit self, goal: Vec2) {
   @student.send(ground_of(@heap, @bank), goal)
 }
 
+pub fn Excavation.halt_student(edit self) { @student.stop() }
+
 // She does her sums before she takes a grain, and stops if that would overload something. If she's
 // sent at the same grain again, she takes it.
 fn Excavation.dig_with_care(edit self, grain: Place) {

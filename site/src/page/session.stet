@@ -2,19 +2,31 @@
 import shading { Vec2 }
 import extra/undo { History }
 import widgets/toasts
+import ../game/autopilot { Autopilot }
 import ../game/banks
 import ../game/excavation { Excavation }
 
-pub table Tool | label: Str | hint: Str {
-  dig          | "Dig"      | "Click or drag, and the student digs her way there."
-  prop         | "Prop"     | "Click in a tunnel to set a prop, or on a prop to take it back."
-  scoop        | "Scoop"    | "Drag anywhere in the bank to lift grains out."
-  pour         | "Pour"     | "Hold in the open to pour the spoil back."
+pub table Tool | hint: Str {
+  dig          | "Click or drag, and the student digs her way there."
+  prop         | "Click in a tunnel to set a prop, or on a prop to take it back. A right click does this with any tool."
+  scoop        | "Drag anywhere in the bank to lift grains out."
+  pour         | "Hold in the open to pour the spoil back."
 }
 
+// Left alone for this long at first, she starts by herself.
+const patience = 12s
+
+// While she's digging by herself, she admires a finished bank for this long.
+const rest = 6s
+
+pub var bank_index = 0
 pub var work = Excavation(banks.all[0])
 pub var history = History<Excavation>.new(max_steps: 40)
 pub var tool = Tool.dig
+
+pub var is_watching = false
+var is_untouched = true
+var pilot = Autopilot()
 
 // Where the pointer is in the world, while it's over the picture.
 pub var pointer: Vec2? = none
@@ -23,12 +35,39 @@ var is_pressed = false
 // The part of a tick that has passed since the last one.
 var unspent: F32 = 0
 
-pub fn choose(chosen: Tool) { @tool = chosen }
+task start_alone {
+  run while @is_untouched
+
+  await sleep(patience)
+  @is_watching = true
+}
+
+task go_on_alone {
+  run while @is_watching and @work.stage == :finished
+
+  await sleep(rest)
+  next_bank()
+}
+
+pub fn toggle_watching() {
+  if not @is_watching { @history.record(@work) }
+  (@is_watching, @is_untouched) = (not @is_watching, false)
+}
+
+fn take_over() { (@is_watching, @is_untouched) = (false, false) }
+
+pub fn choose(chosen: Tool) {
+  take_over()
+  @tool = chosen
+}
 
 pub fn press(at: Vec2) {
+  @pointer = at
+  if @tool == :prop { return move_prop(at) }
+  take_over()
   @history.record(@work)
-  (@pointer, @is_pressed) = (at, true)
-  if @tool == :prop { move_prop(at) } else { use_tool(at, at) }
+  @is_pressed = true
+  use_tool(at, at)
 }
 
 pub fn move(to: Vec2) {
@@ -49,8 +88,10 @@ fn use_tool(from: Vec2, to: Vec2) {
   }
 }
 
-fn move_prop(at: Vec2) {
-  if @work.take_prop(at) or @work.set_prop(at) { return }
+pub fn move_prop(at: Vec2) {
+  take_over()
+  before = @work
+  if @work.take_prop(at) or @work.set_prop(at) { return @history.record(before) }
   toasts.show(
     if @work.spare_props == 0 {
       "No props are left. Click one to take it back."
@@ -60,15 +101,34 @@ fn move_prop(at: Vec2) {
   )
 }
 
-pub fn take_back() { @history.undo(edit @work) }
+pub fn take_back() {
+  take_over()
+  if @history.undo(edit @work) { @work.halt_student() }
+}
 
 pub fn start_over() { @history.record(replace(edit @work, Excavation(@work.bank))) }
+
+pub fn next_bank() {
+  @bank_index = (@bank_index + 1) % banks.all.size
+  @work = Excavation(banks.all[@bank_index])
+  @is_untouched = false
+  @history.clear()
+}
 
 pub fn pass_time(seconds: F32) {
   @unspent += seconds * excavation.ticks_a_second
   while @unspent >= 1 {
     @unspent -= 1
-    if @is_pressed and @tool is :scoop | :pour and @pointer is some(at) { use_tool(at, at) }
-    @work.tick()
+    tick()
   }
+}
+
+fn tick() {
+  if @is_pressed and @tool is :scoop | :pour and @pointer is some(at) { use_tool(at, at) }
+  if @is_watching { @pilot.tick(edit @work) }
+  was_sure = @work.doubt is none
+  @work.tick()
+
+  // Overruling her takes a new press, or a drag would do it before the warning could be read.
+  if was_sure and @work.doubt is not none and @tool == :dig { release() }
 }

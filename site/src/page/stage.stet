@@ -28,6 +28,7 @@ task find_gpu {
 
 task play {
   run while @has_gpu == true and @screen is some(canvas)
+  restart on session.bank_index
 
   var picture = Scene(session.work)
   var last_frame = await Window.next_frame()
@@ -48,12 +49,18 @@ fn point_of(event: PointerEvent) -> Vec2 {
   shown.top_left + shown.size * vec2(F32(event.x), F32(event.y)) / size
 }
 
+fn press(event: PointerEvent) {
+  if event.button == 0 { session.press(point_of(event)) }
+  if event.button == 2 { session.move_prop(point_of(event)) }
+}
+
 pub view Stage() {
   <canvas
     role="img"
     aria-label="A bank of grains that glow by the load they bear."
     on.mount={@screen = element}
-    on.pointerdown={if event.button == 0 { session.press(point_of(event)) }}
+    on.pointerdown={press(event)}
+    on.contextmenu={event.prevent_default()}
     on.pointermove={session.move(point_of(event))}
     on.pointerup={session.release()}
     on.pointercancel={session.leave()}

@@ -1,44 +1,65 @@
 // The buttons along the bottom.
 import icons { Icon }
+import ./commands { Action, perform }
 import ./session { Tool }
 
 pub view Toolbar() {
   <div class="toolbar">
     <div class="tools" role="group" aria-label="Tools">
-      <ToolButton tool={:dig}><Icon name={icons.pickaxe}/></ToolButton>
-      <ToolButton tool={:prop}><Icon name={icons.utility_pole}/></ToolButton>
-      <ToolButton tool={:scoop}><Icon name={icons.shovel}/></ToolButton>
-      <ToolButton tool={:pour}><Icon name={icons.paint_bucket}/></ToolButton>
+      <ToolButton does={:dig} tool={:dig}><Icon name={icons.pickaxe}/></ToolButton>
+      <ToolButton does={:prop} tool={:prop}><Icon name={icons.utility_pole}/></ToolButton>
+      <ToolButton does={:scoop} tool={:scoop}><Icon name={icons.shovel}/></ToolButton>
+      <ToolButton does={:pour} tool={:pour}><Icon name={icons.paint_bucket}/></ToolButton>
     </div>
     <div class="tools">
-      <IconButton
-        label="Undo"
-        disabled={not session.history.can_undo()}
-        on.click={session.take_back()}
+      <button
+        class="ghost"
+        aria-pressed={session.is_watching}
+        data-tip="Let her dig by herself."
+        on.click={perform(:watch)}
       >
+        <Icon name={icons.eye}/>
+        "Watch"
+      </button>
+      <IconButton does={:undo} disabled={not session.history.can_undo()}>
         <Icon name={icons.undo_2}/>
       </IconButton>
-      <IconButton label="Start over" on.click={session.start_over()}>
-        <Icon name={icons.rotate_ccw}/>
-      </IconButton>
+      <IconButton does={:start_over}><Icon name={icons.rotate_ccw}/></IconButton>
+      <IconButton does={:help}><Icon name={icons.info}/></IconButton>
+      <button
+        class={if session.work.stage == :finished { "primary" } else { "ghost" }}
+        on.click={perform(:next_bank)}
+      >
+        "Next bank"
+        <Icon name={icons.chevron_right}/>
+      </button>
     </div>
   </div>
 }
 
-view ToolButton(tool: Tool, children: view()) {
+view ToolButton(does: Action, tool: Tool, children: view()) {
   <button
     class="ghost"
-    aria-label={tool.label}
-    aria-pressed={session.tool == tool}
+    aria-label={does.label}
+    aria-pressed={session.tool == tool and not session.is_watching}
     data-tip={tool.hint}
-    on.click={session.choose(tool)}
+    data-tip-keys={does.keys}
+    on.click={perform(does)}
   >
     children()
-    {tool.label}
+    {does.label}
     if tool == :prop { <span class="count">"{session.work.spare_props}"</span> }
   </button>
 }
 
-view IconButton(label: Str, children: view(), ...button) {
-  <button class="ghost icon" aria-label={label} data-tip={label} ...>children()</button>
+view IconButton(does: Action, children: view(), ...button) {
+  <button
+    class="ghost icon"
+    aria-label={does.label}
+    data-tip={does.label}
+    on.click={perform(does)}
+    ...
+  >
+    children()
+  </button>
 }

@@ -1,0 +1,34 @@
+// What the buttons and the keys can do.
+import widgets/shortcuts { Command }
+import ./session
+
+pub table Action | label: Str   | keys: Str {
+  dig            | "Dig"        | "1"
+  prop           | "Prop"       | "2"
+  scoop          | "Scoop"      | "3"
+  pour           | "Pour"       | "4"
+  watch          | "Watch"      | "w"
+  undo           | "Undo"       | "mod+z"
+  start_over     | "Start over" | "r"
+  next_bank      | "Next bank"  | "n"
+  help           | "Help"       | "?"
+}
+
+pub const all: List<Command<Action>> =
+  Action.all.map(id => Command { id, label: id.label, keys: id.keys })
+
+pub var shows_help = false
+
+pub fn perform(chosen: Action) {
+  match chosen {
+    :dig => session.choose(:dig)
+    :prop => session.choose(:prop)
+    :scoop => session.choose(:scoop)
+    :pour => session.choose(:pour)
+    :watch => session.toggle_watching()
+    :undo => session.take_back()
+    :start_over => session.start_over()
+    :next_bank => session.next_bank()
+    :help => @shows_help = not @shows_help
+  }
+}

@@ -1,0 +1,23 @@
+// What it all means.
+import widgets/dialog { Dialog }
+import widgets/shortcuts
+import ./commands
+
+pub view Help(on.close) {
+  <Dialog aria-label="Help" on.close={on.close()}>
+    <div class="stack">
+      <h2>"Reach every fossil, and leave the tunnel standing"</h2>
+      <p>
+        "Each grain hands its weight, and all that it carries, to the grains that hold it up. Light loads glow blue and heavy ones gold. Red is near its limit."
+      </p>
+      <p>
+        "The load arches over a tunnel, but the roof has to hold whatever is under the arch. A prop turns one tall arch into two small ones."
+      </p>
+      <p>
+        "Green ironstone makes the strongest roof, then red clay, then gray gravel. Yellow sand and fallen rubble just run."
+      </p>
+      <shortcuts.Sheet commands={commands.all}/>
+      <button on.click={on.close()}>"Close"</button>
+    </div>
+  </Dialog>
+}
