@@ -40,3 +40,4 @@ header dd { margin: 0; white-space: nowrap; }
 .ledger dt { padding-right: 1.4em; }
 .ledger .falling { color: #ff8a80; }
 .progress { gap: 1.4em; }
+.reading { margin: 0; font-size: clamp(0.75rem, 1.9vmin, 0.95rem); color: #8fefff; }

@@ -5,7 +5,7 @@ import widgets/tooltips { Tooltips }
 import ./page/commands
 import ./page/help { Help }
 import ./page/ledger { Ledger }
-import ./page/report { Progress }
+import ./page/report { Progress, Reading }
 import ./page/session
 import ./page/stage { Stage }
 import ./page/toolbar { Toolbar }
@@ -22,6 +22,7 @@ view Page() {
       <h1>"Where the Weight Goes"</h1>
       <Ledger/>
       <Progress/>
+      <Reading/>
     </header>
     <footer>
       <p role="status">

@@ -2,6 +2,7 @@ import shading { Rgb, Vec2, rgb, vec2 }
 import test_tabs { BrowserTab, becomes_true, css, open_blank_tab, open_tab, wait }
 import ./game/banks
 import ./game/space
+import ./game/tracer
 import ./picture/seats
 import ./rules/lattice
 
@@ -231,4 +232,20 @@ test "keys choose a tool, start over and open the help" {
   expect tab.attribute("Prop", "aria-pressed") == "true"
   tab.press("?")
   expect tab.is_visible("Reach every fossil, and leave the tunnel standing")
+}
+
+test "pointing at a grain gives its load, and dyes the way that its weight goes" {
+  set_time_limit(3m)
+  tab = open_page()
+  (heap, place) = (banks.all[0].lay_down(), space.place_near(vec2(80, 24)))
+  tab.click("Prop")
+  point(tab, space.center(place))
+  look(tab)
+  expect tab.is_visible("This packed gravel bears {heap.bearings[place].load.with_commas()} N.")
+  last =
+    tracer.follow(heap, place).last_where(it => it.part > 0.5) else panic("it has no main path")
+  for dyed in [place, last.to] {
+    seen = color(tab, seats.seat(dyed))
+    expect seen.b > 220 and seen.b > seen.r + 20
+  }
 }

@@ -5,7 +5,7 @@ import ../rules/heap { Heap }
 import ../rules/lattice { Place }
 import ../rules/props { Prop }
 import ./banks { Bank, Fossil }
-import ./plans
+import ./plans { Plan }
 import ./routes { Ground }
 import ./space
 import ./student { Student }
@@ -84,6 +84,11 @@ fn ground_of(heap: Heap, bank: Bank) -> Ground {
 
 pub fn Excavation.send_student(edit self, goal: Vec2) {
   @student.send(ground_of(@heap, @bank), goal)
+}
+
+// What she would do if she were sent there.
+pub fn Excavation.plan_for(self, goal: Vec2) -> Plan {
+  plans.make(ground_of(@heap, @bank), @student.place, goal)
 }
 
 pub fn Excavation.halt_student(edit self) { @student.stop() }

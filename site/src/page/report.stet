@@ -1,5 +1,8 @@
 // How the excavation is going, in words.
 import ../game/excavation { Excavation }
+import ../game/space
+import ../rules/heap { Heap }
+import ../rules/lattice { Place }
 import ./session
 
 pub view Progress() {
@@ -10,6 +13,31 @@ pub view Progress() {
     </div>
     <div><dt>"Tunnel"</dt><dd>"{session.work.percent_standing()}% standing"</dd></div>
   </dl>
+}
+
+// What's under the pointer.
+pub view Reading() {
+  if session.pointer is some(at)
+      and describe(session.work.heap, session.work.prop_at(at)?.head else space.place_near(at))
+        is some(text) {
+    <p class="reading">{text}</p>
+  }
+}
+
+fn describe(heap: Heap, place: Place) -> Text? {
+  name = match heap.cells[place] {
+    :grain(grain, bond) => "{bond.name} {grain.soil.name}"
+    :prop(_) => "prop"
+    else => return none
+  }
+
+  limit = if heap.limit(place) is some(most) {
+    ", and its limit is {most.with_commas()} N"
+  } else {
+    ""
+  }
+
+  "This {name} bears {heap.bearings[place].load.with_commas()} N{limit}."
 }
 
 // The one thing that's most worth saying just now.

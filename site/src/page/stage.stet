@@ -4,6 +4,7 @@ import gpu
 import graphics
 import shading { Vec2, vec2 }
 import ../picture/camera
+import ../picture/guides { Aim }
 import ../picture/scene { Scene }
 import ./session
 
@@ -39,7 +40,21 @@ task play {
     session.pass_time(seconds)
     picture.follow(session.work, seconds)
     graphics.resize_to_display(canvas)
-    picture.draw(canvas, camera.fit(vec2(F32(canvas.width), F32(canvas.height))), session.work)
+    picture.draw(
+      canvas,
+      camera.fit(vec2(F32(canvas.width), F32(canvas.height))),
+      session.work,
+      aim(),
+    )
+  }
+}
+
+fn aim() -> Aim? {
+  at = try session.pointer
+  match session.tool {
+    :dig => Aim.dig(at)
+    :prop => Aim.prop(at)
+    :scoop | :pour => Aim.brush(at)
   }
 }
 

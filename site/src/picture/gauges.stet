@@ -10,7 +10,7 @@ data Gauge { place: Place, root: Vec2, outward: Vec2, load: F32 = 0 }
 
 pub type Gauges { all: List<Gauge> }
 
-const longest: F32 = 4
+const longest: F32 = 3.4
 
 pub fn Gauges.new(heap: Heap) -> Gauges {
   var all = List<Gauge>()

@@ -11,6 +11,7 @@ import ./chains { Chains }
 import ./figure { Figure }
 import ./gauges { Gauges }
 import ./glow
+import ./guides { Aim }
 import ./paint { Shot }
 import ./pebbles { Pebble, Pebbles }
 import ./relics { Relic }
@@ -48,7 +49,7 @@ pub fn Scene.follow(edit self, work: Excavation, seconds: F32) {
   @gauges.follow(work.heap, seconds)
 }
 
-pub fn Scene.draw(self, canvas: HTMLCanvasElement, camera: Camera2d, work: Excavation) {
+pub fn Scene.draw(self, canvas: HTMLCanvasElement, camera: Camera2d, work: Excavation, aim: Aim?) {
   bank_height = work.bank.height
   var frame = Frame.new(canvas)
   shot = Shot { time: @time, pixel: camera.size.y / F32(frame.height), lamp: @figure.lamp() }
@@ -58,8 +59,12 @@ pub fn Scene.draw(self, canvas: HTMLCanvasElement, camera: Camera2d, work: Excav
     draw_pebbles(edit pass, @pebbles.in_spoil(work.heap), shot)
     draw_strokes(edit pass, @behind_the_grains(work), shot)
     @draw_heap(edit pass, work, shot)
+    if aim is some(poised) {
+      draw_strokes(edit pass, guides.traced(work.heap, poised.point()), shot)
+    }
+
     draw_relics(edit pass, @relics, shot)
-    draw_strokes(edit pass, @figure.strokes(@time), shot)
+    draw_strokes(edit pass, guides.marks(work, aim, @time) + @figure.strokes(@time), shot)
   })
 
   glow.develop(frame, picture)
