@@ -249,3 +249,19 @@ test "pointing at a grain gives its load, and dyes the way that its weight goes"
     expect seen.b > 220 and seen.b > seen.r + 20
   }
 }
+
+test "a collapse raises dust that clears, and what's scooped lands on the spoil heap" {
+  set_time_limit(3m)
+  tab = open_page()
+  tab.click("Sound")
+  for x in 50..=66 by 2 { use(tab, "Scoop", vec2(F32(x), 30.3)) }
+  wait(1s)
+  look(tab)
+  expect count_around(tab, vec2(58, 26), it => it.r > 95) >= 20
+  expect count_around(tab, vec2(7, 31.2), it => it.b < 35) == 0
+
+  wait(10s)
+  look(tab)
+  expect count_around(tab, vec2(58, 26), it => it.r > 95) <= 10
+  expect count_around(tab, vec2(7, 31.2), it => it.b < 35) >= 3
+}

@@ -22,6 +22,10 @@ const arms_reach: F32 = 2.4
 // A grain that the student has stopped at, and what would give way without it.
 pub data Doubt { grain: Place, weak: List<Place> }
 
+// Something to be seen and heard.
+pub data Event { what: Happening, at: Vec2 }
+pub type Happening = dug | broke_away | prop_set | prop_lost | balked | found
+
 pub type Stage = searching | returning | finished
 
 // `dug` has every place that a grain has been taken from.
@@ -34,6 +38,7 @@ pub type Excavation {
   pub readonly found: List<Fossil> = [],
   dug: Set<Place> = Set(),
   pub readonly doubt: Doubt? = none,
+  events: List<Event> = [],
 }
 
 pub fn Excavation.new(bank: Bank) -> Excavation {
@@ -60,6 +65,7 @@ fn Excavation.collect(edit self) {
   reached = @buried_fossils().first_where(it => (it.at - @student.chest()).length() < arms_reach)
     else return
   @found.push(reached)
+  @note(:found, space.place_near(reached.at))
 }
 
 fn Excavation.go_home(edit self) {
@@ -97,7 +103,9 @@ pub fn Excavation.halt_student(edit self) { @student.stop() }
 // sent at the same grain again, she takes it.
 fn Excavation.dig_with_care(edit self, grain: Place) {
   @doubt = if @doubt?.grain == grain or not @heap.is_at_rest() { none } else { @doubt_about(grain) }
-  if @doubt is none { @dig([grain]) } else { @student.stop() }
+  if @doubt is none { return @dig([grain]) }
+  @student.stop()
+  @note(:balked, grain)
 }
 
 fn Excavation.doubt_about(self, grain: Place) -> Doubt? {
@@ -118,8 +126,12 @@ pub fn weak_without(take trial: Heap, grain: Place, strain: F32) -> List<Place> 
 
 fn Excavation.let_slip(edit self) {
   for slip in @heap.step() {
+    if slip.content is :grain(_, :packed | :shaken) { @note(:broke_away, slip.from) }
+    :prop(base) = slip.content else continue
+    @note(:prop_lost, slip.from)
+
     // A prop that was undermined can be used again, but one that was crushed can't.
-    if slip.content is :prop(base) and footing.is_over_air(@heap.cells, base) { @spare_props += 1 }
+    if footing.is_over_air(@heap.cells, base) { @spare_props += 1 }
   }
 }
 
@@ -130,7 +142,11 @@ pub fn Excavation.scoop(edit self, from: Vec2, to: Vec2) {
 
 fn Excavation.dig(edit self, places: [Place]) {
   grains = places.filter(place => @heap.cells[place] is :grain(_, _))
-  for place in grains { @dug.add(place) }
+  for place in grains {
+    @dug.add(place)
+    @note(:dug, place)
+  }
+
   if not grains.is_empty() { @heap.dig(grains) }
 }
 
@@ -160,6 +176,7 @@ pub fn Excavation.set_prop(edit self, at: Vec2) -> Bool {
   prop = @prop_for(at) else return false
   if not @heap.set_prop(prop.base) { return false }
   @spare_props -= 1
+  @note(:prop_set, prop.base)
   if @doubt?.grain is some(grain) { @doubt = @doubt_about(grain) }
   true
 }
@@ -170,3 +187,10 @@ pub fn Excavation.take_prop(edit self, at: Vec2) -> Bool {
   @spare_props += 1
   true
 }
+
+fn Excavation.note(edit self, what: Happening, place: Place) {
+  @events.push(Event { what, at: space.center(place) })
+}
+
+// All that has happened since this was last called.
+pub fn Excavation.take_events(edit self) -> List<Event> { replace(edit @events, []) }

@@ -104,3 +104,11 @@ test "a fossil is found when the student reaches it, and with the last one she w
   expect work.found == work.bank.fossils and work.is_student_at(camp.x, camp.y)
   expect work.stage == :finished and work.percent_standing() == 100
 }
+
+test "each event is reported once" {
+  var work = first_bank()
+  work.scoop(vec2(60, 20), vec2(60, 20))
+  expect work.take_events().count(it => it.what == :dug) == work.heap.spoil.size
+  work.tick()
+  expect work.take_events().is_empty()
+}

@@ -1,6 +1,7 @@
 // What the buttons and the keys can do.
 import widgets/shortcuts { Command }
 import ./session
+import ./sound
 
 pub table Action | label: Str   | keys: Str {
   dig            | "Dig"        | "1"
@@ -11,6 +12,7 @@ pub table Action | label: Str   | keys: Str {
   undo           | "Undo"       | "mod+z"
   start_over     | "Start over" | "r"
   next_bank      | "Next bank"  | "n"
+  sound          | "Sound"      | "s"
   help           | "Help"       | "?"
 }
 
@@ -29,6 +31,7 @@ pub fn perform(chosen: Action) {
     :undo => session.take_back()
     :start_over => session.start_over()
     :next_bank => session.next_bank()
+    :sound => sound.toggle()
     :help => @shows_help = not @shows_help
   }
 }

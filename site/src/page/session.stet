@@ -132,3 +132,5 @@ fn tick() {
   // Overruling her takes a new press, or a drag would do it before the warning could be read.
   if was_sure and @work.doubt is not none and @tool == :dig { release() }
 }
+
+pub fn take_events() -> List<excavation.Event> { @work.take_events() }

@@ -7,6 +7,7 @@ import ../picture/camera
 import ../picture/guides { Aim }
 import ../picture/scene { Scene }
 import ./session
+import ./sound
 
 // A hidden tab gets no frames, so the time between two is limited.
 const longest_frame_ms = 100.0
@@ -38,7 +39,9 @@ task play {
     seconds = F32(min(now - last_frame, longest_frame_ms) / 1000.0)
     last_frame = now
     session.pass_time(seconds)
-    picture.follow(session.work, seconds)
+    events = session.take_events()
+    sound.play(events)
+    picture.follow(session.work, events, seconds)
     graphics.resize_to_display(canvas)
     picture.draw(
       canvas,

@@ -2,6 +2,7 @@
 import icons { Icon }
 import ./commands { Action, perform }
 import ./session { Tool }
+import ./sound
 
 pub view Toolbar() {
   <div class="toolbar">
@@ -25,6 +26,9 @@ pub view Toolbar() {
         <Icon name={icons.undo_2}/>
       </IconButton>
       <IconButton does={:start_over}><Icon name={icons.rotate_ccw}/></IconButton>
+      <IconButton does={:sound} aria-pressed={sound.is_on}>
+        <Icon name={icons.volume_2}/>
+      </IconButton>
       <IconButton does={:help}><Icon name={icons.info}/></IconButton>
       <button
         class={if session.work.stage == :finished { "primary" } else { "ghost" }}

@@ -3,11 +3,12 @@ import browser
 import gpu { Buffer }
 import graphics { Frame, RenderPass }
 import shading { Camera2d, Vec2 }
-import ../game/excavation { Excavation }
+import ../game/excavation { Event, Excavation }
 import ../rules/props
 import ./backdrop
 import ./camp
 import ./chains { Chains }
+import ./dust { Dust }
 import ./figure { Figure }
 import ./gauges { Gauges }
 import ./glow
@@ -25,6 +26,7 @@ pub type Scene {
   chains: Chains,
   gauges: Gauges,
   figure: Figure,
+  dust: Dust,
   relics: List<Relic>,
   time: F32 = 0,
 }
@@ -34,13 +36,16 @@ pub fn Scene.new(work: Excavation) -> Scene {
     seats: seats.all(),
     pebbles: Pebbles(work.heap),
     chains: Chains(),
+    dust: Dust(),
     gauges: Gauges(work.heap),
     figure: Figure(work.student),
     relics: relics.all_in(work),
   }
 }
 
-pub fn Scene.follow(edit self, work: Excavation, seconds: F32) {
+pub fn Scene.follow(edit self, work: Excavation, events: [Event], seconds: F32) {
+  for event in events { @dust.raise(event) }
+  @dust.drift(seconds)
   @time += seconds
   for edit relic in @relics { relic.follow(work, seconds) }
   @figure.follow(work.student, seconds)
@@ -54,7 +59,11 @@ pub fn Scene.draw(self, canvas: HTMLCanvasElement, camera: Camera2d, work: Excav
   var frame = Frame.new(canvas)
   shot = Shot { time: @time, pixel: camera.size.y / F32(frame.height), lamp: @figure.lamp() }
   picture = frame.render_to_texture(frame.width, frame.height, shading.transparent, (edit pass) => {
-    pass.camera = camera
+    pass.camera = Camera2d {
+      ..camera,
+      top_left: camera.top_left + shading.direction(@time * 47) * @dust.tremor,
+    }
+
     pass.fill(pixel => backdrop.color_at(pixel.position_2d(), bank_height, shot))
     draw_pebbles(edit pass, @pebbles.in_spoil(work.heap), shot)
     draw_strokes(edit pass, @behind_the_grains(work), shot)
@@ -65,6 +74,12 @@ pub fn Scene.draw(self, canvas: HTMLCanvasElement, camera: Camera2d, work: Excav
 
     draw_relics(edit pass, @relics, shot)
     draw_strokes(edit pass, guides.marks(work, aim, @time) + @figure.strokes(@time), shot)
+    pass.draw_quads(
+      Buffer.of(@dust.motes),
+      :alpha,
+      it => it.quad(),
+      (pixel, it) => it.color_at(pixel),
+    )
   })
 
   glow.develop(frame, picture)
