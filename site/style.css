@@ -9,7 +9,7 @@ canvas { position: fixed; inset: 0; width: 100%; height: 100%; touch-action: non
 main > header, main > footer { position: fixed; pointer-events: none; user-select: none; }
 
 main > footer { inset: auto 0.5rem 0.5rem; display: grid; justify-items: center; gap: 0.3rem; }
-main > footer p { margin: 0; text-align: center; text-shadow: 0 0 4px black, 0 0 10px black; }
+main > footer p { margin: 0; padding: 0.1em 0.8em; border-radius: 1em; background: #0b0a12c0; text-align: center; }
 
 .toolbar { display: flex; flex-wrap: wrap; justify-content: center; gap: 0.3rem 0.75rem; }
 .tools {
@@ -20,6 +20,9 @@ main > footer p { margin: 0; text-align: center; text-shadow: 0 0 4px black, 0 0
   border-radius: 0.7rem;
   background: #15131dd9;
   pointer-events: auto;
+}
+@media (max-width: 30rem) {
+  .tools button { min-width: 0; width: auto; padding-inline: 0.45rem; font-size: 0.85rem; }
 }
 .tools [aria-pressed="true"] { background: #ffb347; color: #241503; }
 .count { min-width: 1.4em; border-radius: 1em; background: color-mix(in srgb, currentColor 18%, transparent); }
@@ -41,3 +44,6 @@ header dd { margin: 0; white-space: nowrap; }
 .ledger .falling { color: #ff8a80; }
 .progress { gap: 1.4em; }
 .reading { margin: 0; font-size: clamp(0.75rem, 1.9vmin, 0.95rem); color: #8fefff; }
+
+dialog { width: 38rem; }
+dl.shortcuts { display: grid; grid-template-columns: 1fr 1fr; column-gap: 2rem; }

@@ -265,3 +265,25 @@ test "a collapse raises dust that clears, and what's scooped lands on the spoil 
   expect count_around(tab, vec2(58, 26), it => it.r > 95) <= 10
   expect count_around(tab, vec2(7, 31.2), it => it.b < 35) >= 3
 }
+
+test "on a phone the controls fit, a tap scoops, and a pinch doesn't" {
+  set_time_limit(3m)
+  tab = open_blank_tab()
+  tab.add_gpu()
+  tab.add_touch_screen()
+  tab.resize(390, 800)
+  tab.visit("/")
+  tab.set_gpu_drawing(false)
+  wait(300ms)
+  for part in [".ledger", ".progress", ".tools:first-child", ".tools:last-child"] {
+    box = tab.bounding_box(css(part))
+    expect box.x >= 0 and box.x + box.width <= 390
+  }
+
+  weight = books(tab)[3]
+  tab.tap("Scoop")
+  tab.finger_down(css("canvas"), 300.0, 450.0)
+  expect books(tab)[3] < weight
+  tab.finger_down(css("canvas"), 350.0, 450.0, finger: 2)
+  expect books(tab)[3] == weight
+}

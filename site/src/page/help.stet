@@ -16,6 +16,7 @@ pub view Help(on.close) {
       <p>
         "Green ironstone makes the strongest roof, then red clay, then gray gravel. Yellow sand and fallen rubble just run."
       </p>
+      <p>"Point at a grain to see where its weight goes. Scroll or pinch to zoom."</p>
       <shortcuts.Sheet commands={commands.all}/>
       <button on.click={on.close()}>"Close"</button>
     </div>

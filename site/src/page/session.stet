@@ -30,7 +30,7 @@ var pilot = Autopilot()
 
 // Where the pointer is in the world, while it's over the picture.
 pub var pointer: Vec2? = none
-var is_pressed = false
+pub var is_pressed = false
 
 // The part of a tick that has passed since the last one.
 var unspent: F32 = 0
@@ -62,11 +62,10 @@ pub fn choose(chosen: Tool) {
 }
 
 pub fn press(at: Vec2) {
-  @pointer = at
-  if @tool == :prop { return move_prop(at) }
   take_over()
+  (@pointer, @is_pressed) = (at, true)
+  if @tool == :prop { return }
   @history.record(@work)
-  @is_pressed = true
   use_tool(at, at)
 }
 
@@ -75,7 +74,17 @@ pub fn move(to: Vec2) {
   @pointer = to
 }
 
-pub fn release() { @is_pressed = false }
+// A prop waits for the release, so that a finger can slide it into place.
+pub fn release() {
+  if @is_pressed and @tool == :prop and @pointer is some(at) { move_prop(at) }
+  @is_pressed = false
+}
+
+// Undoes a press that has turned out to be the start of a pinch.
+pub fn cancel_press() {
+  if @is_pressed and @tool != :prop { @history.undo(edit @work) }
+  leave()
+}
 
 pub fn leave() { (@pointer, @is_pressed) = (none, false) }
 

@@ -3,7 +3,9 @@ import browser
 import gpu
 import graphics
 import shading { Vec2, vec2 }
-import ../picture/camera
+import extra/gestures { Motion }
+import ../game/excavation
+import ../picture/camera { Framing }
 import ../picture/guides { Aim }
 import ../picture/scene { Scene }
 import ./session
@@ -12,6 +14,11 @@ import ./sound
 // A hidden tab gets no frames, so the time between two is limited.
 const longest_frame_ms = 100.0
 
+// When the view is zoomed in, it looks this far ahead of the student.
+const lead = vec2(7, -3)
+
+var framing = Framing(vec2(1, 1), excavation.camp + lead)
+var fingers = gestures.Pointers.new()
 var screen: HTMLCanvasElement? = none
 pub var has_gpu: Bool? = none
 
@@ -42,13 +49,9 @@ task play {
     events = session.take_events()
     sound.play(events)
     picture.follow(session.work, events, seconds)
+    frame_the_student(canvas, seconds)
     graphics.resize_to_display(canvas)
-    picture.draw(
-      canvas,
-      camera.fit(vec2(F32(canvas.width), F32(canvas.height))),
-      session.work,
-      aim(),
-    )
+    picture.draw(canvas, @framing.camera(), session.work, aim())
   }
 }
 
@@ -61,27 +64,51 @@ fn aim() -> Aim? {
   }
 }
 
-fn point_of(event: PointerEvent) -> Vec2 {
-  size = vec2(F32(max(event.width, 1.0)), F32(max(event.height, 1.0)))
-  shown = camera.fit(size)
-  shown.top_left + shown.size * vec2(F32(event.x), F32(event.y)) / size
+// The view holds still under a pressed pointer, or a drag would chase its own tail.
+fn frame_the_student(canvas: HTMLCanvasElement, seconds: F32) {
+  @framing.resize(vec2(F32(max(canvas.client_width, 1)), F32(max(canvas.client_height, 1))))
+  if session.work.student.plan is not none and not session.is_pressed {
+    @framing.drift_toward(session.work.student.chest() + lead, seconds * 2)
+  }
 }
 
+fn point_of(event: PointerEvent) -> Vec2 { @framing.point_under(vec2(F32(event.x), F32(event.y))) }
+
 fn press(event: PointerEvent) {
-  if event.button == 0 { session.press(point_of(event)) }
   if event.button == 2 { session.move_prop(point_of(event)) }
+  if event.button != 0 { return }
+  @fingers.press(event)
+  if @fingers.count() == 1 { session.press(point_of(event)) } else { session.cancel_press() }
+}
+
+fn move(event: PointerEvent) {
+  motion = @fingers.move(event)
+  if @fingers.count() < 2 { return session.move(point_of(event)) }
+  if motion is some(pinch) { reframe(pinch) }
+}
+
+fn reframe(motion: Motion) {
+  to = vec2(F32(motion.x), F32(motion.y))
+  @framing.drag(to - vec2(F32(motion.dx), F32(motion.dy)), to, F32(motion.scale))
 }
 
 pub view Stage() {
   <canvas
     role="img"
-    aria-label="A bank of grains that glow by the load they bear."
+    aria-label="A student tunnels into a bank of grains, which glow by the load they bear."
     on.mount={@screen = element}
     on.pointerdown={press(event)}
-    on.contextmenu={event.prevent_default()}
-    on.pointermove={session.move(point_of(event))}
-    on.pointerup={session.release()}
-    on.pointercancel={session.leave()}
+    on.pointermove={move(event)}
+    on.pointerup={
+      @fingers.lift(event)
+      session.release()
+    }
+    on.pointercancel={
+      @fingers.cancel(event)
+      session.leave()
+    }
     on.pointerleave={session.leave()}
+    on.wheel.prevent={reframe(gestures.wheel(event, always_zooms: true))}
+    on.contextmenu={event.prevent_default()}
   ></canvas>
 }
