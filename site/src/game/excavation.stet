@@ -102,14 +102,15 @@ pub fn Excavation.halt_student(edit self) { @student.stop() }
 // She does her sums before she takes a grain, and stops if that would overload something. If she's
 // sent at the same grain again, she takes it.
 fn Excavation.dig_with_care(edit self, grain: Place) {
-  @doubt = if @doubt?.grain == grain or not @heap.is_at_rest() { none } else { @doubt_about(grain) }
+  @doubt = if @doubt?.grain == grain { none } else { @doubt_about(grain) }
   if @doubt is none { return @dig([grain]) }
   @student.stop()
   @note(:balked, grain)
 }
 
 fn Excavation.doubt_about(self, grain: Place) -> Doubt? {
-  weak = weak_without(copy @heap, grain, 1)
+  // It's too late to worry about what's already giving way.
+  weak = weak_without(copy @heap, grain, 1).filter(place => @heap.strain(place) <= 1)
   if weak.is_empty() { none } else { Doubt { grain, weak } }
 }
 
@@ -126,7 +127,11 @@ pub fn weak_without(take trial: Heap, grain: Place, strain: F32) -> List<Place> 
 
 fn Excavation.let_slip(edit self) {
   for slip in @heap.step() {
-    if slip.content is :grain(_, :packed | :shaken) { @note(:broke_away, slip.from) }
+    if slip.content is :grain(_, :packed | :shaken) {
+      @note(:broke_away, slip.from)
+      @doubt = none
+    }
+
     :prop(base) = slip.content else continue
     @note(:prop_lost, slip.from)
 

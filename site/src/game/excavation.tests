@@ -112,3 +112,70 @@ test "each event is reported once" {
   work.tick()
   expect work.take_events().is_empty()
 }
+
+test "she still stops in time while grains are trickling somewhere else" {
+  var work = first_bank()
+  work.scoop(vec2(80, 12), vec2(80, 38))
+  work.send_student(vec2(60, 30.5))
+  for _ in 0..15 * ticks_a_second {
+    work.pour(vec2(5, 5))
+    work.tick()
+  }
+
+  expect work.doubt is not none and work.is_open_at(30, 32)
+}
+
+test "when she's buried she waits, and digs herself out when she's sent" {
+  var work = first_bank()
+  work.scoop(vec2(70, 10), vec2(70, 38))
+  work.send_student(vec2(12, 39))
+  work.run_for(12)
+  for y in 34..42 {
+    for x in 9..16 { work.pour(vec2(F32(x), F32(y))) }
+  }
+
+  work.run_for(3)
+  expect work.student.activity == :buried
+  work.send_student(camp)
+  work.run_for(30)
+  expect work.student.activity == :resting and work.student.chest().y < 36
+}
+
+// These reach a little beyond the walls, the floor and the top.
+type Across = Int where -5 <= it <= 95
+type Down = Int where -5 <= it <= 47
+type Deed = send | scoop | pour | set_prop | take_prop
+
+test "any play keeps the student inside the walls, and makes no grains or props" (
+  deeds: [(Deed, Across, Down); 8],
+) {
+  set_time_limit(5m)
+  var work = first_bank()
+  grains = work.heap.cells.count(it => it is :grain(_, _))
+  for (deed, x, y) in deeds {
+    at = vec2(F32(x), F32(y))
+    match deed {
+      :send => work.send_student(at)
+      :scoop => work.scoop(work.student.chest(), at)
+      :pour => work.pour(at)
+      :set_prop => _ = work.set_prop(at)
+      :take_prop => _ = work.take_prop(at)
+    }
+
+    work.run_for(1)
+    expect lattice.is_inside(work.student.place)
+  }
+
+  expect work.heap.cells.count(it => it is :grain(_, _)) + work.heap.spoil.size == grains
+  expect props.standing(work.heap.cells).size + work.spare_props <= work.bank.props
+}
+
+test "her warning is dropped once the roof has come down anyway" {
+  var work = first_bank()
+  work.send_student(vec2(60, 30.5))
+  work.run_for(15)
+  expect work.doubt is not none
+  work.scoop(vec2(33, 29), vec2(40, 29))
+  work.run_for(2)
+  expect work.doubt is none
+}

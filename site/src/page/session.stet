@@ -135,11 +135,11 @@ pub fn pass_time(seconds: F32) {
 fn tick() {
   if @is_pressed and @tool is :scoop | :pour and @pointer is some(at) { use_tool(at, at) }
   if @is_watching { @pilot.tick(edit @work) }
-  was_sure = @work.doubt is none
+  doubted = @work.doubt?.grain
   @work.tick()
 
   // Overruling her takes a new press, or a drag would do it before the warning could be read.
-  if was_sure and @work.doubt is not none and @tool == :dig { release() }
+  if @work.doubt is some(doubt) and doubted != doubt.grain and @tool == :dig { release() }
 }
 
 pub fn take_events() -> List<excavation.Event> { @work.take_events() }
