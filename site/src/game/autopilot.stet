@@ -4,6 +4,7 @@ import ../rules/heap { Heap }
 import ../rules/lattice { Place }
 import ../rules/props
 import ./excavation { Excavation }
+import ./foresight
 import ./space
 
 const thinking_ticks = excavation.ticks_a_second
@@ -45,5 +46,5 @@ fn is_good_base(heap: Heap, base: Place, grain: Place) -> Bool {
   is_at_face = (space.center(base).x - space.center(grain).x).abs() < 2
   if is_at_face or props.fit(heap.cells, base)?.base != base { return false }
   var trial = copy heap
-  trial.set_prop(base) and excavation.weak_without(trial, grain, safe_strain).is_empty()
+  trial.set_prop(base) and foresight.weak_without(trial, grain, safe_strain).is_empty()
 }

@@ -5,6 +5,7 @@ import ../rules/heap { Heap }
 import ../rules/lattice { Place }
 import ../rules/props { Prop }
 import ./banks { Bank, Fossil }
+import ./foresight { Doubt, doubt_about }
 import ./plans { Plan }
 import ./routes { Ground }
 import ./space
@@ -18,9 +19,6 @@ pub const camp = vec2(21.5, banks.ground_y - 2)
 
 // She has a fossil once her chest is this near to it.
 const arms_reach: F32 = 2.4
-
-// A grain that the student has stopped at, and what would give way without it.
-pub data Doubt { grain: Place, weak: List<Place> }
 
 // Something to be seen and heard.
 pub data Event { what: Happening, at: Vec2 }
@@ -57,73 +55,14 @@ pub fn Excavation.tick(edit self) {
   @go_home()
 }
 
-pub fn Excavation.buried_fossils(self) -> List<Fossil> {
-  @bank.fossils.filter(it => not @found.has(it))
+fn Excavation.note(edit self, what: Happening, place: Place) {
+  @events.push(Event { what, at: space.center(place) })
 }
 
-fn Excavation.collect(edit self) {
-  reached = @buried_fossils().first_where(it => (it.at - @student.chest()).length() < arms_reach)
-    else return
-  @found.push(reached)
-  @note(:found, space.place_near(reached.at))
-}
+// All that has happened since this was last called.
+pub fn Excavation.take_events(edit self) -> List<Event> { replace(edit @events, []) }
 
-fn Excavation.go_home(edit self) {
-  if @stage == :searching and @found.size == @bank.fossils.size {
-    @stage = :returning
-    @send_student(camp)
-  }
-
-  is_home = (@student.chest() - camp).length() < 4 and @student.plan is none
-  if @stage == :returning and is_home and @heap.is_at_rest() { @stage = :finished }
-}
-
-// How much of what was dug is still open, rounded down.
-pub fn Excavation.percent_standing(self) -> Int {
-  if @dug.is_empty() { return 100 }
-  100 * @dug.count(place => @heap.cells[place] is not :grain(_, _)) / @dug.size
-}
-
-fn ground_of(heap: Heap, bank: Bank) -> Ground {
-  Ground { cells: heap.cells, bank_height: bank.height }
-}
-
-pub fn Excavation.send_student(edit self, goal: Vec2) {
-  @student.send(ground_of(@heap, @bank), goal)
-}
-
-// What she would do if she were sent there.
-pub fn Excavation.plan_for(self, goal: Vec2) -> Plan {
-  plans.make(ground_of(@heap, @bank), @student.place, goal)
-}
-
-pub fn Excavation.halt_student(edit self) { @student.stop() }
-
-// She does her sums before she takes a grain, and stops if that would overload something. If she's
-// sent at the same grain again, she takes it.
-fn Excavation.dig_with_care(edit self, grain: Place) {
-  @doubt = if @doubt?.grain == grain { none } else { @doubt_about(grain) }
-  if @doubt is none { return @dig([grain]) }
-  @student.stop()
-  @note(:balked, grain)
-}
-
-fn Excavation.doubt_about(self, grain: Place) -> Doubt? {
-  // It's too late to worry about what's already giving way.
-  weak = weak_without(copy @heap, grain, 1).filter(place => @heap.strain(place) <= 1)
-  if weak.is_empty() { none } else { Doubt { grain, weak } }
-}
-
-// The places that would bear more than this part of their limits, if a grain were dug.
-pub fn weak_without(take trial: Heap, grain: Place, strain: F32) -> List<Place> {
-  trial.dig([grain])
-  var weak = List<Place>()
-  for place in 0..trial.cells.size {
-    if trial.strain(place) > strain { weak.push(place) }
-  }
-
-  weak
-}
+// ## The ground
 
 fn Excavation.let_slip(edit self) {
   for slip in @heap.step() {
@@ -160,6 +99,63 @@ pub fn Excavation.pour(edit self, at: Vec2) {
   for place in space.places_along(at, at, 0.8) { @heap.pour(place) }
 }
 
+// How much of what was dug is still open, rounded down.
+pub fn Excavation.percent_standing(self) -> Int {
+  if @dug.is_empty() { return 100 }
+  100 * @dug.count(place => @heap.cells[place] is not :grain(_, _)) / @dug.size
+}
+
+// ## The student
+
+fn ground_of(heap: Heap, bank: Bank) -> Ground {
+  Ground { cells: heap.cells, bank_height: bank.height }
+}
+
+pub fn Excavation.send_student(edit self, goal: Vec2) {
+  @student.send(ground_of(@heap, @bank), goal)
+}
+
+// What she would do if she were sent there.
+pub fn Excavation.plan_for(self, goal: Vec2) -> Plan {
+  plans.make(ground_of(@heap, @bank), @student.place, goal)
+}
+
+pub fn Excavation.halt_student(edit self) { @student.stop() }
+
+// She does her sums before she takes a grain, and stops if that would overload something. If she's
+// sent at the same grain again, she takes it.
+fn Excavation.dig_with_care(edit self, grain: Place) {
+  @doubt = if @doubt?.grain == grain { none } else { doubt_about(@heap, grain) }
+  if @doubt is none { return @dig([grain]) }
+  @student.stop()
+  @note(:balked, grain)
+}
+
+// ## The fossils
+
+pub fn Excavation.buried_fossils(self) -> List<Fossil> {
+  @bank.fossils.filter(it => not @found.has(it))
+}
+
+fn Excavation.collect(edit self) {
+  reached = @buried_fossils().first_where(it => (it.at - @student.chest()).length() < arms_reach)
+    else return
+  @found.push(reached)
+  @note(:found, space.place_near(reached.at))
+}
+
+fn Excavation.go_home(edit self) {
+  if @stage == :searching and @found.size == @bank.fossils.size {
+    @stage = :returning
+    @send_student(camp)
+  }
+
+  is_home = (@student.chest() - camp).length() < 4 and @student.plan is none
+  if @stage == :returning and is_home and @heap.is_at_rest() { @stage = :finished }
+}
+
+// ## The props
+
 // The standing prop at a point.
 pub fn Excavation.prop_at(self, at: Vec2) -> Prop? {
   props.standing(@heap.cells)
@@ -182,7 +178,7 @@ pub fn Excavation.set_prop(edit self, at: Vec2) -> Bool {
   if not @heap.set_prop(prop.base) { return false }
   @spare_props -= 1
   @note(:prop_set, prop.base)
-  if @doubt?.grain is some(grain) { @doubt = @doubt_about(grain) }
+  if @doubt?.grain is some(grain) { @doubt = doubt_about(@heap, grain) }
   true
 }
 
@@ -192,10 +188,3 @@ pub fn Excavation.take_prop(edit self, at: Vec2) -> Bool {
   @spare_props += 1
   true
 }
-
-fn Excavation.note(edit self, what: Happening, place: Place) {
-  @events.push(Event { what, at: space.center(place) })
-}
-
-// All that has happened since this was last called.
-pub fn Excavation.take_events(edit self) -> List<Event> { replace(edit @events, []) }

@@ -4,11 +4,12 @@ import gpu { Buffer }
 import graphics { Frame, RenderPass }
 import shading { Camera2d, Vec2 }
 import ../game/excavation { Event, Excavation }
+import ../rules/heap { Heap }
 import ../rules/props
 import ./backdrop
 import ./camp
-import ./chains { Chains }
-import ./dust { Dust }
+import ./chains { Beam, Chains }
+import ./dust { Dust, Mote }
 import ./figure { Figure }
 import ./gauges { Gauges }
 import ./glow
@@ -55,61 +56,49 @@ pub fn Scene.follow(edit self, work: Excavation, events: [Event], seconds: F32) 
 }
 
 pub fn Scene.draw(self, canvas: HTMLCanvasElement, camera: Camera2d, work: Excavation, aim: Aim?) {
-  bank_height = work.bank.height
   var frame = Frame.new(canvas)
   shot = Shot { time: @time, pixel: camera.size.y / F32(frame.height), lamp: @figure.lamp() }
+  jolt = shading.direction(@time * 47) * @dust.tremor
   picture = frame.render_to_texture(frame.width, frame.height, shading.transparent, (edit pass) => {
-    pass.camera = Camera2d {
-      ..camera,
-      top_left: camera.top_left + shading.direction(@time * 47) * @dust.tremor,
-    }
-
-    pass.fill(pixel => backdrop.color_at(pixel.position_2d(), bank_height, shot))
-    draw_pebbles(edit pass, @pebbles.in_spoil(work.heap), shot)
-    draw_strokes(edit pass, @behind_the_grains(work), shot)
-    @draw_heap(edit pass, work, shot)
-    if aim is some(poised) {
-      draw_strokes(edit pass, guides.traced(work.heap, poised.point()), shot)
-    }
-
-    draw_relics(edit pass, @relics, shot)
-    draw_strokes(edit pass, guides.marks(work, aim, @time) + @figure.strokes(@time), shot)
-    pass.draw_quads(
-      Buffer.of(@dust.motes),
-      :alpha,
-      it => it.quad(),
-      (pixel, it) => it.color_at(pixel),
-    )
+    pass.camera = Camera2d { ..camera, top_left: camera.top_left + jolt }
+    @draw_background(edit pass, work, shot)
+    @draw_heap(edit pass, work.heap, shot)
+    @draw_foreground(edit pass, work, aim, shot)
   })
 
   glow.develop(frame, picture)
 }
 
-fn Scene.behind_the_grains(self, work: Excavation) -> List<Stroke> {
-  var parts = camp.strokes_of(work.spare_props, @time)
-  for place in work.student.ladders { parts.append(timber.ladder_at(place)) }
-  parts
+fn Scene.draw_background(self, edit pass: RenderPass, work: Excavation, shot: Shot) {
+  bank_height = work.bank.height
+  pass.fill(pixel => backdrop.color_at(pixel.position_2d(), bank_height, shot))
+  draw_pebbles(edit pass, @pebbles.in_spoil(work.heap), shot)
+
+  var fixtures = camp.strokes_of(work.spare_props, @time)
+  for place in work.student.ladders { fixtures.append(timber.ladder_at(place)) }
+  draw_strokes(edit pass, fixtures, shot)
 }
 
-fn Scene.draw_heap(self, edit pass: RenderPass, work: Excavation, shot: Shot) {
-  draw_pebbles(edit pass, @pebbles.in_heap(work.heap), shot)
+fn Scene.draw_heap(self, edit pass: RenderPass, heap: Heap, shot: Shot) {
+  var posts = List<Stroke>(), beams = @chains.beams(@seats) + @gauges.beams()
+  for prop in props.standing(heap.cells) {
+    posts.append(timber.strokes_of(prop, alarm: paint.alarm(heap.strain(prop.head), @time)))
+    beams.push(timber.beam_of(prop, heap))
+  }
 
-  standing = props.standing(work.heap.cells)
-  draw_strokes(
-    edit pass,
-    standing.flat_map(
-      it => timber.strokes_of(it, alarm: paint.alarm(work.heap.strain(it.head), @time))
-    ),
-    shot,
-  )
-  beams =
-    @chains.beams(@seats) + @gauges.beams() + standing.map(it => timber.beam_of(it, work.heap))
-  pass.draw_quads(
-    Buffer.of(beams),
-    :max,
-    it => it.quad(shot),
-    (pixel, it) => it.color_at(pixel, shot),
-  )
+  draw_pebbles(edit pass, @pebbles.in_heap(heap), shot)
+  draw_strokes(edit pass, posts, shot)
+  draw_beams(edit pass, beams, shot)
+}
+
+fn Scene.draw_foreground(self, edit pass: RenderPass, work: Excavation, aim: Aim?, shot: Shot) {
+  if aim is some(poised) {
+    draw_strokes(edit pass, guides.traced(work.heap, poised.point()), shot)
+  }
+
+  draw_relics(edit pass, @relics, shot)
+  draw_strokes(edit pass, guides.marks(work, aim, @time) + @figure.strokes(@time), shot)
+  draw_motes(edit pass, @dust.motes)
 }
 
 fn draw_strokes(edit pass: RenderPass, items: [Stroke], shot: Shot) {
@@ -137,4 +126,17 @@ fn draw_relics(edit pass: RenderPass, items: [Relic], shot: Shot) {
     it => it.quad(shot),
     (pixel, it) => it.color_at(pixel, shot),
   )
+}
+
+fn draw_beams(edit pass: RenderPass, items: [Beam], shot: Shot) {
+  pass.draw_quads(
+    Buffer.of(items),
+    :max,
+    it => it.quad(shot),
+    (pixel, it) => it.color_at(pixel, shot),
+  )
+}
+
+fn draw_motes(edit pass: RenderPass, items: [Mote]) {
+  pass.draw_quads(Buffer.of(items), :alpha, it => it.quad(), (pixel, it) => it.color_at(pixel))
 }
