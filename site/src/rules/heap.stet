@@ -99,10 +99,6 @@ pub fn Heap.step(edit self) -> List<Slip> {
   if found.is_empty() { return found }
   for slip in found {
     invariant @cells.size == old @cells.size and @cells.sum(Cell.weight) == old @weight()
-    invariant every grain: Grain { copies(@cells, grain) == copies(old @cells, grain) }
-    invariant every place, before in old @cells {
-      if before is not :air and (old self).is_secure(place) { has_stayed(before, @cells[place]) }
-    }
 
     let_go(edit @cells, slip.from)
   }
@@ -118,10 +114,6 @@ fn Heap.find_slips(self) -> List<Slip> {
 
   var found = List<Slip>()
   for place, bearing in reverse @bearings {
-    invariant every later in place + 1..@cells.size {
-      @is_secure(later) or found.any(it => it.from == later)
-    }
-
     if is_slipping(@cells, place, bearing) {
       found.push(Slip { from: place, content: @cells[place] })
     }

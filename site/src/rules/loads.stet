@@ -96,6 +96,8 @@ fn hand_down(edit bearings: List<Bearing>, first_shares: [Share]) {
   while place < bearings.size {
     invariant has_same_footings(bearings, old bearings)
     invariant has_same_weights(bearings, old bearings)
+
+    // Handing a load on never changes the total, and nothing behind the sweep has any left to hand.
     invariant bearings.sum(kept) == old bearings.sum(kept)
     invariant 0 <= place <= bearings.size
       and every earlier in 0..place { is_done(bearings[earlier]) }
