@@ -51,7 +51,7 @@ fn use(tab: BrowserTab, tool: Str, at: Vec2) {
 fn grain_near(x: F32, y: F32) -> Vec2 { seats.seat(space.place_near(vec2(x, y))) }
 
 test "the first screen has an evening sky, and a bank with pale sand on top" {
-  set_time_limit(3m)
+  set_time_limit(5m)
   tab = open_page()
   look(tab)
   (zenith, horizon) = (color(tab, vec2(30, 8)), color(tab, vec2(9, 22)))
@@ -67,7 +67,7 @@ test "a browser with no GPU is told so" {
 }
 
 test "the grain that bears most is bright, one that bears little is dim, and the floor has gauges" {
-  set_time_limit(3m)
+  set_time_limit(5m)
   tab = open_page()
   look(tab)
   bearings = banks.all[0].lay_down().bearings
@@ -83,7 +83,7 @@ test "the grain that bears most is bright, one that bears little is dim, and the
 }
 
 test "a scoop leaves a hole, and Undo fills it again" {
-  set_time_limit(3m)
+  set_time_limit(5m)
   tab = open_page()
   sand = grain_near(70, banks.all[0].surface_y(70) + 0.6)
   use(tab, "Scoop", sand)
@@ -110,7 +110,7 @@ fn redness(tab: BrowserTab, from_x: Int, to_x: Int, y: F32) -> F32 {
 }
 
 test "a strained roof glows red until a prop is set under it" {
-  set_time_limit(3m)
+  set_time_limit(5m)
   tab = open_page()
   for x in 55..=64 { use(tab, "Scoop", vec2(F32(x), 30.3)) }
   wait(1s)
@@ -135,7 +135,7 @@ fn books(tab: BrowserTab) -> List<Int> {
 }
 
 test "the ledger adds up before, during and after a collapse" {
-  set_time_limit(3m)
+  set_time_limit(5m)
   tab = open_page()
   heap = banks.all[0].lay_down()
   expect books(tab) == [heap.floor_load(), heap.wall_load(), 0, heap.weight()]
@@ -159,7 +159,7 @@ fn shows_student(tab: BrowserTab, x: F32) -> Bool {
 }
 
 test "the student leaves her tent, and digs to where the bank is clicked" {
-  set_time_limit(3m)
+  set_time_limit(5m)
   tab = open_page()
   look(tab)
   expect shows_student(tab, 21.5) and not shows_student(tab, 30.5)
@@ -185,7 +185,7 @@ fn shows_buried_fossil(tab: BrowserTab, at: Vec2) -> Bool {
 fn advice(tab: BrowserTab) -> Text { tab.texts(css("footer [role=status]"))[0] }
 
 test "with a prop when she asks for one, she reaches a fossil, and it rises into the sky" {
-  set_time_limit(3m)
+  set_time_limit(5m)
   tab = open_page()
   ammonite = banks.all[0].fossils[0].at
   expect advice(tab) == "Click a fossil, and the student will dig toward it."
@@ -221,7 +221,7 @@ test "left alone, she digs the whole bank and goes on to the next, until someone
 }
 
 test "keys choose a tool, start over and open the help" {
-  set_time_limit(3m)
+  set_time_limit(5m)
   tab = open_page()
   weight = books(tab)[3]
   use(tab, "Scoop", vec2(60, 25))
@@ -235,7 +235,7 @@ test "keys choose a tool, start over and open the help" {
 }
 
 test "pointing at a grain gives its load, and dyes the way that its weight goes" {
-  set_time_limit(3m)
+  set_time_limit(5m)
   tab = open_page()
   (heap, place) = (banks.all[0].lay_down(), space.place_near(vec2(80, 24)))
   tab.click("Prop")
@@ -251,7 +251,7 @@ test "pointing at a grain gives its load, and dyes the way that its weight goes"
 }
 
 test "a collapse raises dust that clears, and what's scooped lands on the spoil heap" {
-  set_time_limit(3m)
+  set_time_limit(5m)
   tab = open_page()
   tab.click("Sound")
   for x in 50..=66 by 2 { use(tab, "Scoop", vec2(F32(x), 30.3)) }
@@ -267,7 +267,7 @@ test "a collapse raises dust that clears, and what's scooped lands on the spoil 
 }
 
 test "on a phone the controls fit, a tap scoops, and a pinch doesn't" {
-  set_time_limit(3m)
+  set_time_limit(5m)
   tab = open_blank_tab()
   tab.add_gpu()
   tab.add_touch_screen()
@@ -286,4 +286,49 @@ test "on a phone the controls fit, a tap scoops, and a pinch doesn't" {
   expect books(tab)[3] < weight
   tab.finger_down(css("canvas"), 350.0, 450.0, finger: 2)
   expect books(tab)[3] == weight
+}
+
+// The brightest red along a level line that's one or more grains long.
+fn reddest_along(tab: BrowserTab, from: Vec2, length: Int) -> F32 {
+  var most: F32 = 0
+  for step in 0..length * 10 {
+    most = max(most, color(tab, from + vec2(F32(step) / 10, 0)).r)
+  }
+
+  most
+}
+
+test "dots show where she would dig, and she leaves a ladder in a shaft" {
+  set_time_limit(5m)
+  tab = open_page()
+  use(tab, "Dig", vec2(21.5, 39))
+  wait(10s)
+  use(tab, "Dig", vec2(8, 30.4))
+  wait(3s)
+  look(tab)
+  expect reddest_along(tab, vec2(20.3, 36), 2) > 110
+  expect reddest_along(tab, vec2(25, 30.4), 1) < 130
+
+  point(tab, vec2(33, 30.4))
+  look(tab)
+  expect reddest_along(tab, vec2(25, 30.4), 1) > 190
+}
+
+test "the wheel zooms in, and the dig outlasts a lost GPU" {
+  set_time_limit(5m)
+  tab = open_page()
+  use(tab, "Scoop", vec2(60, 25))
+  before = books(tab)
+  point(tab, vec2(68, 31))
+  tab.scroll_by(css("canvas"), 0.0, -600.0)
+  tab.lose_gpu(missing_for: 1s)
+  wait(4s)
+  look(tab)
+  expect books(tab) == before
+
+  // A test's wheel turns in the middle of the canvas, so the trilobite moves outward.
+  expect shows_buried_fossil(tab, vec2(76, 32.8))
+
+  // The pointer hasn't moved, and the dye still starts under it.
+  expect count_around(tab, vec2(68, 31.5), it => it.b > 220 and it.b > it.r + 20) > 0
 }

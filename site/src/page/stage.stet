@@ -19,6 +19,7 @@ const lead = vec2(7, -3)
 
 var framing = Framing(vec2(1, 1), excavation.camp + lead)
 var fingers = gestures.Pointers.new()
+var hovered_pixel = Vec2.zero()
 var screen: HTMLCanvasElement? = none
 pub var has_gpu: Bool? = none
 
@@ -70,18 +71,26 @@ fn frame_the_student(canvas: HTMLCanvasElement, seconds: F32) {
   if session.work.student.plan is not none and not session.is_pressed {
     @framing.drift_toward(session.work.student.chest() + lead, seconds * 2)
   }
+
+  // The view may have moved under a pointer that's keeping still.
+  if session.pointer is not none and not session.is_pressed {
+    session.move(@framing.point_under(@hovered_pixel))
+  }
 }
 
-fn point_of(event: PointerEvent) -> Vec2 { @framing.point_under(vec2(F32(event.x), F32(event.y))) }
+fn pixel_of(event: PointerEvent) -> Vec2 { vec2(F32(event.x), F32(event.y)) }
+fn point_of(event: PointerEvent) -> Vec2 { @framing.point_under(pixel_of(event)) }
 
 fn press(event: PointerEvent) {
   if event.button == 2 { session.move_prop(point_of(event)) }
   if event.button != 0 { return }
+  @hovered_pixel = pixel_of(event)
   @fingers.press(event)
   if @fingers.count() == 1 { session.press(point_of(event)) } else { session.cancel_press() }
 }
 
 fn move(event: PointerEvent) {
+  @hovered_pixel = pixel_of(event)
   motion = @fingers.move(event)
   if @fingers.count() < 2 { return session.move(point_of(event)) }
   if motion is some(pinch) { reframe(pinch) }
