@@ -75,6 +75,9 @@ test "the grain that bears most is bright, one that bears little is dim, and the
   expect color(tab, seats.seat(row[49])).r > 220
   expect color(tab, seats.seat(row[0])).r < 130
 
+  // The grains themselves glow too, beside the chains that cross them.
+  expect row[40..].sum(it => color(tab, seats.seat(it) + vec2(0.33, 0)).r.to_int_clamped()) > 1250
+
   floor = List
     .filled_by(80, k => lattice.place_at(5 + k, lattice.floor_row))
     .sorted_by(it => bearings[it].load)
@@ -119,10 +122,13 @@ test "a strained roof glows red until a prop is set under it" {
   expect color(tab, vec2(60, 30.6)).r < 100
 
   use(tab, "Prop", vec2(60, 31.2))
+  point(tab, vec2(10, 20))
   wait(1s)
   look(tab)
   expect redness(tab, 55, 58, 28.6) < 70
   expect color(tab, vec2(60, 30.6)).r > 180
+  cap = color(tab, vec2(60.9, grain_near(60, 29.4).y - 0.25))
+  expect cap.r > 150 and cap.r > cap.b + 50
   expect tab.texts(css(".count")) == ["4"]
 
   use(tab, "Prop", vec2(10, 20))
@@ -163,7 +169,8 @@ test "the student leaves her tent, and digs to where the bank is clicked" {
   tab = open_page()
   look(tab)
   expect shows_student(tab, 21.5) and not shows_student(tab, 30.5)
-  expect color(tab, vec2(12, 31.7)).g > color(tab, vec2(12, 31.7)).r + 20
+  (tent, woodpile) = (color(tab, vec2(12, 31.7)), color(tab, vec2(17.3, 31.5)))
+  expect tent.g > tent.r + 20 and woodpile.r > woodpile.b + 50
 
   use(tab, "Dig", vec2(30.5, 30.4))
   wait(7s)
