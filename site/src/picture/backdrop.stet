@@ -13,7 +13,7 @@ pub fn color_at(at: Vec2, bank_height: F32, shot: Shot) -> Rgb {
   scenery = landscape(at, shot).mix(ground, shot.cover(0.6 - depth))
 
   // Above the ground, the walls go on as glass.
-  glass = shot.cover(abs(beyond_walls - 0.15) - 0.15) * smoothstep(-26, 0, depth) * 0.16
+  glass = shot.cover(max(abs(beyond_walls - 0.15) - 0.15, depth)) * smoothstep(-26, 0, depth) * 0.1
   scenery
     .mix(rgb(0.5, 0.7, 0.9), glass)
     .mix(steel(beyond_frame), shot.cover(max(abs(beyond_frame - 0.3) - 0.3, -1 - depth)))
