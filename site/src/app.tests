@@ -1,6 +1,7 @@
 import shading { Rgb, Vec2, rgb, vec2 }
 import test_tabs { BrowserTab, becomes_true, css, open_blank_tab, open_tab, wait }
 import ./game/banks
+import ./game/playing { clicked, pixel }
 import ./game/space
 import ./game/tracer
 import ./picture/seats
@@ -338,4 +339,38 @@ test "the wheel zooms in, and the dig outlasts a lost GPU" {
 
   // The pointer hasn't moved, and the dye still starts under it.
   expect count_around(tab, vec2(68, 31.5), it => it.b > 220 and it.b > it.r + 20) > 0
+}
+
+test "she comes down from the lip above the mouth by a ladder, and the readings don't change" {
+  set_time_limit(5m)
+  tab = open_page()
+  use(tab, "Dig", pixel(385, 145))
+  wait(3s)
+  use(tab, "Scoop", pixel(270, 310))
+  use(tab, "Dig", pixel(240, 310))
+  wait(4s)
+  look(tab)
+  expect shows_student(tab, 21.5)
+  expect books(tab) == [255_575, 5475, 0, 261_050]
+  expect tab.texts(css(".progress dd"))[2] == "100% standing" and tab.texts(css(".count")) == ["5"]
+}
+
+test "after a cave-in, Watch sees her home to a verdict, and the next bank follows" {
+  set_time_limit(5m)
+  tab = open_page()
+  use(tab, "Dig", clicked(banks.all[0].fossils[0].at))
+  wait(12s)
+  use(tab, "Prop", pixel(345, 305))
+  for found, fossil in banks.all[0].fossils {
+    for _ in 0..20 {
+      use(tab, "Dig", clicked(fossil.at))
+      if becomes_true(8s, () => tab.is_visible("{found + 1} of 3")) { break }
+    }
+  }
+
+  expect advice(tab) == "That's every fossil. Now bring her back to camp."
+  tab.click("Watch")
+  expect becomes_true(30s, () => advice(tab) == "Every fossil is home, but the tunnel is a ruin.")
+  wait(7s)
+  expect tab.texts(css(".progress dd")) == ["Ironstone Ledge", "0 of 3", "100% standing"]
 }

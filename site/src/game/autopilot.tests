@@ -14,7 +14,7 @@ fn played(bank: Bank, seconds: Int) -> Excavation {
 test "every bank can be dug with its props, and left standing" {
   set_time_limit(3m)
   work = played(banks.all[each(0..banks.all.size)], 180)
-  expect work.stage == :finished and work.percent_standing() >= 95
+  expect work.stage == :finished and work.percent_standing() == 100
 }
 
 test "the same digging with no props brings the roof down" {

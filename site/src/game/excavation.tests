@@ -1,3 +1,5 @@
+import ./playing { pixel, scoop, send, settle }
+
 fn first_bank() -> Excavation { Excavation(banks.all[0]) }
 
 fn Excavation.run_for(edit self, seconds: Int) {
@@ -178,4 +180,44 @@ test "her warning is dropped once the roof has come down anyway" {
   work.scoop(vec2(33, 29), vec2(40, 29))
   work.run_for(2)
   expect work.doubt is none
+}
+
+// ## Getting down
+
+fn Excavation.distance_to(self, point: Vec2) -> F32 { (@student.chest() - point).length() }
+
+test "she comes down from the lip above the mouth to the camp or the tent, and moves no grain" {
+  (goal, within) = each((pixel(240, 310), F32(1)), (pixel(160, 315), F32(2)))
+  var work = playing.up_the_slope()
+  scoop(edit work, pixel(270, 310))
+  send(edit work, goal)
+  expect work.distance_to(goal) < within
+  expect not footing.is_over_air(work.heap.cells, work.student.place)
+  expect work.heap.floor_load() == 255_575 and work.heap.wall_load() == 5475
+  expect work.heap.falling_load() == 0 and work.heap.weight() == 261_050
+  expect work.heap.spoil.size == 5 and work.percent_standing() == 100 and work.spare_props == 5
+}
+
+test "she comes down into the hollow under a lip" {
+  var work = playing.up_the_slope()
+  for at in [pixel(265, 315), pixel(275, 295), pixel(285, 315), pixel(295, 295)] {
+    scoop(edit work, at)
+  }
+
+  send(edit work, pixel(285, 315))
+  expect work.distance_to(pixel(285, 315)) < 2 and work.heap.spoil.size == 20
+}
+
+test "with the tunnel fallen in behind her, she goes home over the top by herself" {
+  set_time_limit(2m)
+  var work = playing.caved_in()
+  settle(edit work)
+  expect work.percent_standing() == 44
+  expect work.stage == :finished and work.distance_to(camp) < 2
+}
+
+test "sent to the sky, she walks to the ground beneath it" {
+  var work = first_bank()
+  send(edit work, pixel(85, 105))
+  expect work.distance_to(pixel(85, 310)) < 1 and work.heap.spoil.is_empty()
 }

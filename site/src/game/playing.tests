@@ -1,0 +1,54 @@
+// Ways for a test to play a bank as a person would.
+import shading { Vec2, vec2 }
+import ./banks
+import ./excavation { Excavation }
+
+// The point under a pixel, in a window of 950 by 520.
+pub fn pixel(x: F32, y: F32) -> Vec2 { vec2(x - 25, y - 4.7) / 10 }
+
+// A click lands on a whole pixel.
+pub fn clicked(at: Vec2) -> Vec2 { pixel((at.x * 10 + 25).round(), (at.y * 10 + 4.7).round()) }
+
+// Lets one tick pass, and says whether she and the grains kept still.
+pub fn keeps_still(edit work: Excavation) -> Bool {
+  place = work.student.place
+  work.tick()
+  work.student.plan is none and work.student.place == place and work.heap.is_at_rest()
+}
+
+pub fn settle(edit work: Excavation) {
+  for _ in 0..300 * excavation.ticks_a_second {
+    if keeps_still(edit work) { return }
+  }
+
+  panic("she and the grains are never still")
+}
+
+pub fn send(edit work: Excavation, goal: Vec2) {
+  work.send_student(goal)
+  settle(edit work)
+}
+
+pub fn scoop(edit work: Excavation, at: Vec2) {
+  work.scoop(at, at)
+  settle(edit work)
+}
+
+// The Gravel Pit, once she has walked up its slope.
+pub fn up_the_slope() -> Excavation {
+  var work = Excavation(banks.all[0])
+  send(edit work, pixel(385, 145))
+  work
+}
+
+// The Gravel Pit, dug with just one prop, at the moment when she has the last fossil.
+pub fn caved_in() -> Excavation {
+  var work = Excavation(banks.all[0])
+  send(edit work, clicked(work.bank.fossils[0].at))
+  expect work.doubt is not none and work.set_prop(pixel(345, 305))
+  while work.buried_fossils().first() is some(fossil) {
+    if keeps_still(edit work) { work.send_student(clicked(fossil.at)) }
+  }
+
+  work
+}
