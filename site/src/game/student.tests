@@ -1,0 +1,91 @@
+import random
+import ../rules/cell { Grain }
+import ../rules/lattice { column_of, place_at, row_of }
+
+// Slabs of gravel that hang wherever they're put make ledges, overhangs and sealed rooms of every
+// size, facing both ways. They're both inside the bank's outline and out in the open.
+data Crags { cells: List<Cell>, bank_height: F32 }
+
+fn draw_crags(edit chance: random.Rng) -> Crags {
+  var cells = cell.framed(it => if row_of(it) < 38 { Cell.air } else { gravel(it) })
+  for _ in 0..chance.below(30) {
+    (left, top) = (chance.below(lattice.width), chance.below(lattice.floor_row))
+    (right, bottom) = (left + chance.below(20), top + chance.below(16))
+    is_hollow = chance.below(3) == 0
+    for row in top..=bottom {
+      for column in left..=min(right, lattice.width - 1) {
+        place = place_at(column, row)
+        if lattice.is_inside(place) {
+          cells[place] = if is_hollow { :air } else { gravel(place) }
+        }
+      }
+    }
+  }
+
+  Crags { cells, bank_height: F32(chance.below(32)) }
+}
+
+fn gravel(place: Place) -> Cell { :grain(Grain { id: place, soil: :gravel }, :packed) }
+
+fn Crags.ground(self) -> Ground { Ground { cells: @cells, bank_height: @bank_height } }
+
+fn Crags.fits_her(self, feet: Place) -> Bool {
+  lattice.is_inside(feet)
+    and [0, 1, 2, 3].all(up => @cells.get(raised(feet, up)) is not some(:grain(_, _)))
+}
+
+// All that's joined to a place by gaps that she fits through, whatever there is to hold on to.
+fn Crags.open_from(self, start: Place) -> Set<Place> {
+  var reached = Set.of([start]), waiting: List<Place> = [start]
+  while waiting.pop() is some(from) {
+    for to in lattice.neighbors(from) {
+      if reached.has(to) or not @fits_her(to) { continue }
+      reached.add(to)
+      waiting.push(to)
+    }
+  }
+
+  reached
+}
+
+// The places where she could stand on a grain.
+fn Crags.ledges(self) -> List<Place> {
+  List.filled_by(@cells.size, it => it).filter(it => {
+    @fits_her(it) and lattice.Side.all.any(side => @cells[lattice.below(it, side)] is :grain(_, _))
+  })
+}
+
+fn draw_place(edit chance: random.Rng, places: [Place]) -> Place {
+  places[chance.below(places.size)]
+}
+
+fn chest_at(feet: Place) -> Vec2 { space.center(feet) + plans.to_chest }
+
+// One tick, in which she may take a single step, and never into a grain. It's true if she dug.
+fn Crags.tick(edit self, edit her: Student) -> Bool {
+  before = her.place
+  freed = her.tick(@ground())
+  expect her.place == before or lattice.neighbors(before).has(her.place)
+  expect @fits_her(her.place)
+  if freed is some(grain) { @cells[grain] = :air }
+  freed is not none
+}
+
+test "wherever the way is open she gets there and digs nothing, by a click or a drag" (
+  seed: u64,
+  is_dragged: Bool,
+) {
+  set_time_limit(5m)
+  var chance = random.new(seed)
+  var crags = draw_crags(edit chance)
+  var her = Student(draw_place(edit chance, crags.ledges()))
+  open = crags.open_from(her.place)
+  end = draw_place(edit chance, crags.ledges().filter(it => open.has(it)))
+  for tick in 0..1000 {
+    is_sent = tick == 0 or (is_dragged and tick % 5 == 0 and her.plan is not none)
+    if is_sent { her.send(crags.ground(), chest_at(end)) }
+    expect not crags.tick(edit her)
+  }
+
+  expect her.place == end and her.plan is none
+}
