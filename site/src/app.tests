@@ -351,6 +351,7 @@ test "she comes down from the lip above the mouth by a ladder, and the readings 
   wait(4s)
   look(tab)
   expect shows_student(tab, 21.5)
+  expect reddest_along(tab, pixel(255, 297), 1) > 100
   expect books(tab) == [255_575, 5475, 0, 261_050]
   expect tab.texts(css(".progress dd"))[2] == "100% standing" and tab.texts(css(".count")) == ["5"]
 }

@@ -36,7 +36,7 @@ pub fn make(ground: Ground, start: Place, goal: Vec2) -> Plan {
 // Where her feet should end up. A goal in the sky stands for the ground beneath it.
 fn end_for(ground: Ground, goal: Vec2) -> Place {
   var end = space.place_near(goal - to_chest)
-  while not ground.can_hold_her(end) { end = lattice.raised(end, -1) }
+  while ground.is_sky(end) { end = lattice.raised(end, -1) }
   end
 }
 

@@ -1,7 +1,7 @@
 // Where the student can go without digging. Her place is where her feet are.
 import ../rules/cell { Cell }
 import ../rules/footing { is_over_air }
-import ../rules/lattice { Place, raised }
+import ../rules/lattice { Place, beside, raised }
 import ./banks
 import ./space
 
@@ -34,7 +34,23 @@ pub fn Ground.is_in_cut(self, place: Place) -> Bool {
   center.y > banks.surface_y(@bank_height, center.x) - 1
 }
 
-pub fn Ground.can_hold_her(self, place: Place) -> Bool { @has_foothold(place) or @is_in_cut(place) }
+pub fn Ground.is_sky(self, place: Place) -> Bool { not @has_foothold(place) and not @is_in_cut(place) }
+
+// Whether the next column has a grain this high or higher, so that there's a ledge to hang a ladder
+// from.
+fn Ground.is_below_ledge(self, place: Place) -> Bool {
+  column = lattice.column_of(place)
+  for row in reverse 0..=lattice.row_of(place) {
+    rung = lattice.place_at(column, row)
+    if @has_grain(beside(rung, :left)) or @has_grain(beside(rung, :right)) { return true }
+  }
+
+  false
+}
+
+pub fn Ground.can_hold_her(self, place: Place) -> Bool {
+  not @is_sky(place) or @is_below_ledge(place)
+}
 
 // Ladders only go straight up and down.
 fn Ground.can_step(self, from: Place, to: Place) -> Bool {
