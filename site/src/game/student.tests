@@ -89,3 +89,24 @@ test "wherever the way is open she gets there and digs nothing, by a click or a 
 
   expect her.place == end and her.plan is none
 }
+
+test "shut inside an overhang, she digs out into the open air and comes down" {
+  var crags = Crags {
+    cells: cell.framed(place => {
+      is_rock = column_of(place) is 40..=50 and row_of(place) is 20..=29
+      is_room = column_of(place) is 43..=47 and row_of(place) is 22..=27
+      if row_of(place) >= 38 or (is_rock and not is_room) { gravel(place) } else { Cell.air }
+    }),
+    bank_height: 0,
+  }
+
+  var her = Student(place_at(45, 27))
+  end = place_at(each(5, 85), 37)
+  her.send(crags.ground(), chest_at(end))
+  for _ in 0..200 { _ = crags.tick(edit her) }
+  expect her.place == end
+
+  // Once she's out she goes straight down, and doesn't follow her cut across the sky.
+  columns = Set.of(her.ladders.filter(it => row_of(it) is 31..=35).map(column_of))
+  expect columns.size == 1
+}
