@@ -1,6 +1,7 @@
 import random
 import ../rules/cell { Grain }
 import ../rules/lattice { column_of, place_at, row_of }
+import ./excavation
 
 // Slabs of gravel that hang wherever they're put make ledges, overhangs and sealed rooms of every
 // size, facing both ways. They're both inside the bank's outline and out in the open.
@@ -48,15 +49,23 @@ fn Crags.open_from(self, start: Place) -> Set<Place> {
   reached
 }
 
+fn every_place() -> List<Place> { List.filled_by(lattice.place_count, it => it) }
+
 // The places where she could stand on a grain.
 fn Crags.ledges(self) -> List<Place> {
-  List.filled_by(@cells.size, it => it).filter(it => {
+  every_place().filter(it => {
     @fits_her(it) and lattice.Side.all.any(side => @cells[lattice.below(it, side)] is :grain(_, _))
   })
 }
 
 fn draw_place(edit chance: random.Rng, places: [Place]) -> Place {
   places[chance.below(places.size)]
+}
+
+// She can be left on a ladder anywhere, if what it hung from has since gone.
+fn Crags.draw_climber(self, edit chance: random.Rng) -> Student {
+  rung = draw_place(edit chance, every_place().filter(it => @fits_her(it)))
+  Student { ..Student(rung), ladders: Set.of([rung]) }
 }
 
 fn chest_at(feet: Place) -> Vec2 { space.center(feet) + plans.to_chest }
@@ -109,4 +118,36 @@ test "shut inside an overhang, she digs out into the open air and comes down" {
   // Once she's out she goes straight down, and doesn't follow her cut across the sky.
   columns = Set.of(her.ladders.filter(it => row_of(it) is 31..=35).map(column_of))
   expect columns.size == 1
+}
+
+test "left on a ladder with nothing around it, she comes down and digs nothing" (seed: u64) {
+  set_time_limit(5m)
+  var chance = random.new(seed)
+  var crags = draw_crags(edit chance)
+  var her = crags.draw_climber(edit chance)
+  open = crags.open_from(her.place)
+  ends = crags.ledges().filter(it => open.has(it))
+  if ends.is_empty() { return }
+  end = draw_place(edit chance, ends)
+  her.send(crags.ground(), chest_at(end))
+  for _ in 0..1000 { expect not crags.tick(edit her) }
+  expect her.place == end and her.plan is none
+}
+
+test "from anywhere at all, she gets to the camp or into the bank, digging if she must" (
+  seed: u64,
+  is_going_home: Bool,
+) {
+  set_time_limit(5m)
+  var chance = random.new(seed)
+  var crags = draw_crags(edit chance)
+  var her = crags.draw_climber(edit chance)
+  in_bank = every_place().filter(it => lattice.is_inside(it) and crags.ground().is_in_cut(it))
+  goal = if is_going_home { excavation.camp } else { chest_at(draw_place(edit chance, in_bank)) }
+  her.send(crags.ground(), goal)
+  for _ in 0..3000 {
+    if her.plan is not none { _ = crags.tick(edit her) }
+  }
+
+  expect her.plan is none and (her.chest() - goal).length() < 2
 }
