@@ -17,6 +17,11 @@ pub data Cut { from: Place, to: Place }
 // `steps` has the next step last.
 pub data Plan { goal: Vec2, steps: List<Place>, cut: Cut? }
 
+pub fn Plan.cut_length(self) -> F32 {
+  cut = @cut else return 0
+  space.distance(cut.from, space.center(cut.to))
+}
+
 pub fn make(ground: Ground, start: Place, goal: Vec2) -> Plan {
   open = ground.routes_from(start)
   (is_solid, end) = (ground.has_grain(space.place_near(goal)), end_for(ground, goal))

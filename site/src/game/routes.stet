@@ -52,10 +52,18 @@ pub fn Ground.can_hold_her(self, place: Place) -> Bool {
   not @is_sky(place) or @is_below_ledge(place)
 }
 
-// Ladders only go straight up and down.
+// Ladders only go straight up and down. Wherever she is, she can let one down.
 fn Ground.can_step(self, from: Place, to: Place) -> Bool {
-  if not @has_room(to) or not @can_hold_her(to) { return false }
+  if not @has_room(to) { return false }
+  if to == rung_below(from) { return true }
+  if not @can_hold_her(to) { return false }
   @has_foothold(from) or @has_foothold(to) or lattice.column_of(from) == lattice.column_of(to)
+}
+
+// In the last column, every other place is wall.
+fn rung_below(place: Place) -> Place {
+  under = raised(place, -1)
+  if lattice.is_inside(under) { under } else { beside(under, :left) }
 }
 
 pub data Arrival { from: Place, effort: Int }

@@ -8,6 +8,12 @@ test "she can go from end to end of a tunnel along its floor, but can't get out 
   expect found.arrivals.all((place, _) => lattice.row_of(place) is 39..=40)
 }
 
+test "she can come down beside either wall" {
+  cells = tunneled(30, 8)
+  found = Ground { cells, bank_height: 0 }.routes_from(lattice.place_at(each(1, 89), 2))
+  expect found.arrivals.has(lattice.place_at(45, 9))
+}
+
 test "she can climb a shaft, but not the open air" {
   var cells = tunneled(30, 8)
   for row in 10..36 {

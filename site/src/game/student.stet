@@ -96,13 +96,22 @@ fn Student.step_to(edit self, ground: Ground, next: Place) {
 }
 
 fn Student.tunnel(edit self, ground: Ground, cut: Cut) -> Place? {
-  if cut.step_from(@place) is some(next) and ground.can_hold_her(next) {
-    if plans.obstacle(ground, next) is some(grain) { return @work_at(ground, grain) }
-    @step_to(ground, next)
-  } else {
+  next = cut.step_from(@place) else {
     @stop()
+    return none
   }
 
+  // Where her cut comes out in midair, she only bridges the gap if there's no better way.
+  if not ground.can_hold_her(next) and @plan?.goal is some(goal) {
+    detour = plans.make(ground, @place, goal)
+    if detour.cut_length() < space.distance(@place, space.center(cut.to)) {
+      @plan = detour
+      return none
+    }
+  }
+
+  if plans.obstacle(ground, next) is some(grain) { return @work_at(ground, grain) }
+  @step_to(ground, next)
   none
 }
 
