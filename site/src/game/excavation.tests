@@ -221,3 +221,13 @@ test "sent to the sky, she walks to the ground beneath it" {
   send(edit work, pixel(85, 105))
   expect work.distance_to(pixel(85, 310)) < 1 and work.heap.spoil.is_empty()
 }
+
+test "if sliding grains block her way but another is open, she takes that" {
+  set_time_limit(2m)
+  var work = first_bank()
+  work.scoop(vec2(80, 5), vec2(80, 38))
+  send(edit work, vec2(each(F32(28), F32(36), F32(50)), 3))
+  playing.dump(edit work, work.student.chest(), 5)
+  send(edit work, camp)
+  expect work.distance_to(camp) < 2
+}

@@ -2,6 +2,7 @@
 import shading { Vec2, vec2 }
 import ./banks
 import ./excavation { Excavation }
+import ./space
 
 // The point under a pixel, in a window of 950 by 520.
 pub fn pixel(x: F32, y: F32) -> Vec2 { vec2(x - 25, y - 4.7) / 10 }
@@ -32,6 +33,11 @@ pub fn send(edit work: Excavation, goal: Vec2) {
 pub fn scoop(edit work: Excavation, at: Vec2) {
   work.scoop(at, at)
   settle(edit work)
+}
+
+// Fills the air around a point with spoil, all at once.
+pub fn dump(edit work: Excavation, at: Vec2, radius: F32) {
+  for place in space.places_along(at, at, radius) { work.pour(space.center(place)) }
 }
 
 // The Gravel Pit, once she has walked up its slope.
