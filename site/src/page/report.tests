@@ -69,3 +69,43 @@ test "the page still says why she stopped, once a fall somewhere else has ended 
   settle(edit work)
   expect work.doubt is none and advice(work) == lapsed_warning
 }
+
+// She's at the camp, at any stage of the dig, with some spoil to pour.
+fn at_stage(stage: excavation.Stage) -> Excavation {
+  var work = with_fossil_at(if stage == :searching { vec2(80, 30) } else { excavation.camp })
+  work.scoop(vec2(3, 33), vec2(3, 41))
+  while work.stage != stage { work.tick() }
+  work
+}
+
+fn draw_point(edit chance: random.Rng, bank: Bank) -> Vec2 {
+  (across, down) = chance.float32_pair()
+  x = shading.mix(10, 42, across)
+  vec2(x, shading.mix(bank.surface_y(x) - 1, 38, down))
+}
+
+test "whatever happens on the way, she gets where she's sent or the page says why not" (
+  seed: u64,
+  stage: excavation.Stage,
+) {
+  set_time_limit(10m)
+  var chance = random.new(seed), work = at_stage(stage)
+  for goal in [
+    draw_point(edit chance, work.bank),
+    draw_point(edit chance, work.bank),
+    excavation.camp,
+  ] {
+    work.send_student(goal)
+    for _ in 0..300 * excavation.ticks_a_second {
+      if work.student.plan is none { break }
+      ahead = work.student.chest().mix(goal, F32(chance.float()))
+      if chance.below(60) == 0 { work.scoop(ahead, draw_point(edit chance, work.bank)) }
+      if chance.below(60) == 0 { dump(edit work, ahead, 2) }
+      work.tick()
+    }
+
+    said = advice(work)
+    expect (work.student.chest() - goal).length() < 2.6
+      or [warning, lapsed_warning, cut_off, "She's buried! Dig her out, or undo."].has(said)
+  }
+}
