@@ -375,3 +375,15 @@ test "after a cave-in, Watch sees her home to a verdict, and the next bank follo
   wait(7s)
   expect tab.texts(css(".progress dd")) == ["Ironstone Ledge", "0 of 3", "100% standing"]
 }
+
+test "the page goes on saying why she has stopped, until she's sent again" {
+  set_time_limit(5m)
+  tab = open_page()
+  use(tab, "Dig", banks.all[0].fossils[0].at)
+  wait(12s)
+  for x in 50..=66 by 2 { use(tab, "Scoop", vec2(F32(x), 30.3)) }
+  wait(1s)
+  expect advice(tab) == "She stopped for fear of the roof. Send her again."
+  use(tab, "Dig", pixel(240, 310))
+  expect advice(tab) == banks.all[0].advice
+}

@@ -50,7 +50,11 @@ pub fn Excavation.new(bank: Bank) -> Excavation {
 
 pub fn Excavation.tick(edit self) {
   @let_slip()
+  is_homeward = @stage == :returning and @student.plan?.goal is some(goal) and is_in_camp(goal)
   if @student.tick(ground_of(@heap, @bank)) is some(grain) { @dig_with_care(grain) }
+
+  // If she's stopped this near to the end of her way home, she has arrived.
+  if is_homeward and is_in_camp(@student.chest()) { @student.reassure() }
   @collect()
   @go_home()
 }
@@ -127,7 +131,7 @@ pub fn Excavation.halt_student(edit self) { @student.stop() }
 fn Excavation.dig_with_care(edit self, grain: Place) {
   @doubt = if @doubt?.grain == grain { none } else { doubt_about(@heap, grain) }
   if @doubt is none { return @dig([grain]) }
-  @student.stop()
+  @student.stop(setback: :wary)
   @note(:balked, grain)
 }
 
@@ -150,9 +154,11 @@ fn Excavation.go_home(edit self) {
     @send_student(camp)
   }
 
-  is_home = (@student.chest() - camp).length() < 4 and @student.plan is none
+  is_home = is_in_camp(@student.chest()) and @student.plan is none
   if @stage == :returning and is_home and @heap.is_at_rest() { @stage = :finished }
 }
+
+fn is_in_camp(point: Vec2) -> Bool { (point - camp).length() < 4 }
 
 // ## The props
 
@@ -179,6 +185,7 @@ pub fn Excavation.set_prop(edit self, at: Vec2) -> Bool {
   @spare_props -= 1
   @note(:prop_set, prop.base)
   if @doubt?.grain is some(grain) { @doubt = doubt_about(@heap, grain) }
+  if @doubt is none and @student.setback == :wary { @student.reassure() }
   true
 }
 

@@ -222,12 +222,24 @@ test "sent to the sky, she walks to the ground beneath it" {
   expect work.distance_to(pixel(85, 310)) < 1 and work.heap.spoil.is_empty()
 }
 
-test "if sliding grains block her way but another is open, she takes that" {
+test "if grains fall in her way but another is open, she takes that" {
+  var work = first_bank()
+  work.scoop(vec2(80, 30), vec2(80, 30))
+  work.send_student(vec2(6, 30.5))
+  playing.dump(edit work, vec2(14, 31), 2)
+  settle(edit work)
+  expect work.is_student_at(6, 30.5) and work.heap.spoil.is_empty()
+}
+
+test "a slide that buries the camp cuts her off, and once it's over she can get there" {
   set_time_limit(2m)
   var work = first_bank()
   work.scoop(vec2(80, 5), vec2(80, 38))
   send(edit work, vec2(each(F32(28), F32(36), F32(50)), 3))
   playing.dump(edit work, work.student.chest(), 5)
   send(edit work, camp)
+  expect work.student.setback == :cut_off
+  work.send_student(camp)
+  while work.student.plan is not none { work.tick() }
   expect work.distance_to(camp) < 2
 }

@@ -34,7 +34,9 @@ pub fn Ground.is_in_cut(self, place: Place) -> Bool {
   center.y > banks.surface_y(@bank_height, center.x) - 1
 }
 
-pub fn Ground.is_sky(self, place: Place) -> Bool { not @has_foothold(place) and not @is_in_cut(place) }
+pub fn Ground.is_sky(self, place: Place) -> Bool {
+  not @has_foothold(place) and not @is_in_cut(place)
+}
 
 // Whether the next column has a grain this high or higher, so that there's a ledge to hang a ladder
 // from.

@@ -9,11 +9,16 @@ import ./space
 
 pub type Activity = resting | walking | digging | buried
 
-// `effort` counts the ticks that she has spent on one grain.
+// Why she has stopped short of her goal.
+pub type Setback = wary | cut_off
+
+// `setback` lasts until she's sent again or reassured. `effort` counts the ticks that she has spent
+// on one grain.
 pub type Student {
   pub readonly place: Place,
   pub readonly activity: Activity = :resting,
   pub readonly plan: Plan? = none,
+  pub readonly setback: Setback? = none,
   pub readonly ladders: Set<Place> = Set(),
   previous: Place,
   effort: Int = 0,
@@ -24,10 +29,12 @@ pub fn Student.new(place: Place) -> Student { Student { place, previous: place }
 pub fn Student.chest(self) -> Vec2 { space.center(@place) + plans.to_chest }
 
 pub fn Student.send(edit self, ground: Ground, goal: Vec2) {
-  @plan = plans.make(ground, @place, goal)
+  (@plan, @setback) = (plans.make(ground, @place, goal), none)
 }
 
-pub fn Student.stop(edit self) { @plan = none }
+pub fn Student.stop(edit self, setback: Setback? = none) { (@plan, @setback) = (none, setback) }
+
+pub fn Student.reassure(edit self) { @setback = none }
 
 // Returns the place of a grain that she has worked free, if there is one.
 pub fn Student.tick(edit self, ground: Ground) -> Place? {
@@ -75,17 +82,26 @@ fn Student.struggle(edit self, ground: Ground) -> Place? {
 // Moves her somewhere that wasn't in her plan, which then needs making again.
 fn Student.shift(edit self, ground: Ground, to: Place) {
   @place = to
-  if @plan?.goal is some(goal) { @send(ground, goal) }
+  @plan = @fresh_plan(ground)
 }
 
-fn Student.walk(edit self, ground: Ground, next: Place) {
-  if not ground.has_room(next) {
-    @stop()
-    return
-  }
+fn Student.fresh_plan(self, ground: Ground) -> Plan? { plans.make(ground, @place, try @plan?.goal) }
 
+fn Student.walk(edit self, ground: Ground, next: Place) {
+  if not ground.has_room(next) { return @go_around(ground) }
   if edit @plan is some(plan) { _ = plan.steps.pop() }
   @step_to(ground, next)
+}
+
+// Grains have fallen in her way. She won't take on more digging than she was sent to do.
+fn Student.go_around(edit self, ground: Ground) {
+  if @plan is some(plan)
+      and @fresh_plan(ground) is some(detour)
+      and detour.cut_length() <= plan.cut_length() {
+    @plan = detour
+  } else {
+    @stop(setback: :cut_off)
+  }
 }
 
 fn Student.step_to(edit self, ground: Ground, next: Place) {
@@ -102,12 +118,11 @@ fn Student.tunnel(edit self, ground: Ground, cut: Cut) -> Place? {
   }
 
   // Where her cut comes out in midair, she only bridges the gap if there's no better way.
-  if not ground.can_hold_her(next) and @plan?.goal is some(goal) {
-    detour = plans.make(ground, @place, goal)
-    if detour.cut_length() < space.distance(@place, space.center(cut.to)) {
-      @plan = detour
-      return none
-    }
+  if not ground.can_hold_her(next)
+      and @fresh_plan(ground) is some(detour)
+      and detour.cut_length() < space.distance(@place, space.center(cut.to)) {
+    @plan = detour
+    return none
   }
 
   if plans.obstacle(ground, next) is some(grain) { return @work_at(ground, grain) }

@@ -40,11 +40,24 @@ fn describe(heap: Heap, place: Place) -> Text? {
   "This {name} bears {heap.bearings[place].load.with_commas()} N{limit}."
 }
 
-// The one thing that's most worth saying just now.
+// The one thing that's most worth saying just now. Nothing hides why she has stopped short.
 pub fn advice(work: Excavation) -> Text {
-  if work.stage == :finished { return verdict(work.percent_standing()) }
+  if work.stage != :finished { return guidance(work) }
+  marks = verdict(work.percent_standing())
+  if work.student.setback is none { marks } else { "{marks} {guidance(work)}" }
+}
+
+fn guidance(work: Excavation) -> Text {
+  setback = work.student.setback
   if work.student.activity == :buried { return "She's buried! Dig her out, or undo." }
-  if work.stage == :returning { return "That's every fossil. Now bring her back to camp." }
+  if setback == :cut_off {
+    return "Falling grains have cut her off. Send her again, and she'll dig through."
+  }
+
+  if work.stage == :returning and setback is none {
+    return "That's every fossil. Now bring her back to camp."
+  }
+
   if work.doubt is not none and work.spare_props > 0 {
     return "One more grain will bring it down. Set a prop where it's red."
   }
@@ -53,6 +66,7 @@ pub fn advice(work: Excavation) -> Text {
     return "One more grain will bring it down, and no props are left. Move one, or risk it."
   }
 
+  if setback == :wary { return "She stopped for fear of the roof. Send her again." }
   if work.heap.spoil.is_empty() { return "Click a fossil, and the student will dig toward it." }
   work.bank.advice
 }

@@ -17,6 +17,7 @@ expect verdict(70).contains("came down") and verdict(69).contains("a ruin")
 const warning = "One more grain will bring it down. Set a prop where it's red."
 const lapsed_warning = "She stopped for fear of the roof. Send her again."
 const cut_off = "Falling grains have cut her off. Send her again, and she'll dig through."
+const reasons = [warning, lapsed_warning, cut_off, "She's buried! Dig her out, or undo."]
 
 fn with_fossil_at(at: Vec2) -> Excavation {
   Excavation(Bank { ..banks.all[0], fossils: [Fossil { species: :fern, at }] })
@@ -56,7 +57,7 @@ test "a warning after the verdict is shown, until a prop answers it" {
   var work = with_fossil_at(vec2(30, 30))
   send(edit work, vec2(30, 30))
   send(edit work, vec2(60, 30.5))
-  expect work.stage == :finished and advice(work) == warning
+  expect work.stage == :finished and advice(work) == "{verdict(100)} {warning}"
   expect work.set_prop(vec2(30, 30))
   expect advice(work) == verdict(100)
 }
@@ -68,6 +69,15 @@ test "the page still says why she stopped, once a fall somewhere else has ended 
   work.scoop(vec2(60, 30), vec2(80, 30))
   settle(edit work)
   expect work.doubt is none and advice(work) == lapsed_warning
+}
+
+test "cut off inside the camp, she gets her verdict, with a reason if she was going elsewhere" {
+  (goal, reason) = each((vec2(18, 30.5), ""), (vec2(17, 30.5), " {cut_off}"))
+  var work = at_stage(:returning)
+  work.send_student(goal)
+  dump(edit work, goal, 3)
+  settle(edit work)
+  expect advice(work) == "{verdict(work.percent_standing())}{reason}"
 }
 
 // She's at the camp, at any stage of the dig, with some spoil to pour.
@@ -95,6 +105,7 @@ test "whatever happens on the way, she gets where she's sent or the page says wh
     draw_point(edit chance, work.bank),
     excavation.camp,
   ] {
+    is_homeward = work.stage == :returning and (goal - excavation.camp).length() < 4
     work.send_student(goal)
     for _ in 0..300 * excavation.ticks_a_second {
       if work.student.plan is none { break }
@@ -104,8 +115,9 @@ test "whatever happens on the way, she gets where she's sent or the page says wh
       work.tick()
     }
 
-    said = advice(work)
-    expect (work.student.chest() - goal).length() < 2.6
-      or [warning, lapsed_warning, cut_off, "She's buried! Dig her out, or undo."].has(said)
+    (chest, said) = (work.student.chest(), advice(work))
+    expect (chest - goal).length() < 2.6
+      or (is_homeward and (chest - excavation.camp).length() < 4)
+      or reasons.any(it => said.ends_with(it))
   }
 }
