@@ -1,7 +1,7 @@
 // Where the student can go without digging. Her place is where her feet are.
 import ../rules/cell { Cell }
 import ../rules/footing { is_over_air }
-import ../rules/lattice { Place, beside, raised }
+import ../rules/lattice { Place, above, beside, raised }
 import ./banks
 import ./space
 
@@ -41,10 +41,10 @@ pub fn Ground.is_sky(self, place: Place) -> Bool {
 // Whether the next column has a grain this high or higher, so that there's a ledge to hang a ladder
 // from.
 fn Ground.is_below_ledge(self, place: Place) -> Bool {
-  column = lattice.column_of(place)
-  for row in reverse 0..=lattice.row_of(place) {
-    rung = lattice.place_at(column, row)
+  var rung = place, next = raised(place, 1)
+  while rung >= 0 {
     if @has_grain(beside(rung, :left)) or @has_grain(beside(rung, :right)) { return true }
+    (rung, next) = (next, above(above(rung, :left), :right))
   }
 
   false
@@ -57,8 +57,7 @@ pub fn Ground.can_hold_her(self, place: Place) -> Bool {
 // Ladders only go straight up and down. Wherever she is, she can let one down.
 fn Ground.can_step(self, from: Place, to: Place) -> Bool {
   if not @has_room(to) { return false }
-  if to == rung_below(from) { return true }
-  if not @can_hold_her(to) { return false }
+  if not @can_hold_her(to) { return to == rung_below(from) }
   @has_foothold(from) or @has_foothold(to) or lattice.column_of(from) == lattice.column_of(to)
 }
 
@@ -79,9 +78,10 @@ pub fn Ground.routes_from(self, start: Place) -> Routes {
   waiting.push_back(start)
   while waiting.pop_front() is some(from) {
     for to in lattice.neighbors(from) {
-      if not @can_step(from, to) { continue }
+      if not lattice.is_inside(to) { continue }
       effort = arrivals[from].effort + @effort_at(to)
       if arrivals.get(to) is some(known) and known.effort <= effort { continue }
+      if not @can_step(from, to) { continue }
       arrivals[to] = Arrival { from, effort }
       waiting.push_back(to)
     }
