@@ -1,6 +1,5 @@
 // One attempt at one bank.
 import shading { Vec2, vec2 }
-import ../rules/footing
 import ../rules/heap { Heap }
 import ../rules/lattice { Place }
 import ../rules/props { Prop }
@@ -75,11 +74,11 @@ fn Excavation.let_slip(edit self) {
       @doubt = none
     }
 
-    :prop(base) = slip.content else continue
+    if slip.content is not :prop(_) { continue }
     @note(:prop_lost, slip.from)
 
     // A prop that was undermined can be used again, but one that was crushed can't.
-    if footing.is_over_air(@heap.cells, base) { @spare_props += 1 }
+    if slip.cause == :unsupported { @spare_props += 1 }
   }
 }
 

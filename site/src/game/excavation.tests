@@ -1,3 +1,6 @@
+import random
+import ../rules/footing
+import ../rules/sketches { ids }
 import ./playing { pixel, scoop, send, settle }
 
 fn first_bank() -> Excavation { Excavation(banks.all[0]) }
@@ -48,6 +51,85 @@ test "an undermined prop goes back to the spares" {
   work.scoop(vec2(60, 32), vec2(60, 32))
   work.run_for(1)
   expect work.spare_props == work.bank.props
+}
+
+test "an undermined prop goes back even if a grain falls under it at the same moment" {
+  var work = first_bank()
+  for at in [pixel(425, 225), pixel(445, 225)] { scoop(edit work, at) }
+  expect work.set_prop(pixel(435, 225))
+  expect props.standing(work.heap.cells).map(it => work.heap.bearings[it.head].load) == [2583]
+  scoop(edit work, pixel(445, 245))
+  expect props.standing(work.heap.cells).is_empty() and work.spare_props == 5
+}
+
+// A gallery so long and deep that its one prop is about to be crushed.
+fn overloaded_gallery() -> (Excavation, Prop) {
+  var work = Excavation(banks.all[4])
+  work.scoop(vec2(52, 37), vec2(88, 37))
+  expect work.set_prop(vec2(70, 37))
+  prop = props.standing(work.heap.cells)[0]
+  expect work.heap.bearings[prop.head].load > 75_000
+  (work, prop)
+}
+
+test "a crushed prop is lost, and can't be taken back" {
+  var (work, _) = overloaded_gallery()
+  work.tick()
+  expect props.standing(work.heap.cells).is_empty() and not work.take_prop(vec2(70, 37))
+  expect work.take_events().count(it => it.what == :prop_lost) == 1
+  work.run_for(1)
+  expect work.spare_props == 4
+}
+
+test "a crushed prop is lost even if its floor falls away at the same moment" {
+  var (work, prop) = overloaded_gallery()
+  floor = lattice.Side.all.map(side => lattice.below(prop.base, side))
+  work.scoop(vec2(70.5, 39.5), vec2(70.5, 39.5))
+  expect floor.any(it => work.heap.cells[it] is not :air)
+  work.tick()
+  expect floor.all(it => work.heap.cells[it] is :air)
+  expect props.standing(work.heap.cells).is_empty() and work.spare_props == 4
+}
+
+// Lets time pass, and expects of each prop what README.md says. It returns how many were crushed.
+fn Excavation.run_watching_props(edit self, ticks: Int) -> Int {
+  var crushed = 0
+  for _ in 0..ticks {
+    var staying = List<Prop>(), in_hand: Int = @spare_props
+    for prop in props.standing(@heap.cells) {
+      if lattice.Side.all.all(side => @heap.cells[lattice.below(prop.base, side)] is :air) {
+        in_hand += 1
+      } else if @heap.bearings[prop.head].load > 75_000 {
+        crushed += 1
+      } else {
+        staying.push(prop)
+      }
+    }
+
+    @tick()
+    expect props.standing(@heap.cells) == staying and @spare_props == in_hand
+  }
+
+  crushed
+}
+
+test "in galleries that are propped and dug under, every prop stands, is in hand or was crushed" (
+  seed: u64,
+) {
+  set_time_limit(5m)
+  var chance = random.new(seed), crushed = 0
+  var work = Excavation(banks.all[chance.below(banks.all.size)])
+  for _ in 0..6 {
+    at = vec2(F32(40 + chance.below(40)), F32(20 + chance.below(20)))
+    reach = vec2(F32(chance.below(20)), 0)
+    work.scoop(at - reach, at + reach)
+    _ = work.set_prop(at)
+    crushed += work.run_watching_props(chance.below(2))
+    under = at + vec2(F32(chance.below(3) - 1), F32(2 + chance.below(3)))
+    if chance.below(4) == 0 { _ = work.take_prop(at) } else { work.scoop(under, under) }
+    crushed += work.run_watching_props(3)
+    expect props.standing(work.heap.cells).size + work.spare_props + crushed == work.bank.props
+  }
 }
 
 fn Excavation.is_student_at(self, x: F32, y: F32) -> Bool {
@@ -148,12 +230,12 @@ type Across = Int where -5 <= it <= 95
 type Down = Int where -5 <= it <= 47
 type Deed = send | scoop | pour | set_prop | take_prop
 
-test "any play keeps the student inside the walls, and makes no grains or props" (
+test "any play keeps the student inside the walls, and accounts for every grain and prop" (
   deeds: [(Deed, Across, Down); 8],
 ) {
   set_time_limit(5m)
-  var work = first_bank()
-  grains = work.heap.cells.count(it => it is :grain(_, _))
+  var work = first_bank(), crushed = 0
+  grains = ids(work.heap)
   for (deed, x, y) in deeds {
     at = vec2(F32(x), F32(y))
     match deed {
@@ -164,12 +246,12 @@ test "any play keeps the student inside the walls, and makes no grains or props"
       :take_prop => _ = work.take_prop(at)
     }
 
-    work.run_for(1)
+    crushed += work.run_watching_props(ticks_a_second)
     expect lattice.is_inside(work.student.place)
   }
 
-  expect work.heap.cells.count(it => it is :grain(_, _)) + work.heap.spoil.size == grains
-  expect props.standing(work.heap.cells).size + work.spare_props <= work.bank.props
+  expect ids(work.heap) == grains
+  expect props.standing(work.heap.cells).size + work.spare_props + crushed == work.bank.props
 }
 
 test "her warning is dropped once the roof has come down anyway" {

@@ -19,8 +19,10 @@ pub type Heap {
   claim loads.is_handed_down(@bearings, @cells)
   claim loads.is_balanced(@bearings, @cells)
 
-// Something that slipped, as it was beforehand.
-pub data Slip { from: Place, content: Cell }
+// Something that slipped, as it was beforehand. What has no support has no limit, so there's only
+// ever one cause.
+pub data Slip { from: Place, content: Cell, cause: Cause }
+pub type Cause = unsupported | overloaded
 
 pub fn Heap.new(take cells: List<Cell>) -> Heap { Heap { bearings: weigh(cells), cells } }
 
@@ -115,7 +117,8 @@ fn Heap.find_slips(self) -> List<Slip> {
   var found = List<Slip>()
   for place, bearing in reverse @bearings {
     if is_slipping(@cells, place, bearing) {
-      found.push(Slip { from: place, content: @cells[place] })
+      cause: Cause = if bearing.footing is :unsupported { :unsupported } else { :overloaded }
+      found.push(Slip { from: place, content: @cells[place], cause })
     }
   }
 

@@ -1,4 +1,4 @@
-import ./sketches { settle, sketch, spot, tunneled }
+import ./sketches { ids, settle, sketch, spot, tunneled }
 
 test "a grain in the air falls a row at each step, and then the floor bears it" {
   var heap = Heap(sketch([". . s", " . . .", ". . ."]))
@@ -62,7 +62,7 @@ test "a prop falls when it's undermined" {
   var heap = propped_tunnel()
   prop = props.standing(heap.cells)[0]
   heap.dig([lattice.below(prop.base, :left), lattice.below(prop.base, :right)])
-  expect heap.step().has(Slip { from: prop.head, content: :prop(prop.base) })
+  expect heap.step().has(Slip { from: prop.head, content: :prop(prop.base), cause: :unsupported })
   expect not props.standing(heap.cells).has(prop)
 }
 
@@ -76,16 +76,6 @@ test "a prop won't go in solid ground, under open sky, or through another" {
 // A generated number picks a place in the tunnel's part of the heap.
 type Spot = Int where 30 * lattice.width <= it < 45 * lattice.width
 type Meddling = dig(Spot) | pour(Spot) | prop(Spot) | wait
-
-fn ids(heap: Heap) -> List<Int> {
-  var found: List<Int> = []
-  for grain in heap.spoil { found.push(grain.id) }
-  for content in heap.cells {
-    if content is :grain(grain, _) { found.push(grain.id) }
-  }
-
-  found.sorted()
-}
 
 test "whatever is done to a heap, it comes to rest with every grain and no negative load" (
   steps: [Meddling; 6],

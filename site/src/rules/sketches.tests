@@ -44,3 +44,14 @@ pub fn settle(edit heap: Heap) {
 
   expect heap.is_at_rest()
 }
+
+// Every grain in a heap or on its spoil.
+pub fn ids(heap: Heap) -> List<Int> {
+  var found: List<Int> = []
+  for grain in heap.spoil { found.push(grain.id) }
+  for content in heap.cells {
+    if content is :grain(grain, _) { found.push(grain.id) }
+  }
+
+  found.sorted()
+}
