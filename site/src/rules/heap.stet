@@ -24,7 +24,11 @@ pub type Heap {
 pub data Slip { from: Place, content: Cell, cause: Cause }
 pub type Cause = unsupported | overloaded
 
-pub fn Heap.new(take cells: List<Cell>) -> Heap { Heap { bearings: weigh(cells), cells } }
+pub fn Heap.new(take cells: List<Cell>) -> Heap {
+  claim result.cells == cells and result.spoil.is_empty()
+
+  Heap { bearings: weigh(cells), cells }
+}
 
 pub fn Heap.weight(self) -> Newtons { @cells.sum(Cell.weight) }
 pub fn Heap.floor_load(self) -> Newtons { @bearings.sum(Bearing.on_floor) }
@@ -158,6 +162,11 @@ spec fn Heap.copies_in_all(self, grain: Grain) -> Int {
   copies(@cells, grain) + @spoil.count(it => it == grain)
 }
 
+spec fn differs_only_at(after: [Cell], before: [Cell], changed: Place) -> Bool {
+  after.size == before.size
+    and every place in 0..before.size { place == changed or after[place] == before[place] }
+}
+
 // Moves the grains in these places to the spoil.
 pub fn Heap.dig(edit self, places: [Place]) {
   claim every grain: Grain { @copies_in_all(grain) == (old self).copies_in_all(grain) }
@@ -165,6 +174,8 @@ pub fn Heap.dig(edit self, places: [Place]) {
   claim every place, before in old @cells {
     @cells[place] == if places.has(place) and before is :grain(_, _) { Cell.air } else { before }
   }
+
+  claim @spoil.starts_with(old @spoil)
 
   for place in places {
     :grain(grain, _) = @cells[place] else continue
@@ -180,6 +191,15 @@ pub fn Heap.pour(edit self, place: Place) -> ignorable Bool {
   claim every grain: Grain { @copies_in_all(grain) == (old self).copies_in_all(grain) }
   claim result == old (@cells[place] is :air and not @spoil.is_empty())
 
+  // The last grain of the spoil goes in that place, and nothing else moves.
+  claim if result {
+    differs_only_at(@cells, old @cells, place)
+      and @cells[place] is :grain(poured, :loose)
+      and @spoil + [poured] == old @spoil
+  } else {
+    identical(self, old self)
+  }
+
   if @cells[place] is not :air { return false }
   poured = @spoil.pop() else return false
   @cells[place] = :grain(poured, :loose)
@@ -191,6 +211,16 @@ pub fn Heap.pour(edit self, place: Place) -> ignorable Bool {
 pub fn Heap.set_prop(edit self, through: Place) -> Bool {
   claim every grain: Grain { @copies_in_all(grain) == (old self).copies_in_all(grain) }
 
+  // The prop's head takes a place that was air, and nothing else moves.
+  claim result == (props.fit(old @cells, through) is not none) and @spoil == old @spoil
+  claim if props.fit(old @cells, through) is some(set) {
+    differs_only_at(@cells, old @cells, set.head)
+      and old @cells[set.head] is :air
+      and @cells[set.head] == :prop(set.base)
+  } else {
+    identical(self, old self)
+  }
+
   prop = props.fit(@cells, through) else return false
   @cells[prop.head] = :prop(prop.base)
   @bearings = weigh(@cells)
@@ -200,6 +230,7 @@ pub fn Heap.set_prop(edit self, through: Place) -> Bool {
 pub fn Heap.remove_prop(edit self, head: Place) {
   require @cells[head] is :prop(_)
   claim every grain: Grain { @copies_in_all(grain) == (old self).copies_in_all(grain) }
+  claim differs_only_at(@cells, old @cells, head) and @cells[head] is :air and @spoil == old @spoil
 
   @cells[head] = :air
   @bearings = weigh(@cells)
