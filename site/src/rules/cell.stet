@@ -27,6 +27,14 @@ pub fn Cell.weight(self) -> Newtons {
 
 pub fn Cell.holds(self, wanted: Grain) -> Bool { self is :grain(grain, _) and grain == wanted }
 
+// The floor and the walls are whole, and are nowhere else.
+pub spec fn is_framed(cells: [Cell]) -> Bool {
+  cells.size == lattice.place_count and every place, content in cells {
+    (content is :floor) == (lattice.row_of(place) == lattice.floor_row)
+      and (content is :floor | :wall) == not lattice.is_inside(place)
+  }
+}
+
 // A floor and two walls, with whatever `fill` puts in each place between them.
 pub fn framed(fill: fn(Place) -> Cell) -> List<Cell> {
   List.filled_by(lattice.place_count, place => {

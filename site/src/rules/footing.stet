@@ -22,6 +22,11 @@ pub fn footing_of(cells: [Cell], place: Place) -> Footing {
     can_lean_on(place, it.first) and can_lean_on(place, it.second)
   }
 
+  // A prop's load goes to what's under its base, and it's unsupported only if nothing is.
+  claim if cells[place] is :prop(base) {
+    if result is :supported(it) { stands_on(cells, base, it) } else { is_undermined(cells, base) }
+  }
+
   // A grain never counts as unsupported unless there's a gap for it to fall into.
   claim if result is :unsupported and cells[place] is :grain(_, bond) {
     if bond == :loose {
@@ -49,6 +54,20 @@ pub fn footing_of(cells: [Cell], place: Place) -> Footing {
     } else {
       standing_at(cells, place)
     }
+  }
+}
+
+pub spec fn is_undermined(cells: [Cell], place: Place) -> Bool {
+  every side: Side { cells[below(place, side)] is :air }
+}
+
+// The supports are all that's beneath a place, and nothing else.
+spec fn stands_on(cells: [Cell], place: Place, support: Support) -> Bool {
+  solid = [below(place, :left), below(place, :right)].filter(it => cells[it] is not :air)
+  match support.stance {
+    :cradled => solid == [support.first, support.second]
+    :perched => solid == [support.first] and support.second == support.first
+    :wedged => false
   }
 }
 

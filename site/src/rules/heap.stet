@@ -14,6 +14,8 @@ pub type Heap {
   pub readonly bearings: List<Bearing>,
   pub readonly spoil: List<Grain> = [],
 }
+  claim cell.is_framed(@cells) and props.are_upright(@cells)
+
   // The loads are never out of date.
   claim loads.has_footings_of(@bearings, @cells)
   claim loads.is_handed_down(@bearings, @cells)
@@ -25,6 +27,7 @@ pub data Slip { from: Place, content: Cell, cause: Cause }
 pub type Cause = unsupported | overloaded
 
 pub fn Heap.new(take cells: List<Cell>) -> Heap {
+  proved require cell.is_framed(cells) and props.are_upright(cells)
   claim result.cells == cells and result.spoil.is_empty()
 
   Heap { bearings: weigh(cells), cells }
@@ -105,6 +108,7 @@ pub fn Heap.step(edit self) -> List<Slip> {
   if found.is_empty() { return found }
   for slip in found {
     invariant @cells.size == old @cells.size and @cells.sum(Cell.weight) == old @weight()
+    invariant cell.is_framed(@cells) and props.are_upright(@cells)
 
     let_go(edit @cells, slip.from)
   }
@@ -131,6 +135,8 @@ fn Heap.find_slips(self) -> List<Slip> {
 
 // A prop that's let go is gone. A grain comes loose, and moves unless another has taken its gap.
 fn let_go(edit cells: List<Cell>, from: Place) {
+  proved require cell.is_framed(cells) and props.are_upright(cells) and lattice.is_inside(from)
+  claim cell.is_framed(cells) and props.are_upright(cells)
   claim cells.size == old cells.size and cells.sum(Cell.weight) == old cells.sum(Cell.weight)
   claim every grain: Grain { copies(cells, grain) == copies(old cells, grain) }
   claim every place, before in old cells {

@@ -1,7 +1,7 @@
 // Where props fit.
 import ./cell { Cell }
 import ./footing
-import ./lattice { Place, above, raised, row_of }
+import ./lattice { Place, Side, above, raised, row_of }
 
 // The rows from a prop's base to its head.
 const shortest = 2
@@ -9,9 +9,30 @@ const tallest = 9
 
 pub data Prop { head: Place, base: Place }
 
+// A prop's base is inside the walls, and from 2 to 9 rows straight below its head.
+pub spec fn is_upright(head: Place, base: Place) -> Bool {
+  lattice.is_inside(base)
+    and lattice.column_of(base) == lattice.column_of(head)
+    and 2 <= row_of(base) - row_of(head) <= 9
+}
+
+pub spec fn are_upright(cells: [Cell]) -> Bool {
+  every head, content in cells {
+    if content is :prop(base) { is_upright(head, base) }
+  }
+}
+
 // The prop that would reach from floor to roof through a place, if one can.
 pub fn fit(cells: [Cell], through: Place) -> Prop? {
   claim if result is some(prop) { cells[prop.head] is :air }
+
+  // It's set with something under its base and a grain on its head.
+  claim if cell.is_framed(cells) and result is some(prop) {
+    is_upright(prop.head, prop.base)
+      and lattice.column_of(prop.base) == lattice.column_of(through)
+      and any side: Side { cells[lattice.below(prop.base, side)] is not :air }
+      and any side: Side { cells[above(prop.head, side)] is :grain(_, _) }
+  }
 
   if cells[through] is not :air { return none }
   var base = through
