@@ -27,15 +27,28 @@ pub fn footing_of(cells: [Cell], place: Place) -> Footing {
     if result is :supported(it) { stands_on(cells, base, it) } else { is_undermined(cells, base) }
   }
 
-  // A grain never counts as unsupported unless there's a gap for it to fall into.
-  claim if result is :unsupported and cells[place] is :grain(_, bond) {
-    if bond == :loose {
-      any side: Side {
-        cells.get(below(place, side)) is some(:air)
-          or cells.get(below(beside(place, side), side)) is some(:air)
+  // A loose grain is unsupported just when it has a gap to fall or roll into.
+  claim if cells[place] is :grain(_, :loose) {
+    if result is :supported(it) {
+      stands_on(cells, place, it) and not has_way_down(cells, place)
+    } else {
+      has_way_down(cells, place)
+    }
+  }
+
+  // Any other grain stands on what's beneath it. With nothing there, it leans toward the nearer end
+  // of its roof, and it's unsupported only if the roof has no end to stand on.
+  claim if cells[place] is :grain(_, :packed | :shaken) and not is_undermined(cells, place) {
+    result is :supported(it) and stands_on(cells, place, it)
+  }
+
+  claim if is_in_roof(cells, place) {
+    if result is :supported(it) {
+      it.stance == :wedged and it.second == it.first and any side: Side {
+        it.first == beside(place, side) and is_nearer_end(cells, place, side)
       }
     } else {
-      every side: Side { cells[below(place, side)] is :air }
+      every side: Side { roof_end(cells, place, side) is none }
     }
   }
 
@@ -58,7 +71,7 @@ pub fn footing_of(cells: [Cell], place: Place) -> Footing {
 }
 
 pub spec fn is_undermined(cells: [Cell], place: Place) -> Bool {
-  every side: Side { cells[below(place, side)] is :air }
+  every side: Side { cells.get(below(place, side)) is some(:air) }
 }
 
 // The supports are all that's beneath a place, and nothing else.
@@ -69,6 +82,42 @@ spec fn stands_on(cells: [Cell], place: Place, support: Support) -> Bool {
     :perched => solid == [support.first] and support.second == support.first
     :wedged => false
   }
+}
+
+// It can drop into a gap beneath it, or roll through a gap beside it into one beyond.
+pub spec fn can_drop(cells: [Cell], from: Place, to: Place) -> Bool {
+  cells.get(to) is some(:air) and any side: Side {
+    to == below(from, side)
+      or (to == below(beside(from, side), side) and cells.get(beside(from, side)) is some(:air))
+  }
+}
+
+pub spec fn has_way_down(cells: [Cell], place: Place) -> Bool {
+  any to in 0..cells.size { can_drop(cells, place, to) }
+}
+
+spec fn is_in_roof(cells: [Cell], place: Place) -> Bool {
+  cells[place] is :grain(_, :packed | :shaken) and is_undermined(cells, place)
+}
+
+// What a roof ends on, to one side of a place. It's none if that's a gap or a loose grain.
+spec fn roof_end(cells: [Cell], place: Place, side: Side) -> Place? {
+  claim if result is some(end) {
+    0 <= end < cells.size and if side == :left { end < place } else { end > place }
+  }
+
+  decreases max(if side == :left { place } else { cells.size - place }, 0)
+
+  next = if side == :left { place - 1 } else { place + 1 }
+  if cells.get(next) is none | some(:air | :grain(_, :loose)) { return none }
+  if is_in_roof(cells, next) { roof_end(cells, next, side) } else { next }
+}
+
+// A tie goes to the left.
+spec fn is_nearer_end(cells: [Cell], place: Place, side: Side) -> Bool {
+  end = roof_end(cells, place, side) else return false
+  other = roof_end(cells, place, side.opposite()) else return true
+  if side == :left { place - end <= other - place } else { end - place < place - other }
 }
 
 spec fn can_lean_on(place: Place, other: Place) -> Bool {
@@ -105,11 +154,19 @@ fn wedged_at(cells: [Cell], place: Place) -> Footing {
 // How far it is along a roof to something that stands. It's none if a gap or a loose grain comes
 // first.
 fn span(cells: [Cell], place: Place, side: Side) -> Int? {
-  claim if result is not none { cells[beside(place, side)] is not :air }
+  claim if roof_end(cells, place, side) is some(end) {
+    result is some(length) and length == (end - place).abs()
+  } else {
+    result is none
+  }
+
+  claim terminates
 
   var end = beside(place, side)
   loop {
-    invariant end == beside(place, side) or cells[beside(place, side)] is not :air
+    invariant if side == :left { end < place } else { end > place }
+    invariant roof_end(cells, place, side) == roof_end(cells, beside(end, side.opposite()), side)
+    decreases if side == :left { end + 1 } else { cells.size - end }
 
     match cells[end] {
       :air | :grain(_, :loose) => return none
@@ -124,7 +181,8 @@ fn can_roll(cells: [Cell], place: Place) -> Bool { way_down(cells, place, :left)
 // Where a loose grain would go. It drops into a gap beneath it, or else rolls over the shoulder of
 // a slope, which is why rubble lies at 30 degrees.
 pub fn way_down(cells: [Cell], place: Place, favored: Side) -> Place? {
-  claim if result is some(gap) { cells[gap] is :air and gap > place }
+  claim if result is some(gap) { can_drop(cells, place, gap) }
+  claim (result is none) == not has_way_down(cells, place)
 
   other = favored.opposite()
   if cells[below(place, favored)] is :air { return below(place, favored) }
