@@ -22,6 +22,8 @@ pub type Bond = packed | shaken | loose
 pub type Cell = air | floor | wall | grain(grain: Grain, bond: Bond) | prop(base: Place)
 
 pub fn Cell.weight(self) -> Newtons {
+  claim if self is :grain(_, _) { result > 0 } else { result == 0 }
+
   if self is :grain(grain, _) { grain.soil.weight } else { 0 }
 }
 

@@ -1,6 +1,7 @@
 // Which neighbors hold each grain up.
 import ./cell { Cell }
 import ./lattice { Place, Side, below, beside }
+import ./props
 
 // A cradled grain rests on two things and a perched one on one. A wedged grain is part of a roof:
 // it has nothing beneath it, and leans on the neighbor beside it.
@@ -12,6 +13,10 @@ pub data Support { stance: Stance, first: Place, second: Place }
 pub type Footing = vacant | floor | wall | unsupported | supported(Support)
 
 pub fn footing_of(cells: [Cell], place: Place) -> Footing {
+  proved require cell.is_framed(cells) and props.are_upright(cells) and 0 <= place < cells.size
+  claim never panics
+  claim terminates
+
   claim (result is :vacant) == (cells[place] is :air)
   claim (result is :floor) == (cells[place] is :floor)
   claim (result is :wall) == (cells[place] is :wall)
@@ -22,33 +27,17 @@ pub fn footing_of(cells: [Cell], place: Place) -> Footing {
     can_lean_on(place, it.first) and can_lean_on(place, it.second)
   }
 
-  // A prop's load goes to what's under its base, and it's unsupported only if nothing is.
-  claim if cells[place] is :prop(base) {
-    if result is :supported(it) { stands_on(cells, base, it) } else { is_undermined(cells, base) }
-  }
+  claim (result is :unsupported) == lacks_support(cells, place)
 
-  // A loose grain is unsupported just when it has a gap to fall or roll into.
-  claim if cells[place] is :grain(_, :loose) {
-    if result is :supported(it) {
-      stands_on(cells, place, it) and not has_way_down(cells, place)
+  // A prop's load goes to what's under its base, and a grain's to what's under it. With nothing
+  // there, a grain leans toward the nearer end of its roof.
+  claim if result is :supported(it) {
+    if cells[place] is :prop(base) {
+      stands_on(cells, base, it)
+    } else if is_in_roof(cells, place) {
+      leans_on(cells, place, it)
     } else {
-      has_way_down(cells, place)
-    }
-  }
-
-  // Any other grain stands on what's beneath it. With nothing there, it leans toward the nearer end
-  // of its roof, and it's unsupported only if the roof has no end to stand on.
-  claim if cells[place] is :grain(_, :packed | :shaken) and not is_undermined(cells, place) {
-    result is :supported(it) and stands_on(cells, place, it)
-  }
-
-  claim if is_in_roof(cells, place) {
-    if result is :supported(it) {
-      it.stance == :wedged and it.second == it.first and any side: Side {
-        it.first == beside(place, side) and is_nearer_end(cells, place, side)
-      }
-    } else {
-      every side: Side { roof_end(cells, place, side) is none }
+      stands_on(cells, place, it)
     }
   }
 
@@ -70,7 +59,17 @@ pub fn footing_of(cells: [Cell], place: Place) -> Footing {
   }
 }
 
-pub spec fn is_undermined(cells: [Cell], place: Place) -> Bool {
+pub spec fn lacks_support(cells: [Cell], place: Place) -> Bool {
+  match cells[place] {
+    :air | :floor | :wall => false
+    :prop(base) => is_undermined(cells, base)
+    :grain(_, :loose) => has_way_down(cells, place)
+    :grain(_, _) => is_in_roof(cells, place)
+      and every side: Side { roof_end(cells, place, side) is none }
+  }
+}
+
+spec fn is_undermined(cells: [Cell], place: Place) -> Bool {
   every side: Side { cells.get(below(place, side)) is some(:air) }
 }
 
@@ -81,6 +80,12 @@ spec fn stands_on(cells: [Cell], place: Place, support: Support) -> Bool {
     :cradled => solid == [support.first, support.second]
     :perched => solid == [support.first] and support.second == support.first
     :wedged => false
+  }
+}
+
+spec fn leans_on(cells: [Cell], place: Place, support: Support) -> Bool {
+  support.stance == :wedged and support.second == support.first and any side: Side {
+    support.first == beside(place, side) and is_nearer_end(cells, place, side)
   }
 }
 

@@ -34,11 +34,31 @@ pub fn Heap.new(take cells: List<Cell>) -> Heap {
 }
 
 pub fn Heap.weight(self) -> Newtons { @cells.sum(Cell.weight) }
-pub fn Heap.floor_load(self) -> Newtons { @bearings.sum(Bearing.on_floor) }
-pub fn Heap.wall_load(self) -> Newtons { @bearings.sum(Bearing.on_walls) }
-pub fn Heap.falling_load(self) -> Newtons { @bearings.sum(Bearing.falling) }
 
-pub fn Heap.limit(self, place: Place) -> Newtons? { limit_of(@cells, place, @bearings[place]) }
+pub fn Heap.floor_load(self) -> Newtons {
+  claim result == @bearings.filter(it => it.footing is :floor).sum(it => it.load)
+
+  @bearings.sum(Bearing.on_floor)
+}
+
+pub fn Heap.wall_load(self) -> Newtons {
+  claim result == @bearings.filter(it => it.footing is :wall).sum(it => it.load)
+
+  @bearings.sum(Bearing.on_walls)
+}
+
+pub fn Heap.falling_load(self) -> Newtons {
+  claim result == @bearings.filter(it => it.footing is :unsupported).sum(it => it.load)
+  claim @floor_load() + @wall_load() + result == @weight()
+
+  @bearings.sum(Bearing.falling)
+}
+
+pub fn Heap.limit(self, place: Place) -> Newtons? {
+  claim result == slips.rated_limit(@cells, place)
+
+  limit_of(@cells, place, @bearings[place])
+}
 
 // A load as a part of its limit, or 0 where there's no limit.
 pub fn Heap.strain(self, place: Place) -> F32 {
@@ -55,12 +75,10 @@ pub fn Heap.peril(self, place: Place) -> F32 {
   @strain(place)
 }
 
-spec fn Heap.lacks_support(self, place: Place) -> Bool {
-  footing.footing_of(@cells, place) is :unsupported
-}
+spec fn Heap.lacks_support(self, place: Place) -> Bool { footing.lacks_support(@cells, place) }
 
 spec fn Heap.exceeds_limit(self, place: Place) -> Bool {
-  @limit(place) is some(limit) and @bearings[place].load > limit
+  slips.rated_limit(@cells, place) is some(limit) and @bearings[place].load > limit
 }
 
 spec fn Heap.is_secure(self, place: Place) -> Bool {

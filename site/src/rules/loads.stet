@@ -3,6 +3,7 @@
 import ./cell { Cell, Newtons }
 import ./footing { Footing, footing_of }
 import ./lattice { Place }
+import ./props
 import ./shares { Share, shares_of }
 
 // `load` is all that a place bears, including its own weight. `to_first` and `to_second` are what
@@ -64,6 +65,7 @@ pub spec fn is_balanced(bearings: [Bearing], cells: [Cell]) -> Bool {
 }
 
 pub fn weigh(cells: [Cell]) -> List<Bearing> {
+  proved require cell.is_framed(cells) and props.are_upright(cells)
   claim has_footings_of(result, cells)
   claim is_handed_down(result, cells)
   claim is_balanced(result, cells)
