@@ -19,6 +19,7 @@ pub type Heap {
   // The loads are never out of date.
   claim loads.has_footings_of(@bearings, @cells)
   claim loads.is_handed_down(@bearings, @cells)
+  claim loads.only_presses(@bearings, @cells)
   claim loads.is_balanced(@bearings, @cells)
 
 // Something that slipped, as it was beforehand. What has no support has no limit, so there's only

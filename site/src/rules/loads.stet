@@ -58,6 +58,13 @@ pub spec fn is_handed_down(bearings: [Bearing], cells: [Cell]) -> Bool {
   }
 }
 
+// Nothing is ever pulled up: no share is negative, so nothing bears less than its own weight.
+pub spec fn only_presses(bearings: [Bearing], cells: [Cell]) -> Bool {
+  bearings.size == cells.size and every place, bearing in bearings {
+    bearing.to_first >= 0 and bearing.to_second >= 0 and bearing.load >= cells[place].weight()
+  }
+}
+
 // Every newton reaches the floor or a wall, unless it's riding on something that's falling.
 pub spec fn is_balanced(bearings: [Bearing], cells: [Cell]) -> Bool {
   bearings.sum(Bearing.on_floor) + bearings.sum(Bearing.on_walls) + bearings.sum(Bearing.falling)
@@ -68,6 +75,7 @@ pub fn weigh(cells: [Cell]) -> List<Bearing> {
   proved require cell.is_framed(cells) and props.are_upright(cells)
   claim has_footings_of(result, cells)
   claim is_handed_down(result, cells)
+  claim only_presses(result, cells)
   claim is_balanced(result, cells)
 
   footings = List.filled_by(cells.size, place => footing_of(cells, place))
@@ -89,6 +97,11 @@ pub fn weigh(cells: [Cell]) -> List<Bearing> {
 // turn, and then the sweep steps back to that place.
 fn hand_down(edit bearings: List<Bearing>, first_shares: [Share]) {
   proved require has_solid_supports(bearings)
+  proved require every bearing in bearings {
+    bearing.load >= 0 and bearing.to_first == 0 and bearing.to_second == 0
+  }
+
+  claim every place, bearing in bearings { has_only_grown(bearing, old bearings[place]) }
   claim has_same_footings(bearings, old bearings)
   claim bearings.sum(kept) == old bearings.sum(kept)
   claim every bearing in bearings { is_done(bearing) }
@@ -98,6 +111,10 @@ fn hand_down(edit bearings: List<Bearing>, first_shares: [Share]) {
   while place < bearings.size {
     invariant has_same_footings(bearings, old bearings)
     invariant has_same_weights(bearings, old bearings)
+    invariant every other, bearing in bearings {
+      has_only_grown(bearing, old bearings[other])
+        and is_within_shares(bearing, first_shares.get(other) else 0)
+    }
 
     // Handing a load on never changes the total, and nothing behind the sweep has any left to hand.
     invariant bearings.sum(kept) == old bearings.sum(kept)
@@ -116,6 +133,16 @@ fn hand_down(edit bearings: List<Bearing>, first_shares: [Share]) {
       place += 1
     }
   }
+}
+
+spec fn has_only_grown(now: Bearing, before: Bearing) -> Bool {
+  now.load >= before.load and now.to_first >= 0 and now.to_second >= 0
+}
+
+// Neither support has been handed more than its share, so a later hand-over takes nothing back.
+spec fn is_within_shares(bearing: Bearing, share: Share) -> Bool {
+  due = bearing.load * share / shares.whole
+  bearing.to_first <= due and bearing.to_second <= bearing.load - due
 }
 
 spec fn has_solid_supports(bearings: [Bearing]) -> Bool {
