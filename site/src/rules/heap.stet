@@ -1,7 +1,7 @@
 // The heap. Other modules can only change one through these methods, so the rules here hold
 // whatever they do.
 import shading
-import ./cell { Cell, Grain, Newtons }
+import ./cell { Bond, Cell, Grain, Newtons }
 import ./footing
 import ./lattice { Place, Side }
 import ./loads { Bearing, weigh }
@@ -22,9 +22,9 @@ pub type Heap {
   claim loads.only_presses(@bearings, @cells)
   claim loads.is_balanced(@bearings, @cells)
 
-// Something that slipped, as it was beforehand. What has no support has no limit, so there's only
-// ever one cause.
-pub data Slip { from: Place, content: Cell, cause: Cause }
+// Something that slipped, as it was beforehand. `to` is the same as `from` for a prop, and for a
+// grain whose gap was taken. What has no support has no limit, so there's only ever one cause.
+pub data Slip { from: Place, to: Place, content: Cell, cause: Cause }
 pub type Cause = unsupported | overloaded
 
 pub fn Heap.new(take cells: List<Cell>) -> Heap {
@@ -123,29 +123,89 @@ pub fn Heap.step(edit self) -> List<Slip> {
     (old self).is_secure(place) or result.any(it => it.from == place)
   }
 
-  found = @find_slips()
+  claim every slip in result { (old self).explains(slip) and has_landed(@cells, slip) }
+
+  // A grain is weakened just when a grain beneath it breaks away.
+  claim every place, before in old @cells {
+    if before is :grain(_, :packed) and (old self).is_secure(place) {
+      (@cells[place] != before) == result.any(it => shakes(it.from, it.content, place))
+    }
+  }
+
+  var found = @find_slips()
   if found.is_empty() { return found }
-  for slip in found {
+  spec at_first = found
+  for next in 0..found.size {
     invariant @cells.size == old @cells.size and @cells.sum(Cell.weight) == old @weight()
     invariant cell.is_framed(@cells) and props.are_upright(@cells)
+    invariant found.size == at_first.size
+      and every k, slip in found { slip == Slip { ..at_first[k], to: slip.to } }
+    invariant every k in next..found.size {
+      has_stayed(at_first[k].content, @cells[at_first[k].from])
+    }
 
-    let_go(edit @cells, slip.from)
+    invariant every k in 0..next { has_landed(@cells, found[k]) }
+    invariant every k in 0..next {
+      every later in next..found.size { found[k].to != at_first[later].from }
+    }
+
+    invariant every place, before in old @cells {
+      if before is not :air and (old self).is_secure(place) { has_stayed(before, @cells[place]) }
+    }
+
+    invariant every place, before in old @cells {
+      if before is :grain(_, :packed) and (old self).is_secure(place) {
+        (@cells[place] != before)
+          == any k in 0..next { shakes(at_first[k].from, at_first[k].content, place) }
+      }
+    }
+
+    found[next].to = let_go(edit @cells, found[next].from)
   }
 
   @bearings = weigh(@cells)
   found
 }
 
+spec fn Heap.explains(self, slip: Slip) -> Bool {
+  0 <= slip.from < @cells.size and slip.content == @cells[slip.from] and match slip.cause {
+    :unsupported => @lacks_support(slip.from)
+    :overloaded => @exceeds_limit(slip.from)
+  }
+}
+
+// A grain that has slipped is loose, and is one move from where it was.
+spec fn has_landed(cells: [Cell], slip: Slip) -> Bool {
+  :grain(grain, bond) = slip.content else return slip.to == slip.from
+  cells.get(slip.to) == some(:grain(grain, :loose)) and is_one_move(slip.from, slip.to, bond)
+}
+
+// It never rises. It drops a row, to within a grain and a half, or stays, or breaks out sideways.
+spec fn is_one_move(from: Place, to: Place, bond: Bond) -> Bool {
+  drop = lattice.row_of(to) - lattice.row_of(from)
+  sway = (lattice.halves_across(to) - lattice.halves_across(from)).abs()
+  (drop == 1 and sway <= 3) or to == from or (drop == 0 and sway == 2 and bond != :loose)
+}
+
+spec fn shakes(from: Place, content: Cell, place: Place) -> Bool {
+  content is :grain(_, :packed | :shaken) and any side: Side { from == lattice.below(place, side) }
+}
+
 // The lowest come first, so that they make room for those above.
 fn Heap.find_slips(self) -> List<Slip> {
-  claim every slip in result { 0 <= slip.from < @cells.size and not @is_secure(slip.from) }
+  claim every slip in result { @explains(slip) }
   claim every place in 0..@cells.size { @is_secure(place) or result.any(it => it.from == place) }
+  claim every later in 0..result.size {
+    every earlier in 0..later { result[earlier].from > result[later].from }
+  }
 
   var found = List<Slip>()
   for place, bearing in reverse @bearings {
+    invariant every slip in found { slip.from >= place }
+
     if is_slipping(@cells, place, bearing) {
       cause: Cause = if bearing.footing is :unsupported { :unsupported } else { :overloaded }
-      found.push(Slip { from: place, content: @cells[place], cause })
+      found.push(Slip { from: place, to: place, content: @cells[place], cause })
     }
   }
 
@@ -153,18 +213,36 @@ fn Heap.find_slips(self) -> List<Slip> {
 }
 
 // A prop that's let go is gone. A grain comes loose, and moves unless another has taken its gap.
-fn let_go(edit cells: List<Cell>, from: Place) {
+// The result is where it is now.
+fn let_go(edit cells: List<Cell>, from: Place) -> Place {
   proved require cell.is_framed(cells) and props.are_upright(cells) and lattice.is_inside(from)
   claim cell.is_framed(cells) and props.are_upright(cells)
   claim cells.size == old cells.size and cells.sum(Cell.weight) == old cells.sum(Cell.weight)
   claim every grain: Grain { copies(cells, grain) == copies(old cells, grain) }
+  claim if old cells[from] is :grain(grain, bond) {
+    cells[result] == :grain(grain, :loose) and is_one_move(from, result, bond)
+  } else {
+    result == from and cells[from] is :air
+  }
+
+  claim result == from or (old cells[result] is :air and cells[from] is :air)
+  claim if old cells[from] is :grain(_, _) and footing.has_way_down(old cells, from) {
+    footing.can_drop(old cells, from, result)
+  }
+
   claim every place, before in old cells {
-    place == from or before is :air or has_stayed(before, cells[place])
+    if place != from and place != result {
+      if before is :grain(grain, :packed) and shakes(from, old cells[from], place) {
+        cells[place] == :grain(grain, :shaken)
+      } else {
+        cells[place] == before
+      }
+    }
   }
 
   :grain(grain, bond) = cells[from] else {
     cells[from] = :air
-    return
+    return from
   }
 
   favored: Side = if shading.random(grain.id +% from *% 7919) < 0.5 { :left } else { :right }
@@ -175,6 +253,8 @@ fn let_go(edit cells: List<Cell>, from: Place) {
     shake(edit cells, lattice.above(from, :left))
     shake(edit cells, lattice.above(from, :right))
   }
+
+  to
 }
 
 fn shake(edit cells: List<Cell>, place: Place) {

@@ -9,6 +9,12 @@ test "a grain in the air falls a row at each step, and then the floor bears it" 
   expect (heap.falling_load(), heap.floor_load()) == (0, 80)
 }
 
+test "of two grains over one gap, one takes it, and the other's slip goes nowhere" {
+  var heap = Heap(sketch([" . o s s o", "o o o . o o"]))
+  expect heap.step().map(it => (it.from, it.to))
+    == [(spot(7, 1), spot(6, 0)), (spot(5, 1), spot(5, 1))]
+}
+
 test "a ledge holds at exactly its limit, and breaks at its root with one grain more" {
   at_limit = cell.Soil.gravel.grip / cell.Soil.gravel.weight
   expect Heap(sketch([" o".repeat(at_limit), "."])).is_at_rest()
@@ -62,7 +68,8 @@ test "a prop falls when it's undermined" {
   var heap = propped_tunnel()
   prop = props.standing(heap.cells)[0]
   heap.dig([lattice.below(prop.base, :left), lattice.below(prop.base, :right)])
-  expect heap.step().has(Slip { from: prop.head, content: :prop(prop.base), cause: :unsupported })
+  expect heap.step()
+    .has(Slip { from: prop.head, to: prop.head, content: :prop(prop.base), cause: :unsupported })
   expect not props.standing(heap.cells).has(prop)
 }
 
