@@ -2,6 +2,7 @@
 import shading { Vec2, exp, noise, smoothstep, vec2 }
 import ../rules/cell { Cell, Grain, Soil }
 import ../rules/heap { Heap }
+import ../rules/props
 import ./space
 
 // The camp is on level ground, and the bank rises to the right of its toe.
@@ -136,6 +137,8 @@ fn Lens.covers(self, point: Vec2) -> Bool {
 }
 
 pub fn Bank.lay_down(self) -> Heap {
+  claim props.count(result.cells) == 0
+
   var laid = Heap(cell.framed(place => {
     soil = @soil_at(space.center(place)) else return Cell.air
     Cell.grain(Grain { id: place, soil }, if soil == :sand { :loose } else { :packed })

@@ -30,6 +30,7 @@ pub type Excavation {
   pub readonly bank: Bank,
   pub readonly heap: Heap,
   pub readonly spare_props: Size,
+  crushed_props: Size = 0,
   pub readonly student: Student,
   pub readonly stage: Stage = :searching,
   pub readonly found: List<Fossil> = [],
@@ -37,8 +38,12 @@ pub type Excavation {
   pub readonly doubt: Doubt? = none,
   events: List<Event> = [],
 }
+  // Every prop is standing, in hand or crushed.
+  claim props.count(@heap.cells) + @spare_props + @crushed_props == @bank.props
 
 pub fn Excavation.new(bank: Bank) -> Excavation {
+  claim result.spare_props == bank.props
+
   Excavation {
     bank,
     heap: bank.lay_down(),
@@ -48,6 +53,10 @@ pub fn Excavation.new(bank: Bank) -> Excavation {
 }
 
 pub fn Excavation.tick(edit self) {
+  // A prop that's undermined goes back to hand, and only one that exceeds its limit is lost.
+  claim @spare_props == old @spare_props + (old @heap).failing_props(:unsupported)
+  claim @crushed_props == old @crushed_props + (old @heap).failing_props(:overloaded)
+
   @let_slip()
   is_homeward = @stage == :returning and @student.plan?.goal is some(goal) and is_in_camp(goal)
   if @student.tick(ground_of(@heap, @bank)) is some(grain) { @dig_with_care(grain) }
@@ -68,22 +77,23 @@ pub fn Excavation.take_events(edit self) -> List<Event> { replace(edit @events, 
 // ## The ground
 
 fn Excavation.let_slip(edit self) {
-  for slip in @heap.step() {
+  slips = @heap.step()
+  @spare_props += slips.count(it => it.fells_prop(:unsupported))
+  @crushed_props += slips.count(it => it.fells_prop(:overloaded))
+  for slip in slips {
     if slip.content is :grain(_, :packed | :shaken) {
       @note(:broke_away, slip.from)
       @doubt = none
     }
 
-    if slip.content is not :prop(_) { continue }
-    @note(:prop_lost, slip.from)
-
-    // A prop that was undermined can be used again, but one that was crushed can't.
-    if slip.cause == :unsupported { @spare_props += 1 }
+    if slip.content is :prop(_) { @note(:prop_lost, slip.from) }
   }
 }
 
 // Takes out the grains along a stroke, wherever it is.
 pub fn Excavation.scoop(edit self, from: Vec2, to: Vec2) {
+  claim @spare_props == old @spare_props
+
   @dig(space.places_along(from, to, scoop_radius))
 }
 
@@ -99,6 +109,8 @@ fn Excavation.dig(edit self, places: [Place]) {
 
 // Lets a few grains of spoil fall from a point.
 pub fn Excavation.pour(edit self, at: Vec2) {
+  claim @spare_props == old @spare_props
+
   for place in space.places_along(at, at, 0.8) { @heap.pour(place) }
 }
 
@@ -179,6 +191,9 @@ pub fn Excavation.prop_for(self, at: Vec2) -> Prop? {
 }
 
 pub fn Excavation.set_prop(edit self, at: Vec2) -> Bool {
+  claim @spare_props == old @spare_props - if result { 1 } else { 0 }
+  claim @crushed_props == old @crushed_props
+
   prop = @prop_for(at) else return false
   if not @heap.set_prop(prop.base) { return false }
   @spare_props -= 1
@@ -189,6 +204,9 @@ pub fn Excavation.set_prop(edit self, at: Vec2) -> Bool {
 }
 
 pub fn Excavation.take_prop(edit self, at: Vec2) -> Bool {
+  claim @spare_props == old @spare_props + if result { 1 } else { 0 }
+  claim @crushed_props == old @crushed_props
+
   prop = @prop_at(at) else return false
   @heap.remove_prop(prop.head)
   @spare_props += 1

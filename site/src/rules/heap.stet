@@ -27,6 +27,8 @@ pub type Heap {
 pub data Slip { from: Place, to: Place, content: Cell, cause: Cause }
 pub type Cause = unsupported | overloaded
 
+pub fn Slip.fells_prop(self, cause: Cause) -> Bool { @content is :prop(_) and @cause == cause }
+
 pub fn Heap.new(take cells: List<Cell>) -> Heap {
   proved require cell.is_framed(cells) and props.are_upright(cells)
   claim result.cells == cells and result.spoil.is_empty()
@@ -86,6 +88,22 @@ spec fn Heap.is_secure(self, place: Place) -> Bool {
   not @lacks_support(place) and not @exceeds_limit(place)
 }
 
+// How many props are about to fall for this cause.
+pub spec fn Heap.failing_props(self, cause: Cause) -> Int {
+  range_list(0, @cells.size).count(place => @is_failing_prop(place, cause))
+}
+
+spec fn Heap.is_failing_prop(self, place: Place, cause: Cause) -> Bool {
+  @cells.get(place) is some(:prop(_)) and @fails_by(place, cause)
+}
+
+spec fn Heap.fails_by(self, place: Place, cause: Cause) -> Bool {
+  match cause {
+    :unsupported => @lacks_support(place)
+    :overloaded => @exceeds_limit(place)
+  }
+}
+
 spec fn copies(cells: [Cell], grain: Grain) -> Int { cells.count(it => it.holds(grain)) }
 
 // Whether a place holds the same thing as before, though it may have been shaken.
@@ -132,6 +150,12 @@ pub fn Heap.step(edit self) -> List<Slip> {
     }
   }
 
+  // Every prop that falls is gone, and is reported once.
+  claim props.count(@cells) == props.count(old @cells) - result.count(it => it.content is :prop(_))
+  claim every cause: Cause {
+    result.count(it => it.fells_prop(cause)) == (old self).failing_props(cause)
+  }
+
   var found = @find_slips()
   if found.is_empty() { return found }
   spec at_first = found
@@ -142,6 +166,14 @@ pub fn Heap.step(edit self) -> List<Slip> {
       and every k, slip in found { slip == Slip { ..at_first[k], to: slip.to } }
     invariant every k in next..found.size {
       has_stayed(at_first[k].content, @cells[at_first[k].from])
+    }
+
+    invariant props.count(@cells)
+      == props.count(old @cells) - at_first[..next].count(it => it.content is :prop(_))
+    invariant found.count(it => it.content is :prop(_))
+      == at_first.count(it => it.content is :prop(_))
+    invariant every cause: Cause {
+      found.count(it => it.fells_prop(cause)) == at_first.count(it => it.fells_prop(cause))
     }
 
     invariant every k in 0..next { has_landed(@cells, found[k]) }
@@ -168,10 +200,9 @@ pub fn Heap.step(edit self) -> List<Slip> {
 }
 
 spec fn Heap.explains(self, slip: Slip) -> Bool {
-  0 <= slip.from < @cells.size and slip.content == @cells[slip.from] and match slip.cause {
-    :unsupported => @lacks_support(slip.from)
-    :overloaded => @exceeds_limit(slip.from)
-  }
+  0 <= slip.from < @cells.size
+    and slip.content == @cells[slip.from]
+    and @fails_by(slip.from, slip.cause)
 }
 
 // A grain that has slipped is loose, and is one move from where it was.
@@ -195,6 +226,10 @@ spec fn shakes(from: Place, content: Cell, place: Place) -> Bool {
 fn Heap.find_slips(self) -> List<Slip> {
   claim every slip in result { @explains(slip) }
   claim every place in 0..@cells.size { @is_secure(place) or result.any(it => it.from == place) }
+  claim every cause: Cause {
+    result.count(it => it.fells_prop(cause)) == @failing_props(cause)
+  }
+
   claim every later in 0..result.size {
     every earlier in 0..later { result[earlier].from > result[later].from }
   }
@@ -202,6 +237,11 @@ fn Heap.find_slips(self) -> List<Slip> {
   var found = List<Slip>()
   for place, bearing in reverse @bearings {
     invariant every slip in found { slip.from >= place }
+    invariant every cause: Cause {
+      found.count(it => it.fells_prop(cause))
+          + range_list(0, place).count(it => @is_failing_prop(it, cause))
+        == @failing_props(cause)
+    }
 
     if is_slipping(@cells, place, bearing) {
       cause: Cause = if bearing.footing is :unsupported { :unsupported } else { :overloaded }
@@ -225,6 +265,8 @@ fn let_go(edit cells: List<Cell>, from: Place) -> Place {
     result == from and cells[from] is :air
   }
 
+  claim props.count(cells)
+    == props.count(old cells) - if old cells[from] is :prop(_) { 1 } else { 0 }
   claim result == from or (old cells[result] is :air and cells[from] is :air)
   claim if old cells[from] is :grain(_, _) and footing.has_way_down(old cells, from) {
     footing.can_drop(old cells, from, result)
@@ -280,7 +322,7 @@ pub fn Heap.dig(edit self, places: [Place]) {
     @cells[place] == if places.has(place) and before is :grain(_, _) { Cell.air } else { before }
   }
 
-  claim @spoil.starts_with(old @spoil)
+  claim @spoil.starts_with(old @spoil) and props.count(@cells) == props.count(old @cells)
 
   for place in places {
     :grain(grain, _) = @cells[place] else continue
@@ -295,6 +337,7 @@ pub fn Heap.dig(edit self, places: [Place]) {
 pub fn Heap.pour(edit self, place: Place) -> ignorable Bool {
   claim every grain: Grain { @copies_in_all(grain) == (old self).copies_in_all(grain) }
   claim result == old (@cells[place] is :air and not @spoil.is_empty())
+  claim props.count(@cells) == props.count(old @cells)
 
   // The last grain of the spoil goes in that place, and nothing else moves.
   claim if result {
@@ -316,6 +359,8 @@ pub fn Heap.pour(edit self, place: Place) -> ignorable Bool {
 pub fn Heap.set_prop(edit self, through: Place) -> Bool {
   claim every grain: Grain { @copies_in_all(grain) == (old self).copies_in_all(grain) }
 
+  claim props.count(@cells) == props.count(old @cells) + if result { 1 } else { 0 }
+
   // The prop's head takes a place that was air, and nothing else moves.
   claim result == (props.fit(old @cells, through) is not none) and @spoil == old @spoil
   claim if props.fit(old @cells, through) is some(set) {
@@ -336,6 +381,7 @@ pub fn Heap.remove_prop(edit self, head: Place) {
   require @cells[head] is :prop(_)
   claim every grain: Grain { @copies_in_all(grain) == (old self).copies_in_all(grain) }
   claim differs_only_at(@cells, old @cells, head) and @cells[head] is :air and @spoil == old @spoil
+  claim props.count(@cells) == props.count(old @cells) - 1
 
   @cells[head] = :air
   @bearings = weigh(@cells)

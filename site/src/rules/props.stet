@@ -22,6 +22,8 @@ pub spec fn are_upright(cells: [Cell]) -> Bool {
   }
 }
 
+pub spec fn count(cells: [Cell]) -> Int { cells.count(it => it is :prop(_)) }
+
 // The prop that would reach from floor to roof through a place, if one can.
 pub fn fit(cells: [Cell], through: Place) -> Prop? {
   claim if result is some(prop) { cells[prop.head] is :air }
@@ -49,6 +51,9 @@ pub fn fit(cells: [Cell], through: Place) -> Prop? {
 }
 
 pub fn standing(cells: [Cell]) -> List<Prop> {
+  claim result.size == count(cells)
+  claim every prop in result { cells.get(prop.head) == some(:prop(prop.base)) }
+
   var found = List<Prop>()
   for head, content in cells {
     if content is :prop(base) { found.push(Prop { head, base }) }
