@@ -2,7 +2,7 @@
 // supports.
 import ./cell { Cell, Newtons }
 import ./footing { Footing, footing_of }
-import ./lattice { Place }
+import ./lattice { Place, row_of }
 import ./props
 import ./shares { Share, shares_of }
 
@@ -73,6 +73,8 @@ pub spec fn is_balanced(bearings: [Bearing], cells: [Cell]) -> Bool {
 
 pub fn weigh(cells: [Cell]) -> List<Bearing> {
   proved require cell.is_framed(cells) and props.are_upright(cells)
+  claim never panics
+  claim terminates
   claim has_footings_of(result, cells)
   claim is_handed_down(result, cells)
   claim only_presses(result, cells)
@@ -88,6 +90,7 @@ pub fn weigh(cells: [Cell]) -> List<Bearing> {
     bearings.push(Bearing { footing: footings[place], load: content.weight() })
   }
 
+  proof footings_lead_down(bearings, cells)
   hand_down(edit bearings, shares_of(footings))
   proof kept_is_accounted_for(bearings)
   bearings
@@ -96,19 +99,39 @@ pub fn weigh(cells: [Cell]) -> List<Bearing> {
 // Works from the top down. A roof can hand its load to a place on its left, which has had its
 // turn, and then the sweep steps back to that place.
 fn hand_down(edit bearings: List<Bearing>, first_shares: [Share]) {
-  proved require has_solid_supports(bearings)
+  proved require has_solid_supports(bearings) and has_no_circle(bearings)
   proved require every bearing in bearings {
-    bearing.load >= 0 and bearing.to_first == 0 and bearing.to_second == 0
+    0 <= bearing.load <= heaviest_grain and bearing.to_first == 0 and bearing.to_second == 0
   }
+
+  proved require first_shares.size == bearings.size
 
   claim every place, bearing in bearings { has_only_grown(bearing, old bearings[place]) }
   claim has_same_footings(bearings, old bearings)
   claim bearings.sum(kept) == old bearings.sum(kept)
   claim every bearing in bearings { is_done(bearing) }
   claim has_same_weights(bearings, old bearings)
+  claim never panics
+  claim terminates
 
+  proof sum_bounds(bearings, kept, 0, heaviest_grain)
   var place = 0
+  spec var farthest = 0
   while place < bearings.size {
+    // The sweep only steps back along one roof, and then comes forward over what it has done.
+    invariant place <= farthest <= bearings.size and row_of(place) == row_of(farthest)
+    invariant place == farthest or farthest < bearings.size
+    invariant every ahead in place + 1..farthest + 1 {
+      leans(old bearings[ahead], ahead - 1) and is_done(bearings[ahead])
+    }
+
+    // No turn adds more to a load than the whole heap weighs, so none overflows.
+    invariant every bearing in bearings {
+      bearing.load <= heaviest_heap * (most_turns - turns_left(bearings, place, farthest))
+    }
+
+    decreases turns_left(bearings, place, farthest)
+
     invariant has_same_footings(bearings, old bearings)
     invariant has_same_weights(bearings, old bearings)
     invariant every other, bearing in bearings {
@@ -123,6 +146,7 @@ fn hand_down(edit bearings: List<Bearing>, first_shares: [Share]) {
 
     before = bearings[place]
     if before.footing is :supported(support) and before.load != before.to_first + before.to_second {
+      proof none_keeps_more_than_all(bearings, place)
       to_first = before.load * first_shares[place] / shares.whole
       to_second = before.load - to_first
       bearings[place] = Bearing { ..before, to_first, to_second }
@@ -132,6 +156,8 @@ fn hand_down(edit bearings: List<Bearing>, first_shares: [Share]) {
     } else {
       place += 1
     }
+
+    spec farthest = max(farthest, place)
   }
 }
 
@@ -143,6 +169,37 @@ spec fn has_only_grown(now: Bearing, before: Bearing) -> Bool {
 spec fn is_within_shares(bearing: Bearing, share: Share) -> Bool {
   due = bearing.load * share / shares.whole
   bearing.to_first <= due and bearing.to_second <= bearing.load - due
+}
+
+spec fn leans(bearing: Bearing, on: Int) -> Bool {
+  bearing.footing is :supported(it) and it.first == on and it.second == on
+}
+
+spec fn has_no_circle(bearings: [Bearing]) -> Bool {
+  bearings.size == lattice.place_count
+    and every place in 0..bearings.size { leads_down(bearings, place) }
+}
+
+// A load goes to a lower row, or along its own to a neighbor that doesn't lean back.
+spec fn leads_down(bearings: [Bearing], place: Place) -> Bool {
+  :supported(it) = bearings[place].footing else return true
+  if row_of(it.first) > row_of(place) { return row_of(it.second) > row_of(place) }
+  it.second == it.first
+    and (it.first - place).abs() == 1
+    and row_of(it.first) == row_of(place)
+    and bearings.get(it.first) is some(neighbor)
+    and not leans(neighbor, place)
+}
+
+const heaviest_grain = 1000
+const heaviest_heap = heaviest_grain * lattice.place_count
+const most_turns = 2 * (lattice.place_count + 2) * lattice.place_count
+
+// The sweep goes back and then forward at most once before it gets farther than it has been.
+spec fn turns_left(bearings: [Bearing], place: Place, farthest: Int) -> Int {
+  is_going_back = bearings.get(place) is some(it) and not is_done(it)
+  (lattice.place_count - farthest) * 2 * lattice.place_count
+    + if is_going_back { lattice.place_count + place } else { farthest - place }
 }
 
 spec fn has_solid_supports(bearings: [Bearing]) -> Bool {
@@ -175,4 +232,24 @@ proof fn kept_is_accounted_for(bearings: [Bearing]) {
       + bearings.sum(Bearing.falling)
 
   if bearings.size > 0 { kept_is_accounted_for(bearings[..bearings.size - 1]) }
+}
+
+proof fn none_keeps_more_than_all(bearings: [Bearing], place: Place) {
+  require 0 <= place < bearings.size and every bearing in bearings { kept(bearing) >= 0 }
+  claim kept(bearings[place]) <= bearings.sum(kept)
+}
+
+proof fn footings_lead_down(bearings: [Bearing], cells: [Cell]) {
+  require cell.is_framed(cells) and props.are_upright(cells) and has_footings_of(bearings, cells)
+  claim has_solid_supports(bearings) and has_no_circle(bearings)
+
+  prove every place in 0..cells.size { leads_down(bearings, place) } by {
+    footing_leads_down(bearings, cells, place)
+  }
+}
+
+proof fn footing_leads_down(bearings: [Bearing], cells: [Cell], place: Place) {
+  require cell.is_framed(cells) and props.are_upright(cells) and has_footings_of(bearings, cells)
+  require 0 <= place < cells.size
+  claim leads_down(bearings, place)
 }

@@ -18,7 +18,15 @@ const arched = 4.0
 const memory = 0.9
 
 pub fn shares_of(footings: [Footing]) -> List<Share> {
+  proved require every footing in footings {
+    if footing is :supported(it) {
+      0 <= it.first < footings.size and 0 <= it.second < footings.size
+    }
+  }
+
   claim result.size == footings.size
+  claim never panics
+  claim terminates
 
   var firmness = List.filled(footings.size, 1.0)
   var shares: List<Share> = List.filled(footings.size, whole)
