@@ -144,6 +144,6 @@ pub fn Bank.lay_down(self) -> Heap {
     Cell.grain(Grain { id: place, soil }, if soil == :sand { :loose } else { :packed })
   }))
 
-  while not laid.is_at_rest() { _ = laid.step() }
+  laid.settle()
   laid
 }

@@ -156,6 +156,16 @@ pub fn Heap.step(edit self) -> List<Slip> {
     result.count(it => it.fells_prop(cause)) == (old self).failing_props(cause)
   }
 
+  // Each step of a collapse brings it nearer to its end.
+  claim if result.is_empty() {
+    identical(self, old self)
+  } else {
+    unrest(@cells) < unrest(old @cells)
+  }
+
+  claim never panics
+  claim terminates
+
   var found = @find_slips()
   if found.is_empty() { return found }
   spec at_first = found
@@ -176,6 +186,7 @@ pub fn Heap.step(edit self) -> List<Slip> {
       found.count(it => it.fells_prop(cause)) == at_first.count(it => it.fells_prop(cause))
     }
 
+    invariant if next == 0 { @cells == old @cells } else { unrest(@cells) < unrest(old @cells) }
     invariant every k in 0..next { has_landed(@cells, found[k]) }
     invariant every k in 0..next {
       every later in next..found.size { found[k].to != at_first[later].from }
@@ -192,11 +203,73 @@ pub fn Heap.step(edit self) -> List<Slip> {
       }
     }
 
+    spec before_slip = @cells
     found[next].to = let_go(edit @cells, found[next].from)
+    proof unrest_changes(before_slip, @cells, found[next].from, found[next].to)
   }
 
   @bearings = weigh(@cells)
   found
+}
+
+// Steps until the heap is at rest, which it always comes to.
+pub fn Heap.settle(edit self) {
+  claim every place in 0..@cells.size { @is_secure(place) }
+  claim every grain: Grain { @copies_in_all(grain) == (old self).copies_in_all(grain) }
+  claim props.count(@cells) <= props.count(old @cells)
+  claim never panics
+  claim terminates
+
+  loop {
+    decreases unrest(@cells)
+
+    if @step().is_empty() { return }
+  }
+}
+
+// How many slips a heap could still have: one for each prop, and for each grain, one to come loose
+// and one for each row beneath it.
+spec fn unrest(cells: [Cell]) -> Int {
+  claim result >= 0
+
+  range_list(0, cells.size).sum(place => unrest_at(cells, place))
+}
+
+spec fn unrest_at(cells: [Cell], place: Int) -> Int {
+  if not 0 <= place < lattice.place_count { return 0 }
+  rows_beneath = lattice.floor_row - lattice.row_of(place)
+  match cells.get(place) {
+    some(:grain(_, :loose)) => rows_beneath
+    some(:grain(_, _)) => rows_beneath + 1
+    some(:prop(_)) => 1
+    else => 0
+  }
+}
+
+proof fn unrest_changes(before: [Cell], after: [Cell], from: Place, to: Place) {
+  require before.size == after.size and 0 <= from < before.size and 0 <= to < before.size
+  require every place in 0..before.size {
+    place == from or place == to or unrest_at(after, place) == unrest_at(before, place)
+  }
+
+  claim unrest(after) - unrest(before)
+    == unrest_at(after, from)
+      - unrest_at(before, from)
+      + if to == from { 0 } else { unrest_at(after, to) - unrest_at(before, to) }
+
+  places = range_list(0, before.size)
+  sum_differs_at(
+    places,
+    from,
+    it => unrest_at(before, it),
+    it => if it == from { unrest_at(after, it) } else { unrest_at(before, it) },
+  )
+  sum_differs_at(
+    places,
+    to,
+    it => if it == from { unrest_at(after, it) } else { unrest_at(before, it) },
+    it => unrest_at(after, it),
+  )
 }
 
 spec fn Heap.explains(self, slip: Slip) -> Bool {
@@ -267,6 +340,8 @@ fn let_go(edit cells: List<Cell>, from: Place) -> Place {
 
   claim props.count(cells)
     == props.count(old cells) - if old cells[from] is :prop(_) { 1 } else { 0 }
+  claim never panics
+  claim terminates
   claim result == from or (old cells[result] is :air and cells[from] is :air)
   claim if old cells[from] is :grain(_, _) and footing.has_way_down(old cells, from) {
     footing.can_drop(old cells, from, result)
