@@ -27,8 +27,6 @@ pub fn Cell.weight(self) -> Newtons {
   if self is :grain(grain, _) { grain.soil.weight } else { 0 }
 }
 
-pub fn Cell.holds(self, wanted: Grain) -> Bool { self is :grain(grain, _) and grain == wanted }
-
 // The floor and the walls are whole, and are nowhere else.
 pub spec fn is_framed(cells: [Cell]) -> Bool {
   cells.size == lattice.place_count and every place, content in cells {

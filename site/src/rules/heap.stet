@@ -1,9 +1,9 @@
 // The heap. Other modules can only change one through these methods, so the rules here hold
 // whatever they do.
-import shading
-import ./cell { Bond, Cell, Grain, Newtons }
+import ./cell { Cell, Grain, Newtons }
+import ./collapse { Cause, Slip, copies, has_landed, has_stayed, shakes, unrest }
 import ./footing
-import ./lattice { Place, Side }
+import ./lattice { Place }
 import ./loads { Bearing, weigh }
 import ./props
 import ./slips { is_slipping, limit_of }
@@ -21,13 +21,6 @@ pub type Heap {
   claim loads.is_handed_down(@bearings, @cells)
   claim loads.only_presses(@bearings, @cells)
   claim loads.is_balanced(@bearings, @cells)
-
-// Something that slipped, as it was beforehand. `to` is the same as `from` for a prop, and for a
-// grain whose gap was taken. What has no support has no limit, so there's only ever one cause.
-pub data Slip { from: Place, to: Place, content: Cell, cause: Cause }
-pub type Cause = unsupported | overloaded
-
-pub fn Slip.fells_prop(self, cause: Cause) -> Bool { @content is :prop(_) and @cause == cause }
 
 pub fn Heap.new(take cells: List<Cell>) -> Heap {
   proved require cell.is_framed(cells) and props.are_upright(cells)
@@ -104,11 +97,10 @@ spec fn Heap.fails_by(self, place: Place, cause: Cause) -> Bool {
   }
 }
 
-spec fn copies(cells: [Cell], grain: Grain) -> Int { cells.count(it => it.holds(grain)) }
-
-// Whether a place holds the same thing as before, though it may have been shaken.
-spec fn has_stayed(before: Cell, after: Cell) -> Bool {
-  after == before or (before is :grain(grain, :packed) and after == :grain(grain, :shaken))
+spec fn Heap.explains(self, slip: Slip) -> Bool {
+  0 <= slip.from < @cells.size
+    and slip.content == @cells[slip.from]
+    and @fails_by(slip.from, slip.cause)
 }
 
 pub fn Heap.is_at_rest(self) -> Bool {
@@ -141,6 +133,7 @@ pub fn Heap.step(edit self) -> List<Slip> {
     (old self).is_secure(place) or result.any(it => it.from == place)
   }
 
+  // Each is reported with its true cause, and a grain ends up one move from where it was.
   claim every slip in result { (old self).explains(slip) and has_landed(@cells, slip) }
 
   // A grain is weakened just when a grain beneath it breaks away.
@@ -166,50 +159,11 @@ pub fn Heap.step(edit self) -> List<Slip> {
   claim never panics
   claim terminates
 
-  var found = @find_slips()
+  found = @find_slips()
   if found.is_empty() { return found }
-  spec at_first = found
-  for next in 0..found.size {
-    invariant @cells.size == old @cells.size and @cells.sum(Cell.weight) == old @weight()
-    invariant cell.is_framed(@cells) and props.are_upright(@cells)
-    invariant found.size == at_first.size
-      and every k, slip in found { slip == Slip { ..at_first[k], to: slip.to } }
-    invariant every k in next..found.size {
-      has_stayed(at_first[k].content, @cells[at_first[k].from])
-    }
-
-    invariant props.count(@cells)
-      == props.count(old @cells) - at_first[..next].count(it => it.content is :prop(_))
-    invariant found.count(it => it.content is :prop(_))
-      == at_first.count(it => it.content is :prop(_))
-    invariant every cause: Cause {
-      found.count(it => it.fells_prop(cause)) == at_first.count(it => it.fells_prop(cause))
-    }
-
-    invariant if next == 0 { @cells == old @cells } else { unrest(@cells) < unrest(old @cells) }
-    invariant every k in 0..next { has_landed(@cells, found[k]) }
-    invariant every k in 0..next {
-      every later in next..found.size { found[k].to != at_first[later].from }
-    }
-
-    invariant every place, before in old @cells {
-      if before is not :air and (old self).is_secure(place) { has_stayed(before, @cells[place]) }
-    }
-
-    invariant every place, before in old @cells {
-      if before is :grain(_, :packed) and (old self).is_secure(place) {
-        (@cells[place] != before)
-          == any k in 0..next { shakes(at_first[k].from, at_first[k].content, place) }
-      }
-    }
-
-    spec before_slip = @cells
-    found[next].to = let_go(edit @cells, found[next].from)
-    proof unrest_changes(before_slip, @cells, found[next].from, found[next].to)
-  }
-
+  moved = collapse.let_all_go(edit @cells, found)
   @bearings = weigh(@cells)
-  found
+  moved
 }
 
 // Steps until the heap is at rest, which it always comes to.
@@ -227,74 +181,6 @@ pub fn Heap.settle(edit self) {
   }
 }
 
-// How many slips a heap could still have: one for each prop, and for each grain, one to come loose
-// and one for each row beneath it.
-spec fn unrest(cells: [Cell]) -> Int {
-  claim result >= 0
-
-  range_list(0, cells.size).sum(place => unrest_at(cells, place))
-}
-
-spec fn unrest_at(cells: [Cell], place: Int) -> Int {
-  if not 0 <= place < lattice.place_count { return 0 }
-  rows_beneath = lattice.floor_row - lattice.row_of(place)
-  match cells.get(place) {
-    some(:grain(_, :loose)) => rows_beneath
-    some(:grain(_, _)) => rows_beneath + 1
-    some(:prop(_)) => 1
-    else => 0
-  }
-}
-
-proof fn unrest_changes(before: [Cell], after: [Cell], from: Place, to: Place) {
-  require before.size == after.size and 0 <= from < before.size and 0 <= to < before.size
-  require every place in 0..before.size {
-    place == from or place == to or unrest_at(after, place) == unrest_at(before, place)
-  }
-
-  claim unrest(after) - unrest(before)
-    == unrest_at(after, from)
-      - unrest_at(before, from)
-      + if to == from { 0 } else { unrest_at(after, to) - unrest_at(before, to) }
-
-  places = range_list(0, before.size)
-  sum_differs_at(
-    places,
-    from,
-    it => unrest_at(before, it),
-    it => if it == from { unrest_at(after, it) } else { unrest_at(before, it) },
-  )
-  sum_differs_at(
-    places,
-    to,
-    it => if it == from { unrest_at(after, it) } else { unrest_at(before, it) },
-    it => unrest_at(after, it),
-  )
-}
-
-spec fn Heap.explains(self, slip: Slip) -> Bool {
-  0 <= slip.from < @cells.size
-    and slip.content == @cells[slip.from]
-    and @fails_by(slip.from, slip.cause)
-}
-
-// A grain that has slipped is loose, and is one move from where it was.
-spec fn has_landed(cells: [Cell], slip: Slip) -> Bool {
-  :grain(grain, bond) = slip.content else return slip.to == slip.from
-  cells.get(slip.to) == some(:grain(grain, :loose)) and is_one_move(slip.from, slip.to, bond)
-}
-
-// It never rises. It drops a row, to within a grain and a half, or stays, or breaks out sideways.
-spec fn is_one_move(from: Place, to: Place, bond: Bond) -> Bool {
-  drop = lattice.row_of(to) - lattice.row_of(from)
-  sway = (lattice.halves_across(to) - lattice.halves_across(from)).abs()
-  (drop == 1 and sway <= 3) or to == from or (drop == 0 and sway == 2 and bond != :loose)
-}
-
-spec fn shakes(from: Place, content: Cell, place: Place) -> Bool {
-  content is :grain(_, :packed | :shaken) and any side: Side { from == lattice.below(place, side) }
-}
-
 // The lowest come first, so that they make room for those above.
 fn Heap.find_slips(self) -> List<Slip> {
   claim every slip in result { @explains(slip) }
@@ -303,9 +189,7 @@ fn Heap.find_slips(self) -> List<Slip> {
     result.count(it => it.fells_prop(cause)) == @failing_props(cause)
   }
 
-  claim every later in 0..result.size {
-    every earlier in 0..later { result[earlier].from > result[later].from }
-  }
+  claim collapse.is_lowest_first(result)
 
   var found = List<Slip>()
   for place, bearing in reverse @bearings {
@@ -323,59 +207,6 @@ fn Heap.find_slips(self) -> List<Slip> {
   }
 
   found
-}
-
-// A prop that's let go is gone. A grain comes loose, and moves unless another has taken its gap.
-// The result is where it is now.
-fn let_go(edit cells: List<Cell>, from: Place) -> Place {
-  proved require cell.is_framed(cells) and props.are_upright(cells) and lattice.is_inside(from)
-  claim cell.is_framed(cells) and props.are_upright(cells)
-  claim cells.size == old cells.size and cells.sum(Cell.weight) == old cells.sum(Cell.weight)
-  claim every grain: Grain { copies(cells, grain) == copies(old cells, grain) }
-  claim if old cells[from] is :grain(grain, bond) {
-    cells[result] == :grain(grain, :loose) and is_one_move(from, result, bond)
-  } else {
-    result == from and cells[from] is :air
-  }
-
-  claim props.count(cells)
-    == props.count(old cells) - if old cells[from] is :prop(_) { 1 } else { 0 }
-  claim never panics
-  claim terminates
-  claim result == from or (old cells[result] is :air and cells[from] is :air)
-  claim if old cells[from] is :grain(_, _) and footing.has_way_down(old cells, from) {
-    footing.can_drop(old cells, from, result)
-  }
-
-  claim every place, before in old cells {
-    if place != from and place != result {
-      if before is :grain(grain, :packed) and shakes(from, old cells[from], place) {
-        cells[place] == :grain(grain, :shaken)
-      } else {
-        cells[place] == before
-      }
-    }
-  }
-
-  :grain(grain, bond) = cells[from] else {
-    cells[from] = :air
-    return from
-  }
-
-  favored: Side = if shading.random(grain.id +% from *% 7919) < 0.5 { :left } else { :right }
-  to = slips.way_out(cells, from, favored) else from
-  cells[from] = :air
-  cells[to] = :grain(grain, :loose)
-  if bond != :loose {
-    shake(edit cells, lattice.above(from, :left))
-    shake(edit cells, lattice.above(from, :right))
-  }
-
-  to
-}
-
-fn shake(edit cells: List<Cell>, place: Place) {
-  if cells.get(place) is some(:grain(grain, :packed)) { cells[place] = :grain(grain, :shaken) }
 }
 
 // ## Digging, pouring and propping
