@@ -41,6 +41,9 @@ pub type Excavation {
   // Every prop is standing, in hand or crushed.
   claim props.count(@heap.cells) + @spare_props + @crushed_props == @bank.props
 
+  // She isn't called home, and there's no verdict, while a fossil is still buried.
+  claim @stage == :searching or every fossil in @bank.fossils { @found.has(fossil) }
+
 pub fn Excavation.new(bank: Bank) -> Excavation {
   claim result.spare_props == bank.props
 
@@ -56,6 +59,9 @@ pub fn Excavation.tick(edit self) {
   // A prop that's undermined goes back to hand, and only one that exceeds its limit is lost.
   claim @spare_props == old @spare_props + (old @heap).failing_props(:unsupported)
   claim @crushed_props == old @crushed_props + (old @heap).failing_props(:overloaded)
+
+  // The verdict never comes in the middle of a collapse.
+  claim if @stage == :finished and old @stage != :finished { @heap.is_at_rest() }
 
   @let_slip()
   is_homeward = @stage == :returning and @student.plan?.goal is some(goal) and is_in_camp(goal)
@@ -98,6 +104,11 @@ pub fn Excavation.scoop(edit self, from: Vec2, to: Vec2) {
 }
 
 fn Excavation.dig(edit self, places: [Place]) {
+  claim every place: Place {
+    @dug.has(place)
+      == ((old @dug).has(place) or (places.has(place) and (old @heap).cells[place] is :grain(_, _)))
+  }
+
   grains = places.filter(place => @heap.cells[place] is :grain(_, _))
   for place in grains {
     @dug.add(place)
@@ -116,6 +127,10 @@ pub fn Excavation.pour(edit self, at: Vec2) {
 
 // How much of what was dug is still open, rounded down.
 pub fn Excavation.percent_standing(self) -> Int {
+  spec filled = @dug.count(place => @heap.cells.get(place) is some(:grain(_, _)))
+  claim 0 <= result <= 100 and (result == 100) == (filled == 0)
+  claim @dug.is_empty() or result == 100 * (@dug.size - filled) / @dug.size
+
   if @dug.is_empty() { return 100 }
   100 * @dug.count(place => @heap.cells[place] is not :grain(_, _)) / @dug.size
 }
@@ -160,7 +175,7 @@ fn Excavation.collect(edit self) {
 }
 
 fn Excavation.go_home(edit self) {
-  if @stage == :searching and @found.size == @bank.fossils.size {
+  if @stage == :searching and @buried_fossils().is_empty() {
     @stage = :returning
     @send_student(camp)
   }
