@@ -44,6 +44,14 @@ test "there are only so many props, and one that's taken back can be set again" 
   expect work.set_prop(vec2(69, 30))
 }
 
+test "a click on the roof sets a prop, and only a click on its post takes it back" {
+  var work = first_bank()
+  work.scoop(vec2(58, 30), vec2(62, 30))
+  expect not work.is_open_at(60, 27.7) and work.set_prop(vec2(60, 27.7))
+  expect not work.take_prop(vec2(62, 30))
+  expect work.take_prop(vec2(60, 30)) and work.spare_props == 5
+}
+
 test "an undermined prop goes back to the spares" {
   var work = first_bank()
   work.scoop(vec2(58, 30), vec2(62, 30))

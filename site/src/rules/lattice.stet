@@ -53,6 +53,15 @@ pub fn place_at(column: Int, row: Int) -> Place { (row * row_pair + 1).floor_div
 
 // The place that's `count` rows higher in the same column, or lower if that's negative.
 pub fn raised(place: Place, count: Int) -> Place {
+  claim if is_inside(place) and -rows <= count <= rows {
+    row_of(result) == row_of(place) - count and column_of(result) == column_of(place)
+  }
+
+  claim if count == 0 { result == place }
+  claim if is_inside(place) and count == -1 {
+    result == below(place, :left) or result == below(place, :right)
+  }
+
   place_at(column_of(place), row_of(place) - count)
 }
 

@@ -36,10 +36,26 @@ pub fn fit(cells: [Cell], through: Place) -> Prop? {
       and any side: Side { cells[above(prop.head, side)] is :grain(_, _) }
   }
 
+  // Its post passes through nothing.
+  claim if cell.is_framed(cells) and result is some(prop) {
+    every up in 0..=row_of(prop.base) - row_of(prop.head) { cells[raised(prop.base, up)] is :air }
+  }
+
   if cells[through] is not :air { return none }
   var base = through
-  while footing.is_over_air(cells, base) { base = raised(base, -1) }
+  while footing.is_over_air(cells, base) {
+    invariant if cell.is_framed(cells) {
+      cells.get(base) is some(:air) and lattice.column_of(base) == lattice.column_of(through)
+    }
+
+    base = raised(base, -1)
+  }
+
   for height in 1..=min(tallest, row_of(base) - 1) {
+    invariant if cell.is_framed(cells) {
+      every up in 0..height { cells[raised(base, up)] is :air }
+    }
+
     head = raised(base, height)
     if cells[head] is not :air { return none }
     roof = [cells[above(head, :left)], cells[above(head, :right)]]
