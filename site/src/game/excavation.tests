@@ -272,6 +272,68 @@ test "her warning is dropped once the roof has come down anyway" {
   expect work.doubt is none
 }
 
+// ## Warnings
+
+fn warned() -> Excavation {
+  var work = first_bank()
+  send(edit work, vec2(60, 30.5))
+  expect work.doubt is not none and work.student.setback == :wary
+  _ = work.take_events()
+  work
+}
+
+test "her warning outlasts a scoop and a prop somewhere else" {
+  var work = warned()
+  doubt = work.doubt
+  work.scoop(vec2(78, 30), vec2(82, 30))
+  expect work.set_prop(vec2(80, 30))
+  settle(edit work)
+  expect work.doubt == doubt and work.student.setback == :wary
+}
+
+test "she doubts a grain whose loss would crush a prop" {
+  var work = Excavation(banks.all[4])
+  work.scoop(vec2(54, 37), vec2(88, 37))
+  expect work.set_prop(vec2(70, 37))
+  head = props.standing(work.heap.cells)[0].head
+  expect doubt_about(work.heap, space.place_near(vec2(56, 34.6))) is some(it) and it.weak.has(head)
+}
+
+fn overloaded_places(heap: Heap) -> List<Place> {
+  List
+    .filled_by(heap.cells.size, it => it)
+    .filter(it => heap.limit(it) is some(limit) and heap.bearings[it].load > limit)
+}
+
+test "she stops at just those grains that would overload something, unless she's sent at one again" (
+  seed: u64,
+) {
+  set_time_limit(10m)
+  var chance = random.new(seed), work = warned()
+  for _ in 0..4 {
+    work.send_student(vec2(F32(36 + chance.below(20)), F32(20 + chance.below(20))))
+    for _ in 0..3 * ticks_a_second {
+      if not work.heap.is_at_rest() { return }
+      (doubted, spoil) = (work.doubt?.grain, work.heap.spoil.size)
+      work.tick()
+      for event in work.take_events() {
+        grain = space.place_near(event.at)
+        if event.what == :balked and work.doubt is some(doubt) {
+          var trial = copy work.heap
+          trial.dig([grain])
+          expect doubted != grain and work.heap.spoil.size == spoil
+          expect doubt == Doubt { grain, weak: overloaded_places(trial) }
+            and not doubt.weak.is_empty()
+        }
+
+        if event.what == :dug and doubted != grain {
+          expect overloaded_places(work.heap).is_empty()
+        }
+      }
+    }
+  }
+}
+
 // ## Getting down
 
 fn Excavation.distance_to(self, point: Vec2) -> F32 { (@student.chest() - point).length() }
