@@ -173,6 +173,18 @@ test "she climbs out of a shaft by a ladder" {
   expect work.is_student_at(10, 30.5) and work.student.ladders.size > 4
 }
 
+test "halted on a ladder, she stays there" {
+  var work = first_bank()
+  send(edit work, vec2(19, 39))
+  work.send_student(vec2(10, 30.5))
+  while work.student.chest().y > 35 { work.tick() }
+  work.halt_student()
+  rung = work.student.place
+  expect footing.is_over_air(work.heap.cells, rung)
+  work.run_for(1)
+  expect work.student.place == rung
+}
+
 test "she stops before the roof would fall, and brings it down if she's sent on without a prop" {
   var work = first_bank()
   work.send_student(vec2(60, 30.5))

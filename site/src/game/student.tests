@@ -151,3 +151,17 @@ test "from anywhere at all, she gets to the camp or into the bank, digging if sh
 
   expect her.plan is none and (her.chest() - goal).length() < 2
 }
+
+test "ironstone takes her twice as long as other packed soil, and rubble half as long" {
+  (soil, bond, ticks) = each(
+    (cell.Soil.ironstone, cell.Bond.packed, 4),
+    (cell.Soil.clay, cell.Bond.shaken, 2),
+    (cell.Soil.ironstone, cell.Bond.loose, 1),
+  )
+  cells = cell.framed(it => Cell.grain(Grain { id: it, soil }, bond))
+  ground = Ground { cells, bank_height: 30 }
+  var her = Student(place_at(45, 30))
+  her.send(ground, chest_at(place_at(55, 30)))
+  for _ in 1..ticks { expect her.tick(ground) is none }
+  expect her.tick(ground) is not none
+}

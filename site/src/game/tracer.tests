@@ -1,4 +1,4 @@
-import ../rules/sketches { tunneled }
+import ../rules/sketches { sketch, spot, tunneled }
 
 test "a grain's weight is traced all the way to the floor, even from a roof" {
   dug = Heap(tunneled(30, 8))
@@ -11,6 +11,17 @@ test "a grain's weight is traced all the way to the floor, even from a roof" {
 
   // The faintest paths are left out.
   expect 0.8 < arrived < 1.001
+}
+
+test "the dye divides as the load does" {
+  pile = Heap(sketch([" . o", ". o o"]))
+  flows = follow(pile, spot(3, 1)).filter(it => it.from == spot(3, 1))
+  expect flows.map(it => it.to) == [spot(2, 0), spot(4, 0)] and flows[0].part != flows[1].part
+
+  // Each of the three weighs 100 N.
+  for flow in flows {
+    expect (flow.part * 100).round() == F32(pile.bearings[flow.to].load - 100)
+  }
 }
 
 expect follow(Heap(tunneled(30, 8)), lattice.place_at(33, 38)).is_empty()

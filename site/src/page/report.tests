@@ -9,6 +9,12 @@ expect describe(Heap(sketch([" o o", ". . ."])), spot(1, 1))
 
 expect describe(Heap(sketch(["o"])), spot(4, 0)) is none
 
+test "a prop's reading gives its load and its limit" {
+  var heap = Heap(sketch([" . . o", ". . . .", " . . . .", ". . . ."]))
+  expect heap.set_prop(spot(4, 0))
+  expect describe(heap, spot(4, 2)) == "This prop bears 100 N, and its limit is 75,000 N."
+}
+
 expect verdict(95).contains("the tunnel stands") and verdict(94).contains("came down")
 expect verdict(70).contains("came down") and verdict(69).contains("a ruin")
 
@@ -36,6 +42,22 @@ test "the page says when falling grains cut her off, until she's sent again" {
   settle(edit work)
   send(edit work, excavation.camp)
   expect advice(work) == work.bank.advice
+}
+
+test "with no props left, her warning doesn't ask for one" {
+  var work = Excavation(Bank { ..banks.all[0], props: 0 })
+  send(edit work, vec2(60, 30.5))
+  expect advice(work)
+    == "One more grain will bring it down, and no props are left. Move one, or risk it."
+}
+
+test "the page says when she's buried" {
+  var work = Excavation(banks.all[0])
+  work.scoop(vec2(70, 10), vec2(70, 38))
+  send(edit work, vec2(12, 39))
+  dump(edit work, vec2(12, 38), 4)
+  settle(edit work)
+  expect advice(work) == "She's buried! Dig her out, or undo."
 }
 
 test "a warning on her way home is shown" {

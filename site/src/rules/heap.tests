@@ -25,6 +25,12 @@ test "a ledge holds at exactly its limit, and breaks at its root with one grain 
   expect heap.cells[spot(0, 0)..].count(it => it is :grain(_, :loose)) == at_limit + 1
 }
 
+test "the tip of a ledge is in as much peril as its root" {
+  heap = Heap(sketch([" o".repeat(9), "."]))
+  expect heap.strain(spot(17, 1)) < 0.03 and heap.strain(spot(1, 1)) == 0.2
+  expect heap.peril(spot(17, 1)) == 0.2
+}
+
 test "a short tunnel stands" { expect Heap(tunneled(30, 6)).is_at_rest() }
 
 test "a long tunnel's roof comes down, and the books balance afterward" {

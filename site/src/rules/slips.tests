@@ -33,3 +33,8 @@ test "a packed grain that can't go down is squeezed out sideways" {
   expect way_out(sketch(["o o ."]), spot(2, 0), :left) == spot(4, 0)
   expect way_out(sketch(["o s ."]), spot(2, 0), :left) is none
 }
+
+test "with a gap on each side, it goes to the one that it favors" {
+  expect way_out(sketch([". o ."]), spot(2, 0), :left) == spot(0, 0)
+  expect way_out(sketch([". o ."]), spot(2, 0), :right) == spot(4, 0)
+}
