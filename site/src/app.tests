@@ -387,3 +387,88 @@ test "the page goes on saying why she has stopped, until she's sent again" {
   use(tab, "Dig", pixel(240, 310))
   expect advice(tab) == banks.all[0].advice
 }
+
+fn props_in_hand(tab: BrowserTab) -> Text { tab.texts(css(".count"))[0] }
+
+fn right_click(tab: BrowserTab, at: Vec2) {
+  point(tab, at)
+  tab.right_click(css("canvas"))
+}
+
+test "an undermined prop goes back to hand" {
+  set_time_limit(5m)
+  tab = open_page()
+  for at in [pixel(425, 225), pixel(445, 225)] {
+    use(tab, "Scoop", at)
+    wait(1s)
+  }
+
+  use(tab, "Prop", pixel(435, 225))
+  expect props_in_hand(tab) == "4"
+  expect tab.is_visible("This prop bears 2,583 N, and its limit is 75,000 N.")
+  use(tab, "Scoop", pixel(445, 245))
+  wait(1s)
+  expect props_in_hand(tab) == "5"
+}
+
+test "a right click sets and takes props with any tool, until none is left" {
+  set_time_limit(5m)
+  tab = open_page()
+  spots = List.filled_by(6, k => vec2(35 + F32(k) * 8, 30.3))
+  for at in spots { use(tab, "Scoop", at) }
+  weight = books(tab)[3]
+  for at in spots { right_click(tab, at) }
+  expect props_in_hand(tab) == "0" and books(tab)[3] == weight
+  expect tab.is_visible("No props are left. Click one to take it back.")
+
+  // In so small a hole, the post stands a grain to the left.
+  right_click(tab, spots[0] - vec2(1, 0))
+  expect props_in_hand(tab) == "1"
+  tab.click("Undo")
+  expect props_in_hand(tab) == "0"
+}
+
+test "holding Pour puts back all that was scooped, and no more" {
+  set_time_limit(5m)
+  tab = open_page()
+  weight = books(tab)[3]
+  use(tab, "Scoop", vec2(60, 25))
+  tab.click("Pour")
+  expect books(tab)[3] < weight
+  point(tab, vec2(10, 25))
+  tab.pointer_down()
+  wait(3s)
+  tab.pointer_up()
+  after = books(tab)
+  expect after[0] + after[1] == weight and after[2..] == [0, weight]
+}
+
+test "a drag doesn't overrule her warning, and a new press does" {
+  set_time_limit(5m)
+  tab = open_page()
+  tab.click("Dig")
+  point(tab, vec2(60, 30.5))
+  tab.pointer_down()
+  expect becomes_true(15s, () => advice(tab).starts_with("One more grain"))
+  before = books(tab)
+  point(tab, vec2(61, 30.5))
+  wait(2s)
+  tab.pointer_up()
+  expect books(tab) == before
+
+  use(tab, "Dig", vec2(60, 30.5))
+  wait(1s)
+  expect books(tab)[3] < before[3]
+}
+
+test "Undo leaves her standing, even if she was digging at the time" {
+  set_time_limit(5m)
+  tab = open_page()
+  use(tab, "Dig", vec2(60, 30.5))
+  wait(2s)
+  use(tab, "Scoop", vec2(80, 25))
+  tab.click("Undo")
+  before = books(tab)
+  wait(2s)
+  expect books(tab) == before
+}
