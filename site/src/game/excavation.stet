@@ -60,6 +60,9 @@ pub fn Excavation.tick(edit self) {
   claim @spare_props == old @spare_props + (old @heap).failing_props(:unsupported)
   claim @crushed_props == old @crushed_props + (old @heap).failing_props(:overloaded)
 
+  // The score forgets nothing that was dug.
+  claim every place in old @dug { @dug.has(place) }
+
   // The verdict never comes in the middle of a collapse.
   claim if @stage == :finished and old @stage != :finished { @heap.is_at_rest() }
 
