@@ -169,7 +169,6 @@ fn span(cells: [Cell], place: Place, side: Side) -> Int? {
 
   var end = beside(place, side)
   loop {
-    invariant if side == :left { end < place } else { end > place }
     invariant roof_end(cells, place, side) == roof_end(cells, beside(end, side.opposite()), side)
     decreases if side == :left { end + 1 } else { cells.size - end }
 

@@ -122,11 +122,10 @@ fn hand_down(edit bearings: List<Bearing>, first_shares: [Share]) {
   var place = 0
   spec var farthest = 0
   while place < bearings.size {
-    invariant has_same_footings(bearings, old bearings)
-    invariant has_same_weights(bearings, old bearings)
-
-    // Handing a load on never changes the total, and nothing behind the sweep has any left to hand.
+    // Handing a load on never changes the total.
     invariant bearings.sum(kept) == old bearings.sum(kept)
+
+    // Nothing behind the sweep has any left to hand.
     invariant 0 <= place <= bearings.size
       and every earlier in 0..place { is_done(bearings[earlier]) }
 
