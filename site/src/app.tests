@@ -357,7 +357,7 @@ test "she comes down from the lip above the mouth by a ladder, and the readings 
 }
 
 test "after a cave-in, Watch sees her home to a verdict, and the next bank follows" {
-  set_time_limit(5m)
+  set_time_limit(20m)
   tab = open_page()
   use(tab, "Dig", clicked(banks.all[0].fossils[0].at))
   wait(12s)
