@@ -356,7 +356,7 @@ test "she comes down from the lip above the mouth by a ladder, and the readings 
   expect tab.texts(css(".progress dd"))[2] == "100% standing" and tab.texts(css(".count")) == ["5"]
 }
 
-test "after a cave-in, Watch sees her home to a verdict, and the next bank follows" {
+test "after a cave-in, Watch sees her home to a verdict and the next bank, and Undo comes back" {
   set_time_limit(20m)
   tab = open_page()
   use(tab, "Dig", clicked(banks.all[0].fossils[0].at))
@@ -374,6 +374,9 @@ test "after a cave-in, Watch sees her home to a verdict, and the next bank follo
   expect becomes_true(30s, () => advice(tab) == "Every fossil is home, but the tunnel is a ruin.")
   wait(7s)
   expect tab.texts(css(".progress dd")) == ["Ironstone Ledge", "0 of 3", "100% standing"]
+
+  tab.press("ctrl+z")
+  expect tab.texts(css(".progress dd"))[..2] == ["The Gravel Pit", "3 of 3"]
 }
 
 test "the page goes on saying why she has stopped, until she's sent again" {
@@ -471,4 +474,44 @@ test "Undo leaves her standing, even if she was digging at the time" {
   before = books(tab)
   wait(2s)
   expect books(tab) == before
+}
+
+// ## Nothing is lost
+
+// Which bank it is, what it weighs, and how many props are in hand.
+fn state_of(tab: BrowserTab) -> (Text, Int, Text) {
+  (tab.texts(css(".progress dd"))[0], books(tab)[3], props_in_hand(tab))
+}
+
+test "Undo comes back from the next bank to the dig, and draws it" {
+  set_time_limit(5m)
+  tab = open_page()
+  use(tab, "Scoop", vec2(60, 20))
+  dig = state_of(tab)
+  tab.click("Next bank")
+  wait(300ms)
+  tab.press("ctrl+z")
+  expect state_of(tab) == dig
+  wait(300ms)
+  look(tab)
+  expect banks.all[0].fossils.all(it => shows_buried_fossil(tab, it.at))
+
+  tab.click("Next bank")
+  expect state_of(tab).0 == "Ironstone Ledge"
+}
+
+fn hold(tab: BrowserTab, key: Str, repeats: Int) {
+  tab.key_down(key)
+  for _ in 0..repeats { tab.key_repeat(key) }
+  tab.key_up(key)
+}
+
+test "holding R doesn't push the dig out of Undo's reach" {
+  set_time_limit(5m)
+  tab = open_page()
+  use(tab, "Scoop", vec2(60, 20))
+  dig = state_of(tab)
+  hold(tab, "r", 45)
+  tab.click("Undo")
+  expect state_of(tab) == dig
 }
