@@ -4,6 +4,7 @@ import ./game/banks
 import ./game/playing { clicked, pixel }
 import ./game/space
 import ./game/tracer
+import ./page/commands { Action }
 import ./picture/seats
 import ./rules/lattice
 
@@ -514,4 +515,21 @@ test "holding R doesn't push the dig out of Undo's reach" {
   hold(tab, "r", 45)
   tab.click("Undo")
   expect state_of(tab) == dig
+}
+
+fn key_for(chosen: Action) -> Text { chosen.keys.replace("mod", "ctrl") }
+
+test "whichever key is pressed or held, the dig is either still there or one Undo away" {
+  set_time_limit(10m)
+  tab = open_page()
+  use(tab, "Scoop", vec2(60, 20))
+  dig = state_of(tab)
+  for chosen in Action.all.filter(it => it != :undo) {
+    for repeats in [0, 3] {
+      hold(tab, key_for(chosen), repeats)
+      if tab.is_visible("Close") { tab.click("Close") }
+      if state_of(tab) != dig { tab.press("ctrl+z") }
+      expect (chosen, repeats, state_of(tab)) == (chosen, repeats, dig)
+    }
+  }
 }
