@@ -15,7 +15,12 @@ view Page() {
 
   <main
     class="dark"
-    on.keydown={if @keys.press(event, commands.all) is some(chosen) { commands.perform(chosen) }}
+    on.keydown={
+      chosen = @keys.press(event, commands.all) else return
+
+      // Only Undo repeats. Any other held key would soon fill the history, and push the dig out.
+      if chosen == :undo or not event.repeat { commands.perform(chosen) }
+    }
   >
     <Stage/>
     <header>

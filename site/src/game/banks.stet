@@ -113,6 +113,12 @@ pub const all: List<Bank> = [
   },
 ]
 
+// The first follows the last.
+pub fn after(bank: Bank) -> Bank {
+  index = all.find(bank) else panic("it isn't one of the banks")
+  all[(index + 1) % all.size]
+}
+
 pub fn Bank.surface_y(self, x: F32) -> F32 { surface_y(@height, x) }
 
 pub fn surface_y(height: F32, x: F32) -> F32 {

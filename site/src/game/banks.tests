@@ -15,3 +15,5 @@ test "no two grains of a bank are alike, so none can be swapped for another unse
   found = sketches.ids(all[each(0..all.size)].lay_down())
   expect Set.of(found).size == found.size
 }
+
+expect all.map(it => after(it)) == all[1..] + all[..1]

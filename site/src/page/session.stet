@@ -3,7 +3,7 @@ import shading { Vec2 }
 import extra/undo { History }
 import widgets/toasts
 import ../game/autopilot { Autopilot }
-import ../game/banks
+import ../game/banks { Bank }
 import ../game/excavation { Excavation }
 
 pub table Tool | hint: Str {
@@ -19,10 +19,10 @@ const patience = 12s
 // While she's digging by herself, she admires a finished bank for this long.
 const rest = 6s
 
-pub var bank_index = 0
 pub var work = Excavation(banks.all[0])
 pub var history = History<Excavation>.new(max_steps: 40)
 pub var tool = Tool.dig
+pub live bank_name = @work.bank.name
 
 pub var is_watching = false
 var is_untouched = true
@@ -42,11 +42,12 @@ task start_alone {
   @is_watching = true
 }
 
+// This needs no step of its own, since Undo goes back to when Watch was pressed.
 task go_on_alone {
   run while @is_watching and @work.stage == :finished
 
   await sleep(rest)
-  next_bank()
+  @work = Excavation(banks.after(@work.bank))
 }
 
 pub fn toggle_watching() {
@@ -115,13 +116,12 @@ pub fn take_back() {
   if @history.undo(edit @work) { @work.halt_student() }
 }
 
-pub fn start_over() { @history.record(replace(edit @work, Excavation(@work.bank))) }
+pub fn start_over() { begin(@work.bank) }
+pub fn next_bank() { begin(banks.after(@work.bank)) }
 
-pub fn next_bank() {
-  @bank_index = (@bank_index + 1) % banks.all.size
-  @work = Excavation(banks.all[@bank_index])
+fn begin(bank: Bank) {
   @is_untouched = false
-  @history.clear()
+  @history.record(replace(edit @work, Excavation(bank)))
 }
 
 pub fn pass_time(seconds: F32) {

@@ -38,7 +38,7 @@ task find_gpu {
 
 task play {
   run while @has_gpu == true and @screen is some(canvas)
-  restart on session.bank_index
+  restart on session.bank_name
 
   var picture = Scene(session.work)
   var last_frame = await Window.next_frame()
