@@ -533,3 +533,16 @@ test "whichever key is pressed or held, the dig is either still there or one Und
     }
   }
 }
+
+test "a key that changes the tool in the middle of a press doesn't start scooping" {
+  set_time_limit(5m)
+  tab = open_page()
+  untouched = state_of(tab)
+  tab.click("Prop")
+  point(tab, vec2(60, 20))
+  tab.pointer_down()
+  tab.press("3")
+  wait(200ms)
+  tab.pointer_up()
+  expect state_of(tab) == untouched
+}
