@@ -529,7 +529,7 @@ test "whichever key is pressed or held, the dig is either still there or one Und
       hold(tab, key_for(chosen), repeats)
       if tab.is_visible("Close") { tab.click("Close") }
       if state_of(tab) != dig { tab.press("ctrl+z") }
-      expect (chosen, repeats, state_of(tab)) == (chosen, repeats, dig)
+      expect state_of(tab) == dig
     }
   }
 }
@@ -545,4 +545,23 @@ test "a key that changes the tool in the middle of a press doesn't start scoopin
   wait(200ms)
   tab.pointer_up()
   expect state_of(tab) == untouched
+}
+
+test "whichever key is pressed in the middle of a press, Undo gets back to the untouched bank" {
+  set_time_limit(10m)
+  tab = open_page()
+  untouched = state_of(tab)
+  for tool in [Action.prop, Action.scoop] {
+    for chosen in Action.all {
+      tab.press(key_for(tool))
+      point(tab, vec2(60, 20))
+      tab.pointer_down()
+      tab.press(key_for(chosen))
+      wait(200ms)
+      tab.pointer_up()
+      if tab.is_visible("Close") { tab.click("Close") }
+      while tab.is_enabled("Undo") { tab.press("ctrl+z") }
+      expect state_of(tab) == untouched
+    }
+  }
 }
