@@ -22,6 +22,8 @@ pub const all: List<Command<Action>> =
 pub var shows_help = false
 
 pub fn perform(chosen: Action) {
+  // A press that went on would use another tool, or change another dig, with no step for Undo.
+  session.end_press()
   match chosen {
     :dig => session.choose(:dig)
     :prop => session.choose(:prop)

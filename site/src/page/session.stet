@@ -78,8 +78,10 @@ pub fn move(to: Vec2) {
 // A prop waits for the release, so that a finger can slide it into place.
 pub fn release() {
   if @is_pressed and @tool == :prop and @pointer is some(at) { move_prop(at) }
-  @is_pressed = false
+  end_press()
 }
+
+pub fn end_press() { @is_pressed = false }
 
 // Undoes a press that has turned out to be the start of a pinch.
 pub fn cancel_press() {
