@@ -275,15 +275,21 @@ test "a collapse raises dust that clears, and what's scooped lands on the spoil 
   expect count_around(tab, vec2(7, 31.2), it => it.b < 35) >= 3
 }
 
-test "on a phone the controls fit, a tap scoops, and a pinch doesn't" {
-  set_time_limit(5m)
+fn open_phone() -> BrowserTab {
   tab = open_blank_tab()
   tab.add_gpu()
   tab.add_touch_screen()
   tab.resize(390, 800)
+  tab.set_frame_rate(10)
   tab.visit("/")
   tab.set_gpu_drawing(false)
   wait(300ms)
+  tab
+}
+
+test "on a phone the controls fit, a tap scoops, and a pinch doesn't" {
+  set_time_limit(5m)
+  tab = open_phone()
   for part in [".ledger", ".progress", ".tools:first-child", ".tools:last-child"] {
     box = tab.bounding_box(css(part))
     expect box.x >= 0 and box.x + box.width <= 390
@@ -564,4 +570,31 @@ test "whichever key is pressed in the middle of a press, Undo gets back to the u
       expect state_of(tab) == untouched
     }
   }
+}
+
+fn lift_fingers(tab: BrowserTab) {
+  tab.finger_up(finger: 2)
+  tab.finger_up()
+}
+
+test "a late pinch doesn't take back what the first finger has been doing" {
+  set_time_limit(5m)
+  tab = open_phone()
+  untouched = state_of(tab)
+  tab.finger_down(css("canvas"), 300.0, 450.0)
+  wait(3s)
+  dug = state_of(tab)
+  expect dug != untouched
+  tab.finger_down(css("canvas"), 350.0, 450.0, finger: 2)
+  expect state_of(tab) == dug
+}
+
+test "a pinch doesn't stop her digging by herself" {
+  set_time_limit(5m)
+  tab = open_phone()
+  tab.tap("Watch")
+  tab.finger_down(css("canvas"), 300.0, 450.0)
+  tab.finger_down(css("canvas"), 350.0, 450.0, finger: 2)
+  lift_fingers(tab)
+  expect tab.attribute("Watch", "aria-pressed") == "true"
 }
