@@ -598,3 +598,24 @@ test "a pinch doesn't stop her digging by herself" {
   lift_fingers(tab)
   expect tab.attribute("Watch", "aria-pressed") == "true"
 }
+
+fn controls_of(tab: BrowserTab) -> (List<Text>, Bool) {
+  (tab.texts(css("[aria-pressed=true]")), tab.is_enabled("Undo"))
+}
+
+test "with any tool or Watch, a pinch changes nothing but the view, and a late one keeps the press" {
+  set_time_limit(10m)
+  tab = open_phone()
+  for is_late in [false, true] {
+    for chosen in ["Dig", "Prop", "Scoop", "Pour", "Watch"] {
+      tab.tap(chosen)
+      var before = (state_of(tab), controls_of(tab))
+      tab.finger_down(css("canvas"), 300.0, 450.0)
+      wait(if is_late { 1s } else { 100ms })
+      if is_late { before = (state_of(tab), controls_of(tab)) }
+      tab.finger_down(css("canvas"), 350.0, 450.0, finger: 2)
+      lift_fingers(tab)
+      expect (state_of(tab), controls_of(tab)) == before
+    }
+  }
+}
