@@ -19,6 +19,9 @@ const patience = 12s
 // While she's digging by herself, she admires a finished bank for this long.
 const rest = 6s
 
+// The two fingers of a pinch land within this many seconds of each other.
+const pinch_delay: F32 = 0.3
+
 pub var work = Excavation(banks.all[0])
 pub var history = History<Excavation>.new(max_steps: 40)
 pub var tool = Tool.dig
@@ -31,6 +34,8 @@ var pilot = Autopilot()
 // Where the pointer is in the world, while it's over the picture.
 pub var pointer: Vec2? = none
 pub var is_pressed = false
+var seconds_since_press: F32 = 0
+var press_ended_watching = false
 
 // The part of a tick that has passed since the last one.
 var unspent: F32 = 0
@@ -63,6 +68,7 @@ pub fn choose(chosen: Tool) {
 }
 
 pub fn press(at: Vec2) {
+  (@seconds_since_press, @press_ended_watching) = (0, @is_watching)
   take_over()
   (@pointer, @is_pressed) = (at, true)
   if @tool == :prop { return }
@@ -83,9 +89,13 @@ pub fn release() {
 
 pub fn end_press() { @is_pressed = false }
 
-// Undoes a press that has turned out to be the start of a pinch.
-pub fn cancel_press() {
-  if @is_pressed and @tool != :prop { @history.undo(edit @work) }
+// A second finger ends the press, and undoes it if it was only the start of this pinch.
+pub fn begin_pinch() {
+  if @is_pressed and @seconds_since_press < pinch_delay {
+    if @tool != :prop { @history.undo(edit @work) }
+    @is_watching = @press_ended_watching
+  }
+
   leave()
 }
 
@@ -127,6 +137,7 @@ fn begin(bank: Bank) {
 }
 
 pub fn pass_time(seconds: F32) {
+  @seconds_since_press += seconds
   @unspent += seconds * excavation.ticks_a_second
   while @unspent >= 1 {
     @unspent -= 1

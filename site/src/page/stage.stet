@@ -86,7 +86,7 @@ fn press(event: PointerEvent) {
   if event.button != 0 { return }
   @hovered_pixel = pixel_of(event)
   @fingers.press(event)
-  if @fingers.count() == 1 { session.press(point_of(event)) } else { session.cancel_press() }
+  if @fingers.count() == 1 { session.press(point_of(event)) } else { session.begin_pinch() }
 }
 
 fn move(event: PointerEvent) {
