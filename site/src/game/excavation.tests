@@ -311,6 +311,15 @@ test "she doubts a grain whose loss would crush a prop" {
   expect doubt_about(work.heap, space.place_near(vec2(56, 34.6))) is some(it) and it.weak.has(head)
 }
 
+test "she stops before she undermines the prop that's holding the roof up" {
+  set_time_limit(2m)
+  var work = warned()
+  expect work.set_prop(vec2(32, 30))
+  send(edit work, vec2(39, 30.5))
+  send(edit work, vec2(31, 34))
+  expect work.student.setback == :wary and work.spare_props == 4 and work.percent_standing() == 100
+}
+
 fn overloaded_places(heap: Heap) -> List<Place> {
   List
     .filled_by(heap.cells.size, it => it)
