@@ -355,6 +355,19 @@ test "she stops at just those grains that would overload something, unless she's
   }
 }
 
+test "if her warnings are heeded, nothing that she digs ever leads to an overload" (seed: u64) {
+  set_time_limit(10m)
+  var chance = random.new(seed)
+  var work = Excavation(banks.all[chance.below(banks.all.size)])
+  for _ in 0..5 {
+    work.send_student(vec2(F32(24 + chance.below(30)), F32(18 + chance.below(22))))
+    while not playing.keeps_still(edit work) { expect overloaded_places(work.heap).is_empty() }
+    if work.doubt is none { continue }
+    _ = work.set_prop(work.student.chest() - vec2(F32(2 + chance.below(3)), 0))
+    if work.doubt is not none or not work.heap.is_at_rest() { return }
+  }
+}
+
 // ## Getting down
 
 fn Excavation.distance_to(self, point: Vec2) -> F32 { (@student.chest() - point).length() }
