@@ -342,6 +342,7 @@ test "she stops at just those grains that would overload something, unless she's
         if event.what == :balked and work.doubt is some(doubt) {
           var trial = copy work.heap
           trial.dig([grain])
+          while overloaded_places(trial).is_empty() and not trial.is_at_rest() { _ = trial.step() }
           expect doubted != grain and work.heap.spoil.size == spoil
           expect doubt == Doubt { grain, weak: overloaded_places(trial) }
             and not doubt.weak.is_empty()

@@ -6,18 +6,30 @@ import ../rules/lattice { Place }
 pub data Doubt { grain: Place, weak: List<Place> }
 
 pub fn doubt_about(heap: Heap, grain: Place) -> Doubt? {
-  // It's too late to worry about what's already giving way.
-  weak = weak_without(copy heap, grain, 1).filter(place => heap.strain(place) <= 1)
+  var weak = weak_without(copy heap, grain, 1)
+  if weak.is_empty() { return none }
+
+  // It's too late to worry about what's going to give way in any case.
+  doomed = first_to_exceed(copy heap, 1)
+  weak.retain(place => not doomed.has(place))
   if weak.is_empty() { none } else { Doubt { grain, weak } }
 }
 
-// The places that would bear more than this part of their limits, if a grain were dug.
+// The places that would be the first to bear more than this part of their limits, if a grain were
+// dug.
 pub fn weak_without(take trial: Heap, grain: Place, strain: F32) -> List<Place> {
   trial.dig([grain])
-  var weak = List<Place>()
-  for place in 0..trial.cells.size {
-    if trial.strain(place) > strain { weak.push(place) }
-  }
+  first_to_exceed(trial, strain)
+}
 
-  weak
+// She follows a fall to its end, since the grain or prop that goes may be what held a roof up.
+fn first_to_exceed(take trial: Heap, strain: F32) -> List<Place> {
+  var weak = List<Place>()
+  loop {
+    for place in 0..trial.cells.size {
+      if trial.strain(place) > strain { weak.push(place) }
+    }
+
+    if not weak.is_empty() or trial.step().is_empty() { return weak }
+  }
 }
