@@ -93,6 +93,16 @@ test "the page still says why she stopped, once a fall somewhere else has ended 
   expect work.doubt is none and advice(work) == lapsed_warning
 }
 
+test "the page stops foretelling a cave-in once the load has been scooped off the roof" {
+  set_time_limit(2m)
+  var work = Excavation(banks.all[0])
+  send(edit work, vec2(60, 30.5))
+  expect advice(work) == warning
+  for y in 14..27 { work.scoop(vec2(24, F32(y)), vec2(40, F32(y))) }
+  settle(edit work)
+  expect advice(work) == lapsed_warning
+}
+
 test "cut off inside the camp, she gets her verdict, with a reason if she was going elsewhere" {
   (goal, reason) = each((vec2(18, 30.5), ""), (vec2(17, 30.5), " {cut_off}"))
   var work = at_stage(:returning)
