@@ -369,6 +369,26 @@ test "if her warnings are heeded, nothing that she digs ever leads to an overloa
   }
 }
 
+test "whatever is done while she waits, a warning that's still up is true of the heap as it is" (
+  seed: u64,
+) {
+  set_time_limit(10m)
+  var chance = random.new(seed), work = warned()
+  for _ in 0..6 {
+    at = vec2(F32(26 + chance.below(12)), F32(15 + chance.below(16)))
+    match chance.below(5) {
+      0 | 1 => work.scoop(at, at + vec2(F32(chance.below(9)), 0))
+      2 => playing.dump(edit work, at, 1)
+      3 => _ = work.set_prop(vec2(at.x, 30))
+      else => _ = work.take_prop(vec2(at.x, 30))
+    }
+
+    while not work.heap.is_at_rest() { work.tick() }
+    doubt = work.doubt else return
+    expect doubt_about(work.heap, doubt.grain) == doubt
+  }
+}
+
 // ## Getting down
 
 fn Excavation.distance_to(self, point: Vec2) -> F32 { (@student.chest() - point).length() }
