@@ -97,6 +97,8 @@ fn Excavation.let_slip(edit self) {
 
     if slip.content is :prop(_) { @note(:prop_lost, slip.from) }
   }
+
+  if not slips.is_empty() and @heap.is_at_rest() { @reconsider() }
 }
 
 // Takes out the grains along a stroke, wherever it is.
@@ -104,6 +106,7 @@ pub fn Excavation.scoop(edit self, from: Vec2, to: Vec2) {
   claim @spare_props == old @spare_props
 
   @dig(space.places_along(from, to, scoop_radius))
+  @reconsider()
 }
 
 fn Excavation.dig(edit self, places: [Place]) {
@@ -126,6 +129,7 @@ pub fn Excavation.pour(edit self, at: Vec2) {
   claim @spare_props == old @spare_props
 
   for place in space.places_along(at, at, 0.8) { @heap.pour(place) }
+  @reconsider()
 }
 
 // How much of what was dug is still open, rounded down.
@@ -162,6 +166,11 @@ fn Excavation.dig_with_care(edit self, grain: Place) {
   if @doubt is none { return @dig([grain]) }
   @student.stop(setback: :wary)
   @note(:balked, grain)
+}
+
+// Whatever changes the heap may end her warning, or move it.
+fn Excavation.reconsider(edit self) {
+  if @doubt?.grain is some(grain) { @doubt = doubt_about(@heap, grain) }
 }
 
 // ## The fossils
@@ -216,7 +225,7 @@ pub fn Excavation.set_prop(edit self, at: Vec2) -> Bool {
   if not @heap.set_prop(prop.base) { return false }
   @spare_props -= 1
   @note(:prop_set, prop.base)
-  if @doubt?.grain is some(grain) { @doubt = doubt_about(@heap, grain) }
+  @reconsider()
   if @doubt is none and @student.setback == :wary { @student.reassure() }
   true
 }
@@ -228,5 +237,6 @@ pub fn Excavation.take_prop(edit self, at: Vec2) -> Bool {
   prop = @prop_at(at) else return false
   @heap.remove_prop(prop.head)
   @spare_props += 1
+  @reconsider()
   true
 }
