@@ -52,6 +52,14 @@ test "a click on the roof sets a prop, and only a click on its post takes it bac
   expect work.take_prop(vec2(60, 30)) and work.spare_props == 5
 }
 
+test "a second click takes back the prop that the first set, in a small hole or from the roof" {
+  (length, at) = each((F32(0), vec2(35, 30.3)), (F32(4), vec2(37, 27.3)))
+  var work = first_bank()
+  work.scoop(vec2(35, 30.3), vec2(35 + length, 30.3))
+  expect work.set_prop(at)
+  expect work.take_prop(at) and work.spare_props == 5
+}
+
 test "an undermined prop goes back to the spares" {
   var work = first_bank()
   work.scoop(vec2(58, 30), vec2(62, 30))
