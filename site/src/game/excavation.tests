@@ -60,6 +60,26 @@ test "a second click takes back the prop that the first set, in a small hole or 
   expect work.take_prop(at) and work.spare_props == 5
 }
 
+test "in any cave, clicking a spot again takes back just the prop that it set" (seed: u64) {
+  set_time_limit(5m)
+  var chance = random.new(seed), work = first_bank()
+  for _ in 0..4 {
+    at = vec2(F32(55 + chance.below(10)), F32(25 + chance.below(10)))
+    work.scoop(at, at + vec2(F32(chance.below(6)), F32(chance.below(4))))
+  }
+
+  for _ in 0..60 {
+    (across, down) = chance.float32_pair()
+    at = vec2(53 + across * 18, 22 + down * 16)
+    before = props.standing(work.heap.cells)
+    if work.take_prop(at) or not work.set_prop(at) { continue }
+    expect work.take_prop(at) and props.standing(work.heap.cells) == before
+
+    // Some are left standing, to get in the way of the rest.
+    if chance.below(3) == 0 { expect work.set_prop(at) }
+  }
+}
+
 test "an undermined prop goes back to the spares" {
   var work = first_bank()
   work.scoop(vec2(58, 30), vec2(62, 30))
