@@ -431,8 +431,7 @@ test "a right click sets and takes props with any tool, until none is left" {
   expect props_in_hand(tab) == "0" and books(tab)[3] == weight
   expect tab.is_visible("No props are left. Click one to take it back.")
 
-  // In so small a hole, the post stands a grain to the left.
-  right_click(tab, spots[0] - vec2(1, 0))
+  right_click(tab, spots[0])
   expect props_in_hand(tab) == "1"
   tab.click("Undo")
   expect props_in_hand(tab) == "0"

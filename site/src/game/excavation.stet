@@ -206,23 +206,34 @@ pub fn Excavation.prop_at(self, at: Vec2) -> Prop? {
     .first_where(it => space.distance_to_line(at, space.center(it.head), space.center(it.base)) < 1)
 }
 
-// The prop that could be set nearest to a point. People aim at the roof itself as often as under
-// it.
-pub fn Excavation.prop_for(self, at: Vec2) -> Prop? {
-  if @spare_props == 0 { return none }
+// The nearest prop that stands or would fit, so that a click means the same one before and after
+// it's set. People aim at the roof itself as often as under it.
+fn Excavation.prop_near(self, at: Vec2) -> Prop? {
+  standing = props.standing(@heap.cells)
   for place in space.places_along(at, at, 2.5).sorted_by(it => space.distance(it, at)) {
-    if props.fit(@heap.cells, place) is some(prop) { return prop }
+    if standing.first_where(it => it.passes_through(place)) is some(prop) { return prop }
+    if props.fit(@heap.cells, place) is some(prop) and prop.passes_through(place) { return prop }
   }
 
   none
+}
+
+pub fn Excavation.prop_to_set(self, at: Vec2) -> Prop? {
+  prop = try @prop_near(at)
+  if @spare_props > 0 and @heap.cells[prop.head] is :air { prop } else { none }
+}
+
+pub fn Excavation.prop_to_take(self, at: Vec2) -> Prop? {
+  prop = try (@prop_at(at) else @prop_near(at))
+  if @heap.cells[prop.head] is :prop(_) { prop } else { none }
 }
 
 pub fn Excavation.set_prop(edit self, at: Vec2) -> Bool {
   claim @spare_props == old @spare_props - if result { 1 } else { 0 }
   claim @crushed_props == old @crushed_props
 
-  prop = @prop_for(at) else return false
-  if not @heap.set_prop(prop.base) { return false }
+  prop = @prop_to_set(at) else return false
+  if not @heap.set_prop(prop.base) { panic("a prop that fits must fit through its own base") }
   @spare_props -= 1
   @note(:prop_set, prop.base)
   @reconsider()
@@ -234,7 +245,7 @@ pub fn Excavation.take_prop(edit self, at: Vec2) -> Bool {
   claim @spare_props == old @spare_props + if result { 1 } else { 0 }
   claim @crushed_props == old @crushed_props
 
-  prop = @prop_at(at) else return false
+  prop = @prop_to_take(at) else return false
   @heap.remove_prop(prop.head)
   @spare_props += 1
   @reconsider()

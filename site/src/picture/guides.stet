@@ -51,7 +51,7 @@ fn preview(work: Excavation, aim: Aim, time: F32) -> List<Stroke> {
     :dig(at) => dotted_cut(work.plan_for(at), time)
     :brush(at) => ring(at, excavation.scoop_radius, chalk, time * 0.5)
     :prop(at) => {
-      prop = work.prop_at(at) else work.prop_for(at) else return []
+      prop = work.prop_to_take(at) else work.prop_to_set(at) else return []
       timber.strokes_of(prop).map(it => Stroke { ..it, color: chalk, opacity: 0.25 })
     }
   }

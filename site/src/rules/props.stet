@@ -9,6 +9,10 @@ const tallest = 9
 
 pub data Prop { head: Place, base: Place }
 
+pub fn Prop.passes_through(self, place: Place) -> Bool {
+  lattice.column_of(place) == lattice.column_of(@base) and @head <= place <= @base
+}
+
 // A prop's base is inside the walls, and from 2 to 9 rows straight below its head.
 pub spec fn is_upright(head: Place, base: Place) -> Bool {
   lattice.is_inside(base)
@@ -51,6 +55,9 @@ pub fn fit(cells: [Cell], through: Place) -> Prop? {
     base = raised(base, -1)
   }
 
+  // It won't balance on another's head.
+  under = [cells[lattice.below(base, :left)], cells[lattice.below(base, :right)]]
+  if under.all(it => it is :air | :prop(_)) { return none }
   for height in 1..=min(tallest, row_of(base) - 1) {
     invariant if cell.is_framed(cells) {
       every up in 0..height { cells[raised(base, up)] is :air }

@@ -30,3 +30,11 @@ test "a prop won't go under another's head, even with a grain beside that" {
   cells[place_at(35, 35)] = :grain(Grain { id: 0, soil: :gravel }, :packed)
   expect fit(cells, place_at(35, 40)) is none
 }
+
+test "a prop won't stand on nothing but another's head" {
+  var cells = room(9)
+  cells[place_at(35, 37)] = :prop(place_at(35, 40))
+  expect fit(cells, place_at(35, 36)) is none
+  cells[place_at(34, 37)] = :grain(Grain { id: 0, soil: :gravel }, :packed)
+  expect fit(cells, place_at(35, 36)) == Prop { head: place_at(35, 32), base: place_at(35, 36) }
+}
