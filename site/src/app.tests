@@ -618,3 +618,19 @@ test "with any tool or Watch, a pinch changes nothing but the view, and a late o
     }
   }
 }
+
+// ## The keyboard alone
+
+fn press_all(tab: BrowserTab, keys: Str) {
+  for key in keys.split(' ') { tab.press(key) }
+}
+
+test "the keys alone can send her to a fossil, prop the roof when she asks, and reach it" {
+  set_time_limit(5m)
+  tab = open_page()
+  press_all(tab, "shift+right shift+right shift+right right space")
+  expect becomes_true(12s, () => advice(tab).starts_with("One more grain"))
+  press_all(tab, "shift+left left left 2 enter 1 shift+right right right space")
+  expect becomes_true(9s, () => tab.is_visible("1 of 3"))
+  expect props_in_hand(tab) == "4" and tab.is_visible("100% standing")
+}
