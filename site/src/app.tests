@@ -634,3 +634,36 @@ test "the keys alone can send her to a fossil, prop the roof when she asks, and 
   expect becomes_true(9s, () => tab.is_visible("1 of 3"))
   expect props_in_hand(tab) == "4" and tab.is_visible("100% standing")
 }
+
+// All that the page says about the dig and the grain under the pointer.
+fn readings_of(tab: BrowserTab) -> List<Text> { tab.texts(css("header dd, .reading, .count")) }
+
+test "with every tool, a press, a drag and a look by the keys do just what the mouse's do" {
+  set_time_limit(10m)
+  (by_mouse, by_keys) = (open_page(), open_page())
+
+  // The keys start at her chest, and move by a grain, or by five with Shift.
+  var at = vec2(21.5, 30.442)
+  for (tool, keys, way) in [
+    ("3", "shift+right shift+right shift+right shift+right up", vec2(20, -1)),
+    ("2", "left", vec2(-1, 0)),
+    ("4", "shift+left shift+left shift+left shift+left shift+left shift+up", vec2(-25, -5)),
+    ("1", "shift+right shift+right shift+down down", vec2(10, 6)),
+  ] {
+    before = state_of(by_mouse)
+    at += way
+    by_mouse.press(tool)
+    point(by_mouse, at)
+    by_mouse.pointer_down()
+    at += vec2(1, 0)
+    point(by_mouse, at)
+    by_mouse.pointer_up()
+
+    press_all(by_keys, "{tool} {keys}")
+    by_keys.key_down("space")
+    by_keys.press("right")
+    by_keys.key_up("space")
+    wait(3s)
+    expect state_of(by_mouse) != before and readings_of(by_keys) == readings_of(by_mouse)
+  }
+}
