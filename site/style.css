@@ -3,7 +3,20 @@
 
 html, body { margin: 0; height: 100%; overflow: hidden; background: #0b0a12; }
 main { color: #f3ead9; }
-canvas { position: fixed; inset: 0; width: 100%; height: 100%; touch-action: none; cursor: crosshair; }
+canvas { position: fixed; inset: 0; width: 100%; height: 100%; touch-action: none; cursor: crosshair; outline-offset: -2px; }
+
+/* This stands in for the cursor while the keys are pointing. */
+.crosshair {
+  position: fixed;
+  z-index: 1;
+  width: 14px;
+  height: 14px;
+  translate: -50% -50%;
+  border: 2px solid white;
+  border-radius: 50%;
+  box-shadow: 0 0 0 2px #0b0a12;
+  pointer-events: none;
+}
 
 /* These lie over the picture, and let the pointer through to it. */
 main > header, main > footer { position: fixed; pointer-events: none; user-select: none; }

@@ -16,7 +16,7 @@ view Page() {
   <main
     class="dark"
     on.keydown={
-      chosen = @keys.press(event, commands.all) else return
+      chosen = @keys.press(event, commands.all) else return stage.steer(event)
 
       // Only Undo repeats. Any other held key would soon fill the history, and push the dig out.
       if chosen == :undo or not event.repeat { commands.perform(chosen) }

@@ -667,3 +667,23 @@ test "with every tool, a press, a drag and a look by the keys do just what the m
     expect state_of(by_mouse) != before and readings_of(by_keys) == readings_of(by_mouse)
   }
 }
+
+test "the keys show where they point, read the grain there, and zoom" {
+  set_time_limit(5m)
+  tab = open_page()
+  expect tab.count(css(".crosshair")) == 0
+  press_all(tab, "shift+right shift+right")
+  reading = tab.texts(css(".reading"))
+  box = tab.bounding_box(css(".crosshair"))
+  expect reading.size == 1 and (box.x + box.width / 2.0).round() == on_screen(vec2(31.5, 0)).0
+
+  // Zoomed in, it's the same grain, and the next one is more pixels away.
+  for (key, is_zoomed) in [("+", true), ("-", false)] {
+    tab.press(key)
+    wait(200ms)
+    expect tab.texts(css(".reading")) == reading
+    tab.press("right")
+    expect (tab.bounding_box(css(".crosshair")).x - box.x > 11.0) == is_zoomed
+    tab.press("left")
+  }
+}

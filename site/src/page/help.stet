@@ -17,6 +17,9 @@ pub view Help(on.close) {
         "Green ironstone makes the strongest roof, then red clay, then gray gravel. Yellow sand and fallen rubble just run."
       </p>
       <p>"Point at a grain to see where its weight goes. Scroll or pinch to zoom."</p>
+      <p>
+        "The arrow keys point too, faster with Shift. Space or Enter is a click, and + and − zoom."
+      </p>
       <shortcuts.Sheet commands={commands.all}/>
       <button on.click={on.close()}>"Close"</button>
     </div>

@@ -1,4 +1,5 @@
-// The canvas: it draws the excavation at each frame, and passes the pointer on to the session.
+// The canvas: it draws the excavation at each frame, and passes the pointer on to the session. The
+// keys move the same pointer.
 import browser
 import gpu
 import graphics
@@ -17,9 +18,13 @@ const longest_frame_ms = 100.0
 // When the view is zoomed in, it looks this far ahead of the student.
 const lead = vec2(7, -3)
 
+// An arrow key moves the pointer by a grain, or with Shift by this many.
+const stride: F32 = 5
+
 var framing = Framing(vec2(1, 1), excavation.camp + lead)
 var fingers = gestures.Pointers.new()
 var hovered_pixel = Vec2.zero()
+var is_steered = false
 var screen: HTMLCanvasElement? = none
 pub var has_gpu: Bool? = none
 
@@ -84,13 +89,13 @@ fn point_of(event: PointerEvent) -> Vec2 { @framing.point_under(pixel_of(event))
 fn press(event: PointerEvent) {
   if event.button == 2 { session.move_prop(point_of(event)) }
   if event.button != 0 { return }
-  @hovered_pixel = pixel_of(event)
+  (@hovered_pixel, @is_steered) = (pixel_of(event), false)
   @fingers.press(event)
   if @fingers.count() == 1 { session.press(point_of(event)) } else { session.begin_pinch() }
 }
 
 fn move(event: PointerEvent) {
-  @hovered_pixel = pixel_of(event)
+  (@hovered_pixel, @is_steered) = (pixel_of(event), false)
   motion = @fingers.move(event)
   if @fingers.count() < 2 { return session.move(point_of(event)) }
   if motion is some(pinch) { reframe(pinch) }
@@ -101,9 +106,47 @@ fn reframe(motion: Motion) {
   @framing.drag(to - vec2(F32(motion.dx), F32(motion.dy)), to, F32(motion.scale))
 }
 
+table direction_of(key: Str) -> Vec2? {
+  "ArrowLeft"  => vec2(-1, 0)
+  "ArrowRight" => vec2(1, 0)
+  "ArrowUp"    => vec2(0, -1)
+  "ArrowDown"  => vec2(0, 1)
+  else         => none
+}
+
+// An arrow works wherever the focus is, and brings it to the canvas.
+pub fn steer(event: KeyEvent) {
+  way = direction_of(event.key) else return
+  if event.ctrl or event.alt or event.meta { return }
+  event.prevent_default()
+  Window.focus("stage")
+  _ = nudge(if event.shift { way * stride } else { way })
+}
+
+// Returns where the pointer is now. It starts at the student.
+fn nudge(step: Vec2) -> Vec2 {
+  from = session.pointer else session.work.student.chest()
+  (@hovered_pixel, @is_steered) = (@framing.bring_into_view(from + step), true)
+  to = @framing.point_under(@hovered_pixel)
+  session.move(to)
+  to
+}
+
+fn is_button(event: KeyEvent) -> Bool { event.key is " " | "Enter" }
+
+fn press_key(event: KeyEvent) {
+  if is_button(event) and not event.repeat { session.press(nudge(Vec2.zero())) }
+  if gestures.key(event, 1.0, 1.0) is some(motion) and motion.scale != 1.0 {
+    _ = nudge(Vec2.zero())
+    @framing.drag(@hovered_pixel, @hovered_pixel, F32(motion.scale))
+  }
+}
+
 pub view Stage() {
   <canvas
-    role="img"
+    id="stage"
+    tabindex="0"
+    role="application"
     aria-label="A student tunnels into a bank of grains, which glow by the load they bear."
     on.mount={@screen = element}
     on.pointerdown={press(event)}
@@ -119,5 +162,11 @@ pub view Stage() {
     on.pointerleave={session.leave()}
     on.wheel.prevent={reframe(gestures.wheel(event, always_zooms: true))}
     on.contextmenu={event.prevent_default()}
+    on.keydown={press_key(event)}
+    on.keyup={if is_button(event) { session.release() }}
+    on.blur={session.end_press()}
   ></canvas>
+  if @is_steered and session.pointer is not none {
+    <div class="crosshair" style.left="{@hovered_pixel.x}px" style.top="{@hovered_pixel.y}px"></div>
+  }
 }

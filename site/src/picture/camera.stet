@@ -8,6 +8,9 @@ const stage_corner = vec2(-2.5, space.floor_y + 9.5 - stage_size.y)
 
 const most_zoom: F32 = 5
 
+// What's brought into view is at least this many pixels from the edge.
+const margin: F32 = 8
+
 // At a zoom of 1 the whole stage shows, wherever the center is. `window` is in pixels.
 pub type Framing { window: Vec2, zoom: F32, center: Vec2 }
 
@@ -36,6 +39,15 @@ fn keep_on_stage(offset: F32, spare: F32, before: F32) -> F32 {
 pub fn Framing.point_under(self, pixel: Vec2) -> Vec2 {
   shown = @camera()
   shown.top_left + shown.size * pixel / @window
+}
+
+// Pans if it has to, and returns the pixel that's then nearest to a point.
+pub fn Framing.bring_into_view(edit self, point: Vec2) -> Vec2 {
+  shown = @camera()
+  pixel = (point - shown.top_left) * @window / shown.size
+  inside = pixel.max(vec2(1, 1) * margin).min(@window - margin)
+  if inside != pixel { @drag(pixel, inside, 1) }
+  inside
 }
 
 // Zooms, and carries whatever was under one pixel to another.
