@@ -5,6 +5,7 @@ import ./game/playing { clicked, pixel }
 import ./game/space
 import ./game/tracer
 import ./page/commands { Action }
+import ./picture/camera { Framing }
 import ./picture/seats
 import ./rules/lattice
 
@@ -301,6 +302,20 @@ test "on a phone the controls fit, a tap scoops, and a pinch doesn't" {
   expect books(tab)[3] < weight
   tab.finger_down(css("canvas"), 350.0, 450.0, finger: 2)
   expect books(tab)[3] == weight
+}
+
+// Whether the buttons are all in the window, and below the place where a point of the bank shows.
+fn has_buttons_below(tab: BrowserTab, width: Int, height: Int, y: F32) -> Bool {
+  tab.resize(width, height)
+  shown = Framing(vec2(F32(width), F32(height)), vec2(45, 50)).camera()
+  line = F64((y - shown.top_left.y) / shown.size.y) * F64(height)
+  tab.bounding_boxes(css(".tools"))
+    .all(it => { it.y >= line and it.x >= 0 and it.x + it.width <= F64(width) })
+}
+
+test "on a phone that's turned sideways, the buttons don't cover the deepest fossil" {
+  set_time_limit(5m)
+  expect has_buttons_below(open_phone(), 740, 360, banks.all[4].fossils[2].at.y)
 }
 
 // The brightest red along a level line that's one or more grains long.
