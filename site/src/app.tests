@@ -318,6 +318,16 @@ test "on a phone that's turned sideways, the buttons don't cover the deepest fos
   expect has_buttons_below(open_phone(), 740, 360, banks.all[4].fossils[2].at.y)
 }
 
+test "on phones, tablets and small windows, either way up, the buttons leave every grain clear" {
+  set_time_limit(5m)
+  tab = open_phone()
+  lowest = space.center(lattice.place_at(1, lattice.floor_row - 1)).y
+  for (short, long) in [(320, 568), (360, 640), (360, 740), (375, 667), (390, 844), (768, 1024)] {
+    expect has_buttons_below(tab, long, short, lowest)
+      and has_buttons_below(tab, short, long, lowest)
+  }
+}
+
 // The brightest red along a level line that's one or more grains long.
 fn reddest_along(tab: BrowserTab, from: Vec2, length: Int) -> F32 {
   var most: F32 = 0
