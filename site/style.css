@@ -34,8 +34,12 @@ main > footer p { margin: 0; padding: 0.1em 0.8em; border-radius: 1em; backgroun
   background: #15131dd9;
   pointer-events: auto;
 }
-@media (max-width: 30rem) {
+/* A low window only has room under the floor for one row of buttons. */
+@media (max-width: 30rem), (max-width: 52rem) and (max-height: 40rem) {
   .tools button { min-width: 0; width: auto; padding-inline: 0.45rem; font-size: 0.85rem; }
+}
+@media (max-width: 22rem), (max-width: 41rem) and (max-height: 40rem) {
+  .tools button:not(.icon) svg { display: none; }
 }
 .tools [aria-pressed="true"] { background: #ffb347; color: #241503; }
 .count { min-width: 1.4em; border-radius: 1em; background: color-mix(in srgb, currentColor 18%, transparent); }
