@@ -1,5 +1,6 @@
 // One attempt at one bank.
 import shading { Vec2, vec2 }
+import ../rules/cell { Grain }
 import ../rules/heap { Heap }
 import ../rules/lattice { Place }
 import ../rules/props { Prop }
@@ -60,6 +61,8 @@ pub fn Excavation.tick(edit self) {
   claim @spare_props == old @spare_props + (old @heap).failing_props(:unsupported)
   claim @crushed_props == old @crushed_props + (old @heap).failing_props(:overloaded)
 
+  claim has_same_grains(@heap, old @heap)
+
   // The score forgets nothing that was dug.
   claim every place in old @dug { @dug.has(place) }
 
@@ -76,6 +79,18 @@ pub fn Excavation.tick(edit self) {
   @go_home()
 }
 
+spec fn has_same_grains(after: Heap, before: Heap) -> Bool {
+  every grain: Grain { after.copies_in_all(grain) == before.copies_in_all(grain) }
+}
+
+// The score counts the places that have been emptied since `before`, and no other new one.
+spec fn Excavation.has_counted_digging(self, before: Excavation) -> Bool {
+  every place, content in before.heap.cells {
+    is_emptied = content is :grain(_, _) and @heap.cells.get(place) is some(:air)
+    @dug.has(place) == (before.dug.has(place) or is_emptied)
+  }
+}
+
 fn Excavation.note(edit self, what: Happening, place: Place) {
   @events.push(Event { what, at: space.center(place) })
 }
@@ -86,6 +101,8 @@ pub fn Excavation.take_events(edit self) -> List<Event> { replace(edit @events, 
 // ## The ground
 
 fn Excavation.let_slip(edit self) {
+  claim has_same_grains(@heap, old @heap)
+
   slips = @heap.step()
   @spare_props += slips.count(it => it.fells_prop(:unsupported))
   @crushed_props += slips.count(it => it.fells_prop(:overloaded))
@@ -103,7 +120,8 @@ fn Excavation.let_slip(edit self) {
 
 // Takes out the grains along a stroke, wherever it is.
 pub fn Excavation.scoop(edit self, from: Vec2, to: Vec2) {
-  claim @spare_props == old @spare_props
+  claim @spare_props == old @spare_props and has_same_grains(@heap, old @heap)
+  claim @has_counted_digging(old self)
 
   @dig(space.places_along(from, to, scoop_radius))
   @reconsider()
@@ -126,7 +144,8 @@ fn Excavation.dig(edit self, places: [Place]) {
 
 // Lets a few grains of spoil fall from a point.
 pub fn Excavation.pour(edit self, at: Vec2) {
-  claim @spare_props == old @spare_props
+  claim @spare_props == old @spare_props and has_same_grains(@heap, old @heap)
+  claim @dug == old @dug
 
   for place in space.places_along(at, at, 0.8) { @heap.pour(place) }
   @reconsider()
@@ -162,6 +181,8 @@ pub fn Excavation.halt_student(edit self) { @student.stop() }
 // She does her sums before she takes a grain, and stops if that would overload something. If she's
 // sent at the same grain again, she takes it.
 fn Excavation.dig_with_care(edit self, grain: Place) {
+  claim @has_counted_digging(old self) and has_same_grains(@heap, old @heap)
+
   @doubt = if @doubt?.grain == grain { none } else { doubt_about(@heap, grain) }
   if @doubt is none { return @dig([grain]) }
   @student.stop(setback: :wary)
@@ -230,7 +251,7 @@ pub fn Excavation.prop_to_take(self, at: Vec2) -> Prop? {
 
 pub fn Excavation.set_prop(edit self, at: Vec2) -> Bool {
   claim @spare_props == old @spare_props - if result { 1 } else { 0 }
-  claim @crushed_props == old @crushed_props
+  claim @crushed_props == old @crushed_props and has_same_grains(@heap, old @heap)
 
   prop = @prop_to_set(at) else return false
   if not @heap.set_prop(prop.base) { panic("a prop that fits must fit through its own base") }
@@ -243,7 +264,7 @@ pub fn Excavation.set_prop(edit self, at: Vec2) -> Bool {
 
 pub fn Excavation.take_prop(edit self, at: Vec2) -> Bool {
   claim @spare_props == old @spare_props + if result { 1 } else { 0 }
-  claim @crushed_props == old @crushed_props
+  claim @crushed_props == old @crushed_props and has_same_grains(@heap, old @heap)
 
   prop = @prop_to_take(at) else return false
   @heap.remove_prop(prop.head)

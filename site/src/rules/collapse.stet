@@ -113,6 +113,12 @@ pub spec fn has_landed(cells: [Cell], slip: Slip) -> Bool {
   cells.get(slip.to) == some(:grain(grain, :loose)) and is_one_move(slip.from, slip.to, bond)
 }
 
+pub spec fn has_dropped_if_able(cells: [Cell], slip: Slip) -> Bool {
+  slip.content is not :grain(_, _)
+    or lattice.row_of(slip.to) > lattice.row_of(slip.from)
+    or every side: Side { cells.get(lattice.below(slip.from, side)) is not some(:air) }
+}
+
 // It never rises. It drops a row, to within a grain and a half, or stays, or breaks out sideways.
 spec fn is_one_move(from: Place, to: Place, bond: Bond) -> Bool {
   drop = lattice.row_of(to) - lattice.row_of(from)
@@ -176,6 +182,7 @@ spec fn follows_from(after: [Cell], before: [Cell], moved: [Slip]) -> Bool {
     and props.count(after) == props.count(before) - moved.count(it => it.content is :prop(_))
     and (if moved.is_empty() { after == before } else { unrest(after) < unrest(before) })
     and (every slip in moved { has_landed(after, slip) })
+    and (every slip in moved { has_dropped_if_able(after, slip) })
     and every place, content in before {
       if content is not :air and not moved.any(it => it.from == place) {
         has_stayed(content, after[place])

@@ -136,6 +136,9 @@ pub fn Heap.step(edit self) -> List<Slip> {
   // Each is reported with its true cause, and a grain ends up one move from where it was.
   claim every slip in result { (old self).explains(slip) and has_landed(@cells, slip) }
 
+  // None is left hanging: a grain only keeps its row if there's no gap beneath it.
+  claim every slip in result { collapse.has_dropped_if_able(@cells, slip) }
+
   // A grain is weakened just when a grain beneath it breaks away.
   claim every place, before in old @cells {
     if before is :grain(_, :packed) and (old self).is_secure(place) {
@@ -211,7 +214,7 @@ fn Heap.find_slips(self) -> List<Slip> {
 
 // ## Digging, pouring and propping
 
-spec fn Heap.copies_in_all(self, grain: Grain) -> Int {
+pub spec fn Heap.copies_in_all(self, grain: Grain) -> Int {
   copies(@cells, grain) + @spoil.count(it => it == grain)
 }
 
