@@ -8,6 +8,15 @@ test "a grain divides its weight between the two beneath it" {
   expect bearings.sum(Bearing.on_floor) == 300
 }
 
+test "in a whole heap, each of a grain's two supports takes a part, and neither side is favored" {
+  divided = weigh(tunneled(each(15, 45), 10))
+    .filter(it => it.footing is :supported(support) and support.stance == :cradled)
+
+  // Below this load, the smallest share rounds down to nothing.
+  expect divided.all(it => it.load < shares.whole or (it.to_first > 0 and it.to_second > 0))
+  expect 100 * divided.count(it => it.to_first > it.to_second) / divided.size is 45..=55
+}
+
 test "a roof's load builds up toward its ends" {
   bearings = weigh(sketch([" . o o o o o o", ". o . . . . . o"]))
   expect [3, 5, 7, 9, 11, 13].map(x => bearings[spot(x, 1)].load) == [300, 200, 100, 100, 200, 300]
