@@ -107,5 +107,6 @@ pub fn Routes.steps_to(self, end: Place) -> List<Place> {
 
 // The place with the lowest score, which is given each one and the effort of getting there.
 pub fn Routes.best(self, score: fn(Place, Int) -> F32) -> Place {
-  @arrivals.keys().min_by(place => score(place, @arrivals[place].effort)) else @start
+  @arrivals.keys().min_by(place => score(place, @arrivals[place].effort))
+    else panic("her start is always among them")
 }
