@@ -1,5 +1,6 @@
 // Ways for a test to play a bank as a person would.
 import shading { Vec2, vec2 }
+import ./autopilot { Autopilot }
 import ./banks
 import ./excavation { Excavation }
 import ./space
@@ -40,6 +41,33 @@ pub fn dump(edit work: Excavation, at: Vec2, radius: F32) {
   for place in space.places_along(at, at, radius) { work.pour(space.center(place)) }
 }
 
+// Lets her dig by herself until she's home.
+pub fn watch(edit work: Excavation) {
+  var pilot = Autopilot()
+  for _ in 0..300 * excavation.ticks_a_second {
+    if work.stage == :finished { return }
+    pilot.tick(edit work)
+    work.tick()
+  }
+
+  panic("she never gets home")
+}
+
+// Sends her on at every warning, until she has the last fossil.
+pub fn dig_heedlessly(edit work: Excavation) {
+  while work.buried_fossils().first() is some(fossil) {
+    if keeps_still(edit work) { work.send_student(clicked(fossil.at)) }
+  }
+}
+
+// Scoops away whatever has fallen into the tunnel, and whatever falls after it.
+pub fn clear_rubble(edit work: Excavation) {
+  while work.percent_standing() < 100 {
+    for y in 24..=34 by 2 { work.scoop(vec2(20, F32(y)), vec2(72, F32(y))) }
+    settle(edit work)
+  }
+}
+
 // The Gravel Pit, once she has walked up its slope.
 pub fn up_the_slope() -> Excavation {
   var work = Excavation(banks.all[0])
@@ -52,9 +80,6 @@ pub fn caved_in() -> Excavation {
   var work = Excavation(banks.all[0])
   send(edit work, clicked(work.bank.fossils[0].at))
   expect work.doubt is not none and work.set_prop(pixel(345, 305))
-  while work.buried_fossils().first() is some(fossil) {
-    if keeps_still(edit work) { work.send_student(clicked(fossil.at)) }
-  }
-
+  dig_heedlessly(edit work)
   work
 }

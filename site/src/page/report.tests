@@ -1,7 +1,8 @@
 import random
 import shading { Vec2, vec2 }
 import ../game/banks { Bank, Fossil }
-import ../game/playing { dump, scoop, send, settle }
+import ../game/playing { clear_rubble, dig_heedlessly, dump, scoop, send, settle, watch }
+import ../rules/props
 import ../rules/sketches { sketch, spot }
 
 expect describe(Heap(sketch([" o o", ". . ."])), spot(1, 1))
@@ -152,4 +153,31 @@ test "whatever happens on the way, she gets where she's sent or the page says wh
       or (is_homeward and (chest - excavation.camp).length() < 4)
       or reasons.any(it => said.ends_with(it))
   }
+}
+
+// ## The verdict
+
+test "full marks outlast taking the props back and letting the roof fall" {
+  set_time_limit(3m)
+  var work = Excavation(banks.all[0])
+  watch(edit work)
+  (said, standing) = (advice(work), props.standing(work.heap.cells))
+  expect said.ends_with("Full marks!") and standing.size == 3
+
+  for prop in standing { expect work.take_prop(space.center(prop.base)) }
+  settle(edit work)
+  expect work.percent_standing() < 70
+  expect advice(work) == said
+}
+
+test "a ruin is still a ruin once the rubble is scooped out" {
+  set_time_limit(3m)
+  var work = Excavation(banks.all[0])
+  dig_heedlessly(edit work)
+  watch(edit work)
+  said = advice(work)
+  expect work.percent_standing() < 70 and said.ends_with("a ruin.")
+
+  clear_rubble(edit work)
+  expect advice(work) == said
 }
