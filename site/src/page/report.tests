@@ -181,3 +181,30 @@ test "a ruin is still a ruin once the rubble is scooped out" {
   clear_rubble(edit work)
   expect advice(work) == said
 }
+
+type Deed = send | scoop | pour | move_prop
+
+// Does something in or near the tunnel, to a fossil that's 15 grains in.
+fn play(edit work: Excavation, edit chance: random.Rng, deed: Deed) {
+  at = vec2(F32(20 + chance.below(22)), F32(24 + chance.below(10)))
+  match deed {
+    :send => work.send_student(at)
+    :scoop => work.scoop(at, at + vec2(F32(chance.below(9)), 0))
+    :pour => dump(edit work, at, 2)
+    :move_prop => _ = work.take_prop(vec2(at.x, 30)) or work.set_prop(vec2(at.x, 30))
+  }
+}
+
+test "whatever is done after the verdict, the page goes on giving it word for word" (seed: u64) {
+  set_time_limit(10m)
+  var chance = random.new(seed), work = with_fossil_at(vec2(38, 30))
+  if chance.below(2) == 0 { dig_heedlessly(edit work) }
+  watch(edit work)
+  said = advice(work)
+  for _ in 0..10 {
+    play(edit work, edit chance, Deed.all[chance.below(Deed.all.size)])
+    for _ in 0..chance.below(30) { work.tick() }
+    expect advice(work)
+      == if work.student.setback is none { said } else { "{said} {guidance(work)}" }
+  }
+}
