@@ -212,13 +212,12 @@ test "with a prop when she asks for one, she reaches a fossil, and it rises into
   expect count_around(tab, vec2(3, 18.5), it => it.r > 200 and it.g > 200) >= 5
 }
 
+const full_marks = "She came home with 100% of the tunnel standing. Full marks!"
+
 test "left alone, she digs the whole bank and goes on to the next, until someone takes over" {
   set_time_limit(5m)
   tab = open_page()
-  expect becomes_true(
-    90s,
-    () => advice(tab) == "Every fossil is home, and the tunnel stands. Full marks!",
-  )
+  expect becomes_true(90s, () => advice(tab) == full_marks)
   expect tab.texts(css(".progress dd")) == ["The Gravel Pit", "3 of 3", "100% standing"]
   wait(7s)
   expect tab.texts(css(".progress dd")) == ["Ironstone Ledge", "0 of 3", "100% standing"]
@@ -403,7 +402,9 @@ test "after a cave-in, Watch sees her home to a verdict and the next bank, and U
 
   expect advice(tab) == "That's every fossil. Now bring her back to camp."
   tab.click("Watch")
-  expect becomes_true(30s, () => advice(tab) == "Every fossil is home, but the tunnel is a ruin.")
+  expect becomes_true(30s, () => advice(tab).starts_with("She came home"))
+  figure = tab.texts(css(".progress dd"))[2].replace(" standing", "")
+  expect advice(tab) == "She came home with {figure} of the tunnel standing. It was a ruin."
   wait(7s)
   expect tab.texts(css(".progress dd")) == ["Ironstone Ledge", "0 of 3", "100% standing"]
 

@@ -26,7 +26,8 @@ pub type Happening = dug | broke_away | prop_set | prop_lost | balked | found
 
 pub type Stage = searching | returning | finished
 
-// `dug` has every place that a grain has been taken from.
+// `dug` has every place that a grain has been taken from. `verdict` is the percent of the tunnel
+// that was standing when she got home.
 pub type Excavation {
   pub readonly bank: Bank,
   pub readonly heap: Heap,
@@ -34,6 +35,7 @@ pub type Excavation {
   crushed_props: Size = 0,
   pub readonly student: Student,
   pub readonly stage: Stage = :searching,
+  pub readonly verdict: Int? = none,
   pub readonly found: List<Fossil> = [],
   dug: Set<Place> = Set(),
   pub readonly doubt: Doubt? = none,
@@ -44,6 +46,10 @@ pub type Excavation {
 
   // She isn't called home, and there's no verdict, while a fossil is still buried.
   claim @stage == :searching or every fossil in @bank.fossils { @found.has(fossil) }
+
+  // The verdict comes when she's home, and is final.
+  claim (@verdict is not none) == (@stage == :finished)
+  claim every method { old @verdict is none or @verdict == old @verdict }
 
 pub fn Excavation.new(bank: Bank) -> Excavation {
   claim result.spare_props == bank.props
@@ -68,6 +74,9 @@ pub fn Excavation.tick(edit self) {
 
   // The verdict never comes in the middle of a collapse.
   claim if @stage == :finished and old @stage != :finished { @heap.is_at_rest() }
+
+  // Its figure is the score at that moment.
+  claim if old @verdict is none and @verdict is some(percent) { percent == @percent_standing() }
 
   @let_slip()
   is_homeward = @stage == :returning and @student.plan?.goal is some(goal) and is_in_camp(goal)
@@ -214,7 +223,9 @@ fn Excavation.go_home(edit self) {
   }
 
   is_home = is_in_camp(@student.chest()) and @student.plan is none
-  if @stage == :returning and is_home and @heap.is_at_rest() { @stage = :finished }
+  if @stage == :returning and is_home and @heap.is_at_rest() {
+    (@stage, @verdict) = (:finished, @percent_standing())
+  }
 }
 
 fn is_in_camp(point: Vec2) -> Bool { (point - camp).length() < 4 }

@@ -42,8 +42,8 @@ fn describe(heap: Heap, place: Place) -> Text? {
 
 // The one thing that's most worth saying just now. Nothing hides why she has stopped short.
 pub fn advice(work: Excavation) -> Text {
-  if work.stage != :finished { return guidance(work) }
-  marks = verdict(work.percent_standing())
+  percent = work.verdict else return guidance(work)
+  marks = "She came home with {percent}% of the tunnel standing. {remark(percent)}"
   if work.student.setback is none { marks } else { "{marks} {guidance(work)}" }
 }
 
@@ -71,8 +71,8 @@ fn guidance(work: Excavation) -> Text {
   work.bank.advice
 }
 
-table verdict(percent_standing: Int) -> Str {
-  95..=100 => "Every fossil is home, and the tunnel stands. Full marks!"
-  70..=94  => "Every fossil is home, though some of the roof came down."
-  else     => "Every fossil is home, but the tunnel is a ruin."
+table remark(percent_standing: Int) -> Str {
+  95..=100 => "Full marks!"
+  70..=94  => "Some of the roof came down."
+  else     => "It was a ruin."
 }

@@ -16,8 +16,10 @@ test "a prop's reading gives its load and its limit" {
   expect describe(heap, spot(4, 2)) == "This prop bears 100 N, and its limit is 75,000 N."
 }
 
-expect verdict(95).contains("the tunnel stands") and verdict(94).contains("came down")
-expect verdict(70).contains("came down") and verdict(69).contains("a ruin")
+expect remark(95) == "Full marks!" and remark(94) == "Some of the roof came down."
+expect remark(70) == "Some of the roof came down." and remark(69) == "It was a ruin."
+
+const full_marks = "She came home with 100% of the tunnel standing. Full marks!"
 
 // ## Saying why she has stopped
 
@@ -72,7 +74,7 @@ test "a warning on her way home is shown" {
   work.send_student(excavation.camp)
   expect advice(work) == "That's every fossil. Now bring her back to camp."
   settle(edit work)
-  expect advice(work) == verdict(100)
+  expect advice(work) == full_marks
 }
 
 test "a warning after the verdict is shown, until a prop answers it" {
@@ -80,9 +82,9 @@ test "a warning after the verdict is shown, until a prop answers it" {
   var work = with_fossil_at(vec2(30, 30))
   send(edit work, vec2(30, 30))
   send(edit work, vec2(60, 30.5))
-  expect work.stage == :finished and advice(work) == "{verdict(100)} {warning}"
+  expect work.stage == :finished and advice(work) == "{full_marks} {warning}"
   expect work.set_prop(vec2(30, 30))
-  expect advice(work) == verdict(100)
+  expect advice(work) == full_marks
 }
 
 test "the page still says why she stopped, once a fall somewhere else has ended her warning" {
@@ -110,7 +112,9 @@ test "cut off inside the camp, she gets her verdict, with a reason if she was go
   work.send_student(goal)
   dump(edit work, goal, 3)
   settle(edit work)
-  expect advice(work) == "{verdict(work.percent_standing())}{reason}"
+  percent = work.percent_standing()
+  expect advice(work)
+    == "She came home with {percent}% of the tunnel standing. {remark(percent)}{reason}"
 }
 
 // She's at the camp, at any stage of the dig, with some spoil to pour.
@@ -162,7 +166,7 @@ test "full marks outlast taking the props back and letting the roof fall" {
   var work = Excavation(banks.all[0])
   watch(edit work)
   (said, standing) = (advice(work), props.standing(work.heap.cells))
-  expect said.ends_with("Full marks!") and standing.size == 3
+  expect said == full_marks and standing.size == 3
 
   for prop in standing { expect work.take_prop(space.center(prop.base)) }
   settle(edit work)
@@ -176,7 +180,9 @@ test "a ruin is still a ruin once the rubble is scooped out" {
   dig_heedlessly(edit work)
   watch(edit work)
   said = advice(work)
-  expect work.percent_standing() < 70 and said.ends_with("a ruin.")
+  expect work.percent_standing() < 70
+  expect said
+    == "She came home with {work.percent_standing()}% of the tunnel standing. It was a ruin."
 
   clear_rubble(edit work)
   expect advice(work) == said
@@ -184,7 +190,7 @@ test "a ruin is still a ruin once the rubble is scooped out" {
 
 type Deed = send | scoop | pour | move_prop
 
-// Does something in or near the tunnel, to a fossil that's 15 grains in.
+// Does something in or near the tunnel that leads to the first fossil.
 fn play(edit work: Excavation, edit chance: random.Rng, deed: Deed) {
   at = vec2(F32(20 + chance.below(22)), F32(24 + chance.below(10)))
   match deed {
