@@ -20,6 +20,7 @@ expect remark(95) == "Full marks!" and remark(94) == "Some of the roof came down
 expect remark(70) == "Some of the roof came down." and remark(69) == "It was a ruin."
 
 const full_marks = "She came home with 100% of the tunnel standing. Full marks!"
+const no_marks = "Every fossil is home. Scoop or Pour was used, so this dig earns no marks."
 
 // ## Saying why she has stopped
 
@@ -213,4 +214,24 @@ test "whatever is done after the verdict, the page goes on giving it word for wo
     expect advice(work)
       == if work.student.setback is none { said } else { "{said} {guidance(work)}" }
   }
+}
+
+// ## Practice
+
+test "scooping the whole hill away earns no marks" {
+  set_time_limit(3m)
+  var work = Excavation(banks.all[0])
+  for y in 0..=32 by 2 { work.scoop(vec2(20, F32(y)), vec2(90, F32(y))) }
+  watch(edit work)
+  expect advice(work) == no_marks
+}
+
+test "scooping the rubble out just before she's home earns no marks" {
+  set_time_limit(3m)
+  var work = Excavation(banks.all[0])
+  dig_heedlessly(edit work)
+  work.halt_student()
+  clear_rubble(edit work)
+  watch(edit work)
+  expect advice(work) == no_marks
 }
