@@ -189,16 +189,18 @@ test "a ruin is still a ruin once the rubble is scooped out" {
   expect advice(work) == said
 }
 
-type Deed = send | scoop | pour | move_prop
+type Deed = send | move_prop | scoop | pour | scoop_the_sky | pour_into_rock
 
 // Does something in or near the tunnel that leads to the first fossil.
 fn play(edit work: Excavation, edit chance: random.Rng, deed: Deed) {
   at = vec2(F32(20 + chance.below(22)), F32(24 + chance.below(10)))
   match deed {
     :send => work.send_student(at)
+    :move_prop => _ = work.take_prop(vec2(at.x, 30)) or work.set_prop(vec2(at.x, 30))
     :scoop => work.scoop(at, at + vec2(F32(chance.below(9)), 0))
     :pour => dump(edit work, at, 2)
-    :move_prop => _ = work.take_prop(vec2(at.x, 30)) or work.set_prop(vec2(at.x, 30))
+    :scoop_the_sky => work.scoop(vec2(at.x, 5), vec2(10, 10))
+    :pour_into_rock => work.pour(vec2(at.x, 40))
   }
 }
 
@@ -234,4 +236,22 @@ test "scooping the rubble out just before she's home earns no marks" {
   clear_rubble(edit work)
   watch(edit work)
   expect advice(work) == no_marks
+}
+
+test "in any play, a dig earns marks just when neither Scoop nor Pour moved a grain before its verdict" (
+  seed: u64,
+) {
+  set_time_limit(10m)
+  var chance = random.new(seed), work = with_fossil_at(vec2(30, 30)), has_meddled = false
+  for _ in 0..4 {
+    if chance.below(2) == 0 { work.send_student(vec2(30, 30)) }
+    for _ in 0..chance.below(90) { work.tick() }
+    (deed, before) = (Deed.all[chance.below(Deed.all.size)], copy work.heap.cells)
+    play(edit work, edit chance, deed)
+    has_moved_grain = deed is not :send | :move_prop and work.heap.cells != before
+    if has_moved_grain and work.stage != :finished { has_meddled = true }
+  }
+
+  watch(edit work)
+  expect advice(work).starts_with(if has_meddled { no_marks } else { "She came home with" })
 }
