@@ -26,8 +26,10 @@ pub type Happening = dug | broke_away | prop_set | prop_lost | balked | found
 
 pub type Stage = searching | returning | finished
 
-// `dug` has every place that a grain has been taken from. `verdict` is the percent of the tunnel
-// that was standing when she got home.
+pub type Verdict = marks(percent_standing: Int) | no_marks
+
+// `dug` has every place that a grain has been taken from. A dig is practice once Scoop or Pour has
+// moved a grain before its verdict.
 pub type Excavation {
   pub readonly bank: Bank,
   pub readonly heap: Heap,
@@ -35,7 +37,8 @@ pub type Excavation {
   crushed_props: Size = 0,
   pub readonly student: Student,
   pub readonly stage: Stage = :searching,
-  pub readonly verdict: Int? = none,
+  pub readonly verdict: Verdict? = none,
+  pub readonly is_practice: Bool = false,
   pub readonly found: List<Fossil> = [],
   dug: Set<Place> = Set(),
   pub readonly doubt: Doubt? = none,
@@ -51,8 +54,18 @@ pub type Excavation {
   claim (@verdict is not none) == (@stage == :finished)
   claim every method { old @verdict is none or @verdict == old @verdict }
 
+  // Every dig earns marks but a practice one, and only Scoop and Pour have a say in which it is.
+  claim if @verdict is some(given) { (given is :no_marks) == @is_practice }
+  claim every method except [scoop, pour] { @is_practice == old @is_practice }
+
+  // While marks are at stake, only her own pick can change the spoil heap.
+  claim every method except [tick, dig_with_care, dig] {
+    @is_practice or @verdict is not none or @heap.spoil == old @heap.spoil
+  }
+
 pub fn Excavation.new(bank: Bank) -> Excavation {
   claim result.spare_props == bank.props
+  claim result.verdict is none and not result.is_practice
 
   Excavation {
     bank,
@@ -76,7 +89,9 @@ pub fn Excavation.tick(edit self) {
   claim if @stage == :finished and old @stage != :finished { @heap.is_at_rest() }
 
   // Its figure is the score at that moment.
-  claim if old @verdict is none and @verdict is some(percent) { percent == @percent_standing() }
+  claim if old @verdict is none and @verdict is some(:marks(percent)) {
+    percent == @percent_standing()
+  }
 
   @let_slip()
   is_homeward = @stage == :returning and @student.plan?.goal is some(goal) and is_in_camp(goal)
@@ -98,6 +113,12 @@ spec fn Excavation.has_counted_digging(self, before: Excavation) -> Bool {
     is_emptied = content is :grain(_, _) and @heap.cells.get(place) is some(:air)
     @dug.has(place) == (before.dug.has(place) or is_emptied)
   }
+}
+
+// It's practice if it was before, or if the heap has changed since then with no verdict given.
+spec fn Excavation.has_counted_practice(self, before: Excavation) -> Bool {
+  @is_practice
+    == (before.is_practice or (before.verdict is none and @heap.cells != before.heap.cells))
 }
 
 fn Excavation.note(edit self, what: Happening, place: Place) {
@@ -130,13 +151,15 @@ fn Excavation.let_slip(edit self) {
 // Takes out the grains along a stroke, wherever it is.
 pub fn Excavation.scoop(edit self, from: Vec2, to: Vec2) {
   claim @spare_props == old @spare_props and has_same_grains(@heap, old @heap)
-  claim @has_counted_digging(old self)
+  claim @has_counted_digging(old self) and @has_counted_practice(old self)
 
-  @dig(space.places_along(from, to, scoop_radius))
+  if @dig(space.places_along(from, to, scoop_radius)) and @verdict is none { @is_practice = true }
   @reconsider()
 }
 
-fn Excavation.dig(edit self, places: [Place]) {
+// It's false if none of the places has a grain.
+fn Excavation.dig(edit self, places: [Place]) -> ignorable Bool {
+  claim result == (@heap.cells != old @heap.cells)
   claim every place: Place {
     @dug.has(place)
       == ((old @dug).has(place) or (places.has(place) and (old @heap).cells[place] is :grain(_, _)))
@@ -148,15 +171,25 @@ fn Excavation.dig(edit self, places: [Place]) {
     @note(:dug, place)
   }
 
-  if not grains.is_empty() { @heap.dig(grains) }
+  if grains.is_empty() { return false }
+  @heap.dig(grains)
+  true
 }
 
 // Lets a few grains of spoil fall from a point.
 pub fn Excavation.pour(edit self, at: Vec2) {
   claim @spare_props == old @spare_props and has_same_grains(@heap, old @heap)
-  claim @dug == old @dug
+  claim @dug == old @dug and @has_counted_practice(old self)
 
-  for place in space.places_along(at, at, 0.8) { @heap.pour(place) }
+  for place in space.places_along(at, at, 0.8) {
+    invariant @has_counted_practice(old self)
+    invariant every other, content in old @heap.cells {
+      content is :air or @heap.cells[other] == content
+    }
+
+    if @heap.pour(place) and @verdict is none { @is_practice = true }
+  }
+
   @reconsider()
 }
 
@@ -193,7 +226,11 @@ fn Excavation.dig_with_care(edit self, grain: Place) {
   claim @has_counted_digging(old self) and has_same_grains(@heap, old @heap)
 
   @doubt = if @doubt?.grain == grain { none } else { doubt_about(@heap, grain) }
-  if @doubt is none { return @dig([grain]) }
+  if @doubt is none {
+    @dig([grain])
+    return
+  }
+
   @student.stop(setback: :wary)
   @note(:balked, grain)
 }
@@ -224,7 +261,8 @@ fn Excavation.go_home(edit self) {
 
   is_home = is_in_camp(@student.chest()) and @student.plan is none
   if @stage == :returning and is_home and @heap.is_at_rest() {
-    (@stage, @verdict) = (:finished, @percent_standing())
+    @verdict = if @is_practice { Verdict.no_marks } else { Verdict.marks(@percent_standing()) }
+    @stage = :finished
   }
 }
 

@@ -1,5 +1,5 @@
 // How the excavation is going, in words.
-import ../game/excavation { Excavation }
+import ../game/excavation { Excavation, Verdict }
 import ../game/space
 import ../rules/heap { Heap }
 import ../rules/lattice { Place }
@@ -42,8 +42,7 @@ fn describe(heap: Heap, place: Place) -> Text? {
 
 // The one thing that's most worth saying just now. Nothing hides why she has stopped short.
 pub fn advice(work: Excavation) -> Text {
-  percent = work.verdict else return guidance(work)
-  marks = "She came home with {percent}% of the tunnel standing. {remark(percent)}"
+  marks = wording(work.verdict else return guidance(work))
   if work.student.setback is none { marks } else { "{marks} {guidance(work)}" }
 }
 
@@ -69,6 +68,13 @@ fn guidance(work: Excavation) -> Text {
   if setback == :wary { return "She stopped for fear of the roof. Send her again." }
   if work.heap.spoil.is_empty() { return "Click a fossil, and the student will dig toward it." }
   work.bank.advice
+}
+
+fn wording(verdict: Verdict) -> Text {
+  match verdict {
+    :marks(percent) => "She came home with {percent}% of the tunnel standing. {remark(percent)}"
+    :no_marks => "Every fossil is home. Scoop or Pour was used, so this dig earns no marks."
+  }
 }
 
 table remark(percent_standing: Int) -> Str {

@@ -113,9 +113,7 @@ test "cut off inside the camp, she gets her verdict, with a reason if she was go
   work.send_student(goal)
   dump(edit work, goal, 3)
   settle(edit work)
-  percent = work.percent_standing()
-  expect advice(work)
-    == "She came home with {percent}% of the tunnel standing. {remark(percent)}{reason}"
+  expect advice(work) == "{no_marks}{reason}"
 }
 
 // She's at the camp, at any stage of the dig, with some spoil to pour.
@@ -186,7 +184,7 @@ test "a ruin is still a ruin once the rubble is scooped out" {
     == "She came home with {work.percent_standing()}% of the tunnel standing. It was a ruin."
 
   clear_rubble(edit work)
-  expect advice(work) == said
+  expect advice(work) == said and not work.is_practice
 }
 
 type Deed = send | move_prop | scoop | pour | scoop_the_sky | pour_into_rock
@@ -233,7 +231,20 @@ test "scooping the rubble out just before she's home earns no marks" {
   var work = Excavation(banks.all[0])
   dig_heedlessly(edit work)
   work.halt_student()
+  expect not work.is_practice
   clear_rubble(edit work)
+  expect work.is_practice and work.stage == :returning
+  watch(edit work)
+  expect advice(work) == no_marks
+}
+
+test "pouring some of her own spoil earns no marks" {
+  set_time_limit(3m)
+  var work = Excavation(banks.all[0])
+  send(edit work, vec2(38, 30))
+  expect not work.is_practice
+  work.pour(vec2(10, 10))
+  expect work.is_practice
   watch(edit work)
   expect advice(work) == no_marks
 }
@@ -253,5 +264,6 @@ test "in any play, a dig earns marks just when neither Scoop nor Pour moved a gr
   }
 
   watch(edit work)
+  expect work.is_practice == has_meddled
   expect advice(work).starts_with(if has_meddled { no_marks } else { "She came home with" })
 }
