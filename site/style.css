@@ -60,6 +60,10 @@ header dd { margin: 0; white-space: nowrap; }
 .ledger dt { padding-right: 1.4em; }
 .ledger .falling { color: #ff8a80; }
 .progress { gap: 1.4em; }
+@media (max-width: 24rem) { .progress { gap: 0.7em; } }
+.progress > div { white-space: nowrap; }
+.progress dd { display: inline-block; }
+header .practice { margin-left: 0.4em; padding: 0 0.4em; border-radius: 1em; font-size: 0.85em; background: #ffd9a0; color: #241503; text-shadow: none; }
 .reading { margin: 0; font-size: clamp(0.75rem, 1.9vmin, 0.95rem); color: #8fefff; }
 
 dialog { width: 38rem; }

@@ -508,6 +508,81 @@ test "Undo leaves her standing, even if she was digging at the time" {
   expect books(tab) == before
 }
 
+// ## Marks
+
+fn shows_practice(tab: BrowserTab) -> Bool { tab.texts(css(".progress dd"))[3..] == ["Practice"] }
+
+test "Practice shows from the first grain that's scooped, until a fresh bank or an Undo" {
+  set_time_limit(5m)
+  tab = open_page()
+  weight = books(tab)[3]
+  for tool in ["Scoop", "Pour"] { use(tab, tool, vec2(10, 10)) }
+  expect not shows_practice(tab)
+  use(tab, "Scoop", vec2(60, 15))
+  expect shows_practice(tab)
+
+  tab.click("Pour")
+  point(tab, vec2(10, 10))
+  tab.pointer_down()
+  expect becomes_true(5s, () => books(tab)[3] == weight)
+  tab.pointer_up()
+  expect shows_practice(tab)
+
+  for fresh in ["Start over", "Next bank"] {
+    tab.click(fresh)
+    expect not shows_practice(tab)
+    tab.click("Undo")
+    expect shows_practice(tab)
+  }
+}
+
+test "a scoop that's undone costs no marks, and only Undo to before the verdict takes them away" {
+  set_time_limit(10m)
+  tab = open_page()
+  use(tab, "Scoop", vec2(60, 15))
+  tab.click("Undo")
+  tab.click("Watch")
+  expect becomes_true(90s, () => advice(tab) == full_marks)
+
+  use(tab, "Scoop", vec2(45, 27))
+  wait(3s)
+  expect advice(tab) == full_marks and not shows_practice(tab)
+  expect tab.texts(css(".progress dd"))[2] != "100% standing"
+
+  tab.click("Undo")
+  expect advice(tab) == full_marks
+  tab.click("Undo")
+  expect advice(tab) == "Click a fossil, and the student will dig toward it."
+}
+
+test "the hints for Scoop and Pour, and Help, say what they cost" {
+  set_time_limit(5m)
+  tab = open_tab("/")
+  for tool in ["Scoop", "Pour"] {
+    expect tab.attribute(tool, "data-tip") is some(hint) and hint.contains("earns no marks")
+  }
+
+  tab.click("Help")
+  expect tab.has_text(css("dialog"), "the dig is practice, and earns no marks")
+}
+
+test "on the narrowest phone, Practice fits beside the Tunnel figure of every bank" {
+  set_time_limit(5m)
+  tab = open_phone()
+  tab.resize(320, 568)
+  tab.tap("Scoop")
+  for _ in banks.all {
+    wait(300ms)
+    tab.finger_down(css("canvas"), 280.0, 350.0)
+    tab.finger_up()
+    boxes = tab.bounding_boxes(css(".progress dd"))
+    expect shows_practice(tab)
+      and boxes[3].x >= boxes[2].x + boxes[2].width
+      and boxes[3].x + boxes[3].width <= 320
+    tab.tap("Next bank")
+  }
+}
+
 // ## Nothing is lost
 
 // Which bank it is, what it weighs, and how many props are in hand.

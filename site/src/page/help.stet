@@ -16,6 +16,9 @@ pub view Help(on.close) {
       <p>
         "Green ironstone makes the strongest roof, then red clay, then gray gravel. Yellow sand and fallen rubble just run."
       </p>
+      <p>
+        "The verdict comes when she's home, and is final. If Scoop or Pour moves a grain before then, the dig is practice, and earns no marks."
+      </p>
       <p>"Point at a grain to see where its weight goes. Scroll or pinch to zoom."</p>
       <p>
         "The arrow keys point too, faster with Shift. Space or Enter is a click, and + and − zoom."

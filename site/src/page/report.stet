@@ -11,7 +11,11 @@ pub view Progress() {
     <div>
       <dt>"Fossils"</dt><dd>"{session.work.found.size} of {session.work.bank.fossils.size}"</dd>
     </div>
-    <div><dt>"Tunnel"</dt><dd>"{session.work.percent_standing()}% standing"</dd></div>
+    <div>
+      <dt>"Tunnel"</dt>
+      <dd>"{session.work.percent_standing()}% standing"</dd>
+      if session.work.is_practice { <dd class="practice">"Practice"</dd> }
+    </div>
   </dl>
 }
 

@@ -9,8 +9,8 @@ import ../game/excavation { Excavation }
 pub table Tool | hint: Str {
   dig          | "Click or drag, and the student digs her way there."
   prop         | "Click in a tunnel to set a prop, or on a prop to take it back. A right click does this with any tool."
-  scoop        | "Drag anywhere in the bank to lift grains out."
-  pour         | "Hold in the open to pour the spoil back."
+  scoop        | "Drag anywhere in the bank to lift grains out. Before the verdict, that makes the dig practice, which earns no marks."
+  pour         | "Hold in the open to pour the spoil back. Before the verdict, that makes the dig practice, which earns no marks."
 }
 
 // Left alone for this long at first, she starts by herself.
