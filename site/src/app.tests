@@ -788,3 +788,38 @@ test "the keys show where they point, read the grain there, and zoom" {
     tab.press("left")
   }
 }
+
+// ## Reading the right grain
+
+fn gravel_reading(load: Str) -> List<Text> { ["This packed gravel bears {load} N."] }
+
+fn is_dyed(tab: BrowserTab, at: Vec2) -> Bool {
+  seen = color(tab, at)
+  seen.b > 220 and seen.g > 200 and seen.b > seen.r + 20
+}
+
+test "a bright pebble and the dim one beside it each give their own load, and start the dye" {
+  set_time_limit(5m)
+  tab = open_page()
+  tab.click("Prop")
+  (bright, dim) = (vec2(43.44, 32.78), vec2(42.7, 32.86))
+  for (at, load, other) in [(bright, "7,180", dim), (dim, "945", bright)] {
+    point(tab, at)
+    look(tab)
+    expect tab.texts(css(".reading")) == gravel_reading(load)
+    expect is_dyed(tab, at) and not is_dyed(tab, other)
+  }
+}
+
+test "two pebbles that are drawn close together give their own loads, zoomed in too" {
+  set_time_limit(5m)
+  (at, load) = each((vec2(66.54, 29.57), "8,357"), (vec2(67.17, 29.57), "307"))
+  tab = open_page()
+  point(tab, at)
+  expect tab.texts(css(".reading")) == gravel_reading(load)
+
+  tab.focus(css("canvas"))
+  press_all(tab, "+ + + +")
+  wait(200ms)
+  expect tab.texts(css(".reading")) == gravel_reading(load)
+}
