@@ -1,3 +1,4 @@
+import random
 import shading { Rgb, Vec2, rgb, vec2 }
 import test_tabs { BrowserTab, becomes_true, css, open_blank_tab, open_tab, wait }
 import ./game/banks
@@ -7,14 +8,16 @@ import ./game/tracer
 import ./page/commands { Action }
 import ./picture/camera { Framing }
 import ./picture/seats
+import ./rules/heap { Heap }
 import ./rules/lattice
 
 with test_tabs
 
 // In a window of this size, a grain is ten pixels wide.
-fn open_page() -> BrowserTab {
+fn open_page(has_touch: Bool = false) -> BrowserTab {
   tab = open_blank_tab()
   tab.add_gpu()
+  if has_touch { tab.add_touch_screen() }
   tab.resize(950, 520)
   tab.set_frame_rate(10)
   tab.visit("/")
@@ -822,4 +825,41 @@ test "two pebbles that are drawn close together give their own loads, zoomed in 
   press_all(tab, "+ + + +")
   wait(200ms)
   expect tab.texts(css(".reading")) == gravel_reading(load)
+}
+
+// Whether the page gives the load of the pebble that's drawn nearest, or nothing for an empty
+// place.
+fn reads_nearest(tab: BrowserTab, heap: Heap, at: Vec2) -> Bool {
+  (place, said) = (seats.nearest_of_all(at), tab.texts(css(".reading")))
+  if heap.cells[place] is :air { return said.is_empty() }
+  said.any(it => it.contains(" bears {heap.bearings[place].load.with_commas()} N"))
+}
+
+test "at any zoom, the mouse, the keys and a finger all read the pebble that's drawn nearest" {
+  set_time_limit(10m)
+  (tab, heap) = (open_page(has_touch: true), banks.all[0].lay_down())
+  var chance = random.new(1)
+  tab.click("Prop")
+  tab.focus(css("canvas"))
+  for round in 0..24 {
+    (across, down) = chance.float32_pair()
+    at = vec2(30 + across * 40, 12 + down * 22)
+    point(tab, at)
+    expect reads_nearest(tab, heap, at)
+
+    // Zooming in keeps the point still, and an arrow then moves it by a grain.
+    for _ in 0..round % 8 { tab.press("+") }
+    tab.press("right")
+    beside = at + vec2(1, 0)
+    expect reads_nearest(tab, heap, beside)
+
+    box = tab.bounding_box(css(".crosshair"))
+    (x, y) = (box.x + box.width / 2.0, box.y + box.height / 2.0)
+    tab.point_at(css("canvas"), x, y)
+    expect reads_nearest(tab, heap, beside)
+    tab.finger_down(css("canvas"), x, y)
+    expect reads_nearest(tab, heap, beside)
+    tab.finger_up()
+    for _ in 0..round % 8 { tab.press("-") }
+  }
 }
