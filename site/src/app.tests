@@ -835,16 +835,25 @@ fn reads_nearest(tab: BrowserTab, heap: Heap, at: Vec2) -> Bool {
   said.any(it => it.contains(" bears {heap.bearings[place].load.with_commas()} N"))
 }
 
+// Points at a drawn pixel of the bank, and returns the point that's there when zoomed out. A point
+// can be all but midway between two pebbles, so `on_screen` isn't exact enough.
+fn point_anywhere(tab: BrowserTab, edit chance: random.Rng) -> Vec2 {
+  (across, down) = chance.float32_pair()
+  chosen = vec2(325 + across * 400, 125 + down * 220)
+  tab.point_at(css("canvas"), F64(chosen.x), F64(chosen.y))
+  Framing(vec2(950, 520), Vec2.zero()).point_under(chosen)
+}
+
 test "at any zoom, the mouse, the keys and a finger all read the pebble that's drawn nearest" {
   set_time_limit(10m)
   (tab, heap) = (open_page(has_touch: true), banks.all[0].lay_down())
   var chance = random.new(1)
-  tab.click("Prop")
+
+  // With no spoil to pour, a finger changes nothing.
+  tab.click("Pour")
   tab.focus(css("canvas"))
   for round in 0..24 {
-    (across, down) = chance.float32_pair()
-    at = vec2(30 + across * 40, 12 + down * 22)
-    point(tab, at)
+    at = point_anywhere(tab, edit chance)
     expect reads_nearest(tab, heap, at)
 
     // Zooming in keeps the point still, and an arrow then moves it by a grain.

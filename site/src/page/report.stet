@@ -1,6 +1,6 @@
 // How the excavation is going, in words.
 import ../game/excavation { Excavation, Verdict }
-import ../game/space
+import ../picture/seats
 import ../rules/heap { Heap }
 import ../rules/lattice { Place }
 import ./session
@@ -22,7 +22,7 @@ pub view Progress() {
 // What's under the pointer.
 pub view Reading() {
   if session.pointer is some(at)
-      and describe(session.work.heap, session.work.prop_at(at)?.head else space.place_near(at))
+      and describe(session.work.heap, session.work.prop_at(at)?.head else seats.nearest(at))
         is some(text) {
     <p class="reading">{text}</p>
   }

@@ -2,6 +2,7 @@ import random
 import shading { Vec2, vec2 }
 import ../game/banks { Bank, Fossil }
 import ../game/playing { clear_rubble, dig_heedlessly, dump, scoop, send, settle, watch }
+import ../game/space
 import ../rules/props
 import ../rules/sketches { sketch, spot }
 

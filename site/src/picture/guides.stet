@@ -25,7 +25,7 @@ pub fn Aim.point(self) -> Vec2 {
 }
 
 pub fn traced(heap: Heap, from: Vec2) -> List<Stroke> {
-  tracer.follow(heap, space.place_near(from)).map(flow => {
+  tracer.follow(heap, seats.nearest(from)).map(flow => {
     strength = flow.part.sqrt()
     Stroke {
       ..line(seat(flow.from), seat(flow.to), 0.04 + strength * 0.15, dye),
