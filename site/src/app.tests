@@ -872,3 +872,15 @@ test "at any zoom, the mouse, the keys and a finger all read the pebble that's d
     for _ in 0..round % 8 { tab.press("-") }
   }
 }
+
+test "zooming out in the middle of a press reads the pebble that's then under the pointer" {
+  set_time_limit(5m)
+  (tab, bright) = (open_page(), vec2(43.44, 32.78))
+  tab.click("Pour")
+  tab.scroll_by(css("canvas"), 0.0, -600.0)
+  point(tab, bright)
+  tab.pointer_down()
+  tab.scroll_by(css("canvas"), 0.0, 900.0)
+  look(tab)
+  expect tab.texts(css(".reading")) == gravel_reading("7,180") and is_dyed(tab, bright)
+}
