@@ -841,7 +841,14 @@ fn point_anywhere(tab: BrowserTab, edit chance: random.Rng) -> Vec2 {
   (across, down) = chance.float32_pair()
   chosen = vec2(325 + across * 400, 125 + down * 220)
   tab.point_at(css("canvas"), F64(chosen.x), F64(chosen.y))
-  Framing(vec2(950, 520), Vec2.zero()).point_under(chosen)
+  when_zoomed_out(chosen)
+}
+
+fn when_zoomed_out(seen: Vec2) -> Vec2 { Framing(vec2(950, 520), Vec2.zero()).point_under(seen) }
+
+fn crosshair_of(tab: BrowserTab) -> (F64, F64) {
+  box = tab.bounding_box(css(".crosshair"))
+  (box.x + box.width / 2.0, box.y + box.height / 2.0)
 }
 
 test "at any zoom, the mouse, the keys and a finger all read the pebble that's drawn nearest" {
@@ -862,8 +869,7 @@ test "at any zoom, the mouse, the keys and a finger all read the pebble that's d
     beside = at + vec2(1, 0)
     expect reads_nearest(tab, heap, beside)
 
-    box = tab.bounding_box(css(".crosshair"))
-    (x, y) = (box.x + box.width / 2.0, box.y + box.height / 2.0)
+    (x, y) = crosshair_of(tab)
     tab.point_at(css("canvas"), x, y)
     expect reads_nearest(tab, heap, beside)
     tab.finger_down(css("canvas"), x, y)
@@ -883,4 +889,42 @@ test "zooming out in the middle of a press reads the pebble that's then under th
   tab.scroll_by(css("canvas"), 0.0, 900.0)
   look(tab)
   expect tab.texts(css(".reading")) == gravel_reading("7,180") and is_dyed(tab, bright)
+}
+
+type Held = nothing | button | space
+type WayOut = wheel | keys | window
+
+test "however the view is moved, under a press or not, the reading is of what's now at the pointer" {
+  set_time_limit(10m)
+  (tab, heap) = (open_page(), banks.all[0].lay_down())
+  var chance = random.new(2)
+  tab.click("Pour")
+  tab.focus(css("canvas"))
+  for held in Held.all {
+    for way_out in WayOut.all {
+      _ = point_anywhere(tab, edit chance)
+      press_all(tab, "+ + + +")
+      var at = point_anywhere(tab, edit chance)
+      if held == :button { tab.pointer_down() }
+      if held == :space { tab.key_down("space") }
+      match way_out {
+        :wheel => for _ in 0..12 { tab.scroll_by(css("canvas"), 0.0, 900.0) }
+        :keys => {
+          // These hand the pointer to the crosshair.
+          press_all(tab, "- - - -")
+          (x, y) = crosshair_of(tab)
+          at = when_zoomed_out(vec2(F32(x), F32(y)))
+        }
+        :window => for height in [600, 520] {
+          tab.resize(950, height)
+          wait(200ms)
+        }
+      }
+
+      wait(200ms)
+      expect reads_nearest(tab, heap, at)
+      if held == :button { tab.pointer_up() }
+      if held == :space { tab.key_up("space") }
+    }
+  }
 }
