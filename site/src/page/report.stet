@@ -4,6 +4,7 @@ import ../picture/seats
 import ../rules/heap { Heap }
 import ../rules/lattice { Place }
 import ./session
+import ./stage
 
 pub view Progress() {
   <dl class="progress" aria-label="Progress">
@@ -21,7 +22,7 @@ pub view Progress() {
 
 // What's under the pointer.
 pub view Reading() {
-  if session.pointer is some(at)
+  if stage.pointed is some(at)
       and describe(session.work.heap, session.work.prop_at(at)?.head else seats.nearest(at))
         is some(text) {
     <p class="reading">{text}</p>

@@ -28,6 +28,9 @@ var is_steered = false
 var screen: HTMLCanvasElement? = none
 pub var has_gpu: Bool? = none
 
+// What shows at the pointer. If the view moves in mid-press this follows it, and the tool doesn't.
+pub live pointed: Vec2? = session.pointer.map(_ => @framing.point_under(@hovered_pixel))
+
 // A browser may take its GPU away, as after a long sleep, and then have none for a while.
 task find_gpu {
   loop {
@@ -57,7 +60,7 @@ task play {
     picture.follow(session.work, events, seconds)
     frame_the_student(canvas, seconds)
     graphics.resize_to_display(canvas)
-    picture.draw(canvas, @framing.camera(), session.work, aim())
+    picture.draw(canvas, @framing.camera(), session.work, aim(), @pointed)
   }
 }
 

@@ -18,12 +18,6 @@ const dye = rgb(0.1, 2.2, 3)
 // What the pointer is poised to do, and where.
 pub type Aim = dig(Vec2) | prop(Vec2) | brush(Vec2)
 
-pub fn Aim.point(self) -> Vec2 {
-  match self {
-    :dig(at) | :prop(at) | :brush(at) => at
-  }
-}
-
 pub fn traced(heap: Heap, from: Vec2) -> List<Stroke> {
   tracer.follow(heap, seats.nearest(from)).map(flow => {
     strength = flow.part.sqrt()

@@ -55,7 +55,15 @@ pub fn Scene.follow(edit self, work: Excavation, events: [Event], seconds: F32) 
   @gauges.follow(work.heap, seconds)
 }
 
-pub fn Scene.draw(self, canvas: HTMLCanvasElement, camera: Camera2d, work: Excavation, aim: Aim?) {
+// The dye starts from `pointed`.
+pub fn Scene.draw(
+  self,
+  canvas: HTMLCanvasElement,
+  camera: Camera2d,
+  work: Excavation,
+  aim: Aim?,
+  pointed: Vec2?,
+) {
   var frame = Frame.new(canvas)
   shot = Shot { time: @time, pixel: camera.size.y / F32(frame.height), lamp: @figure.lamp() }
   jolt = shading.direction(@time * 47) * @dust.tremor
@@ -63,6 +71,7 @@ pub fn Scene.draw(self, canvas: HTMLCanvasElement, camera: Camera2d, work: Excav
     pass.camera = Camera2d { ..camera, top_left: camera.top_left + jolt }
     @draw_background(edit pass, work, shot)
     @draw_heap(edit pass, work.heap, shot)
+    if pointed is some(at) { draw_strokes(edit pass, guides.traced(work.heap, at), shot) }
     @draw_foreground(edit pass, work, aim, shot)
   })
 
@@ -92,10 +101,6 @@ fn Scene.draw_heap(self, edit pass: RenderPass, heap: Heap, shot: Shot) {
 }
 
 fn Scene.draw_foreground(self, edit pass: RenderPass, work: Excavation, aim: Aim?, shot: Shot) {
-  if aim is some(poised) {
-    draw_strokes(edit pass, guides.traced(work.heap, poised.point()), shot)
-  }
-
   draw_relics(edit pass, @relics, shot)
   draw_strokes(edit pass, guides.marks(work, aim, @time) + @figure.strokes(@time), shot)
   draw_motes(edit pass, @dust.motes)
