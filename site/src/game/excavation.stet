@@ -160,6 +160,7 @@ pub fn Excavation.scoop(edit self, from: Vec2, to: Vec2) {
 // It's false if none of the places has a grain.
 fn Excavation.dig(edit self, places: [Place]) -> ignorable Bool {
   claim result == (@heap.cells != old @heap.cells)
+  claim @has_counted_digging(old self) and has_same_grains(@heap, old @heap)
   claim every place: Place {
     @dug.has(place)
       == ((old @dug).has(place) or (places.has(place) and (old @heap).cells[place] is :grain(_, _)))
