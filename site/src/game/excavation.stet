@@ -94,11 +94,8 @@ pub fn Excavation.tick(edit self) {
   }
 
   @let_slip()
-  is_homeward = @stage == :returning and @student.plan?.goal is some(goal) and is_in_camp(goal)
   if @student.tick(ground_of(@heap, @bank)) is some(grain) { @dig_with_care(grain) }
-
-  // If she's stopped this near to the end of her way home, she has arrived.
-  if is_homeward and is_in_camp(@student.chest()) { @student.reassure() }
+  @arrive_if_home()
   @collect()
   @go_home()
 }
@@ -219,7 +216,22 @@ pub fn Excavation.plan_for(self, goal: Vec2) -> Plan {
   plans.make(ground_of(@heap, @bank), @student.place, goal)
 }
 
-pub fn Excavation.halt_student(edit self) { @student.stop() }
+// She keeps her errand, and her reason if she had already stopped.
+pub fn Excavation.halt_student(edit self) {
+  @student.stop(@student.setback)
+  @arrive_if_home()
+}
+
+pub fn Excavation.is_student_still(self) -> Bool {
+  @student.is_standing_still(ground_of(@heap, @bank))
+}
+
+pub fn Excavation.can_go_on(self) -> Bool { @student.errand is not none and @is_student_still() }
+
+// Sends her on her errand again.
+pub fn Excavation.go_on(edit self) {
+  @send_student(@student.errand else panic("she can only go on with an errand"))
+}
 
 // She does her sums before she takes a grain, and stops if that would overload something. If she's
 // sent at the same grain again, she takes it.
@@ -232,7 +244,7 @@ fn Excavation.dig_with_care(edit self, grain: Place) {
     return
   }
 
-  @student.stop(setback: :wary)
+  @student.stop(:wary)
   @note(:balked, grain)
 }
 
@@ -252,6 +264,12 @@ fn Excavation.collect(edit self) {
     else return
   @found.push(reached)
   @note(:found, space.place_near(reached.at))
+}
+
+// If she's stopped this near to the end of her way home, she has arrived.
+fn Excavation.arrive_if_home(edit self) {
+  is_homeward = @stage == :returning and @student.errand is some(goal) and is_in_camp(goal)
+  if is_homeward and @student.plan is none and is_in_camp(@student.chest()) { @student.arrive() }
 }
 
 fn Excavation.go_home(edit self) {

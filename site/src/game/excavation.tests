@@ -478,3 +478,60 @@ test "a slide that buries the camp cuts her off, and once it's over she can get 
   while work.student.plan is not none { work.tick() }
   expect work.distance_to(camp) < 2
 }
+
+// ## Her errand
+
+test "her errand outlasts a warning and a prop, and ends when she gets there" {
+  expect first_bank().student.errand is none and not first_bank().can_go_on()
+  var work = playing.first_warning()
+  expect work.student.errand == vec2(37.7, 29.8) and work.set_prop(vec2(35, 29.4))
+  playing.go_on(edit work)
+  expect work.found.size == 1 and work.heap.weight() == 254_150
+  expect work.student.errand is none and not work.can_go_on()
+}
+
+test "going on with no prop takes the grain and brings the roof down, and isn't practice" {
+  var work = playing.first_warning()
+  playing.go_on(edit work)
+  expect work.percent_standing() == 43 and not work.is_practice
+}
+
+test "she can't go on while she's on her way, and can once she's halted" {
+  var work = first_bank()
+  work.send_student(vec2(6, 10))
+  work.tick()
+  expect not work.can_go_on()
+  work.halt_student()
+  playing.go_on(edit work)
+  expect work.is_student_at(6, 30.5) and work.student.errand is none
+}
+
+test "halting her where she has already stopped doesn't hide why" {
+  var work = warned()
+  work.halt_student()
+  expect work.student.setback == :wary
+}
+
+test "she can't go on while she's dropping, and can once she has landed" {
+  var work = warned()
+  feet = space.center(work.student.place)
+  work.scoop(feet, feet + vec2(0, 4))
+  expect not work.can_go_on()
+  settle(edit work)
+  expect work.can_go_on() and space.center(work.student.place).y > feet.y + 3
+}
+
+test "turning for home is an errand, and being halted inside the camp ends it" {
+  var work =
+    Excavation(Bank { ..banks.all[0], fossils: [Fossil { species: :fern, at: vec2(30, 30) }] })
+  work.send_student(vec2(30, 30))
+  while work.stage == :searching { work.tick() }
+  work.halt_student()
+  expect work.student.errand == camp and work.can_go_on()
+
+  work.go_on()
+  while not is_in_camp(work.student.chest()) { work.tick() }
+  expect work.student.errand == camp
+  work.halt_student()
+  expect work.student.errand is none
+}

@@ -31,6 +31,12 @@ pub fn send(edit work: Excavation, goal: Vec2) {
   settle(edit work)
 }
 
+pub fn go_on(edit work: Excavation) {
+  expect work.can_go_on()
+  work.go_on()
+  settle(edit work)
+}
+
 pub fn scoop(edit work: Excavation, at: Vec2) {
   work.scoop(at, at)
   settle(edit work)
@@ -72,6 +78,14 @@ pub fn clear_rubble(edit work: Excavation) {
 pub fn up_the_slope() -> Excavation {
   var work = Excavation(banks.all[0])
   send(edit work, pixel(385, 145))
+  work
+}
+
+// The Gravel Pit, once she has stopped on her way to the first fossil.
+pub fn first_warning() -> Excavation {
+  var work = Excavation(banks.all[0])
+  send(edit work, vec2(37.7, 29.8))
+  expect work.doubt is not none
   work
 }
 

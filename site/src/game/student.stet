@@ -12,11 +12,12 @@ pub type Activity = resting | walking | digging | buried
 // Why she has stopped short of her goal.
 pub type Setback = wary | cut_off
 
-// `setback` lasts until she's sent again or reassured. `effort` counts the ticks that she has spent
-// on one grain.
+// `errand` is the point that she was last sent to, until she gets there. `setback` lasts until
+// she's sent again or reassured. `effort` counts the ticks that she has spent on one grain.
 pub type Student {
   pub readonly place: Place,
   pub readonly activity: Activity = :resting,
+  pub readonly errand: Vec2? = none,
   pub readonly plan: Plan? = none,
   pub readonly setback: Setback? = none,
   pub readonly ladders: Set<Place> = Set(),
@@ -29,10 +30,12 @@ pub fn Student.new(place: Place) -> Student { Student { place, previous: place }
 pub fn Student.chest(self) -> Vec2 { space.center(@place) + plans.to_chest }
 
 pub fn Student.send(edit self, ground: Ground, goal: Vec2) {
-  (@plan, @setback) = (plans.make(ground, @place, goal), none)
+  (@errand, @plan, @setback) = (goal, plans.make(ground, @place, goal), none)
 }
 
-pub fn Student.stop(edit self, setback: Setback? = none) { (@plan, @setback) = (none, setback) }
+pub fn Student.stop(edit self, setback: Setback?) { (@plan, @setback) = (none, setback) }
+
+pub fn Student.arrive(edit self) { (@errand, @plan, @setback) = (none, none, none) }
 
 pub fn Student.reassure(edit self) { @setback = none }
 
@@ -51,10 +54,16 @@ pub fn Student.tick(edit self, ground: Ground) -> Place? {
   } else if plan.cut is some(cut) {
     return @tunnel(ground, cut)
   } else {
-    @stop()
+    @arrive()
   }
 
   none
+}
+
+// She isn't on her way anywhere, and isn't about to drop or scramble clear.
+pub fn Student.is_standing_still(self, ground: Ground) -> Bool {
+  if @plan is not none { return false }
+  if ground.has_room(@place) { not @is_falling(ground) } else { @way_clear(ground) is none }
 }
 
 fn Student.is_falling(self, ground: Ground) -> Bool {
@@ -66,10 +75,14 @@ fn Student.is_falling(self, ground: Ground) -> Bool {
   }
 }
 
+fn Student.way_clear(self, ground: Ground) -> Place? {
+  nearby = lattice.neighbors(@place)[..] + [raised(@place, 2), raised(@place, 3)]
+  nearby.first_where(it => ground.has_room(it))
+}
+
 // She scrambles on top of fallen grains if she can. Otherwise she waits to be told to dig.
 fn Student.struggle(edit self, ground: Ground) -> Place? {
-  nearby = lattice.neighbors(@place)[..] + [raised(@place, 2), raised(@place, 3)]
-  if nearby.first_where(it => ground.has_room(it)) is some(clear) {
+  if @way_clear(ground) is some(clear) {
     @shift(ground, clear)
     return none
   }
@@ -100,7 +113,7 @@ fn Student.go_around(edit self, ground: Ground) {
       and detour.cut_length() <= plan.cut_length() {
     @plan = detour
   } else {
-    @stop(setback: :cut_off)
+    @stop(:cut_off)
   }
 }
 
@@ -113,7 +126,7 @@ fn Student.step_to(edit self, ground: Ground, next: Place) {
 
 fn Student.tunnel(edit self, ground: Ground, cut: Cut) -> Place? {
   next = cut.step_from(@place) else {
-    @stop()
+    @arrive()
     return none
   }
 
