@@ -35,12 +35,18 @@ main > footer p { margin: 0; padding: 0.1em 0.8em; border-radius: 1em; backgroun
   pointer-events: auto;
 }
 /* A low window only has room under the floor for one row of buttons. */
-@media (max-width: 30rem), (max-width: 52rem) and (max-height: 40rem) {
+@media (max-width: 34rem), (max-width: 58rem) and (max-height: 40rem) {
   .tools button { min-width: 0; width: auto; padding-inline: 0.45rem; font-size: 0.85rem; }
 }
-@media (max-width: 22rem), (max-width: 41rem) and (max-height: 40rem) {
+@media (max-width: 28rem), (max-width: 49rem) and (max-height: 40rem) {
   .tools button:not(.icon) svg { display: none; }
 }
+@media (max-width: 22rem), (max-width: 41rem) and (max-height: 40rem) {
+  .toolbar { column-gap: 0.3rem; }
+  .tools { gap: 0; }
+  .tools button { gap: 0.2em; padding-inline: 0.37rem; font-size: 0.8rem; }
+}
+.tools .errand:enabled { color: #ffb347; }
 .tools [aria-pressed="true"] { background: #ffb347; color: #241503; }
 .count { min-width: 1.4em; border-radius: 1em; background: color-mix(in srgb, currentColor 18%, transparent); }
 

@@ -928,3 +928,37 @@ test "however the view is moved, under a press or not, the reading is of what's 
     }
   }
 }
+
+// ## Going on
+
+fn weight_of(tab: BrowserTab) -> Int { books(tab)[3] }
+
+// Clicks a point with Dig, and waits for her to stop short.
+fn dig_until_warned(tab: BrowserTab, at: Vec2) {
+  use(tab, "Dig", at)
+  expect becomes_true(20s, () => tab.is_enabled("Go on"))
+  expect advice(tab).contains("One more grain")
+}
+
+test "Go on is offered while she stands with an errand, works with any tool, and is one step of Undo" {
+  set_time_limit(10m)
+  tab = open_page()
+  tab.press("g")
+  expect tab.is_disabled("Go on") and tab.is_disabled("Undo")
+  dig_until_warned(tab, vec2(37.7, 29.8))
+  tab.click("Scoop")
+  tab.click("Watch")
+  tab.click("Go on")
+  expect tab.is_disabled("Go on") and tab.attribute("Watch", "aria-pressed") == "false"
+  wait(500ms)
+  expect weight_of(tab) < 255_650 and not shows_practice(tab)
+
+  tab.press("ctrl+z")
+  expect weight_of(tab) == 255_650 and advice(tab).starts_with("One more grain")
+  expect tab.is_enabled("Go on")
+  tab.press("r")
+  expect tab.is_disabled("Go on")
+  tab.press("ctrl+z")
+  tab.press("g")
+  expect becomes_true(1s, () => weight_of(tab) < 255_650)
+}

@@ -8,6 +8,7 @@ pub table Action | label: Str   | keys: Str {
   prop           | "Prop"       | "2"
   scoop          | "Scoop"      | "3"
   pour           | "Pour"       | "4"
+  go_on          | "Go on"      | "g"
   watch          | "Watch"      | "w"
   undo           | "Undo"       | "mod+z"
   start_over     | "Start over" | "r"
@@ -29,6 +30,7 @@ pub fn perform(chosen: Action) {
     :prop => session.choose(:prop)
     :scoop => session.choose(:scoop)
     :pour => session.choose(:pour)
+    :go_on => session.go_on()
     :watch => session.toggle_watching()
     :undo => session.take_back()
     :start_over => session.start_over()

@@ -123,6 +123,13 @@ pub fn move_prop(at: Vec2) {
   )
 }
 
+pub fn go_on() {
+  if not @work.can_go_on() { return }
+  take_over()
+  @history.record(@work)
+  @work.go_on()
+}
+
 pub fn take_back() {
   take_over()
   if @history.undo(edit @work) { @work.halt_student() }

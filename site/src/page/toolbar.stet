@@ -11,6 +11,15 @@ pub view Toolbar() {
       <ToolButton does={:prop} tool={:prop}><Icon name={icons.utility_pole}/></ToolButton>
       <ToolButton does={:scoop} tool={:scoop}><Icon name={icons.shovel}/></ToolButton>
       <ToolButton does={:pour} tool={:pour}><Icon name={icons.paint_bucket}/></ToolButton>
+      <button
+        class="ghost errand"
+        disabled={not session.work.can_go_on()}
+        data-tip="Send her on her errand again, even past a warning."
+        data-tip-keys={Action.go_on.keys}
+        on.click={perform(:go_on)}
+      >
+        "Go on"
+      </button>
     </div>
     <div class="tools">
       <button
