@@ -228,6 +228,9 @@ pub fn Excavation.is_student_still(self) -> Bool {
 
 pub fn Excavation.can_go_on(self) -> Bool { @student.errand is not none and @is_student_still() }
 
+// Nothing will move until somebody does something.
+pub fn Excavation.is_calm(self) -> Bool { @is_student_still() and @heap.is_at_rest() }
+
 // Sends her on her errand again.
 pub fn Excavation.go_on(edit self) {
   @send_student(@student.errand else panic("she can only go on with an errand"))
@@ -321,22 +324,36 @@ pub fn Excavation.set_prop(edit self, at: Vec2) -> Bool {
   claim @spare_props == old @spare_props - if result { 1 } else { 0 }
   claim @crushed_props == old @crushed_props and has_same_grains(@heap, old @heap)
 
-  prop = @prop_to_set(at) else return false
+  @put_up(@prop_to_set(at) else return false)
+  true
+}
+
+// Sets this very prop, which a click might not be able to single out.
+pub fn Excavation.put_up(edit self, prop: Prop) {
+  require @spare_props > 0
+  claim @spare_props == old @spare_props - 1
+  claim @crushed_props == old @crushed_props and has_same_grains(@heap, old @heap)
+
   if not @heap.set_prop(prop.base) { panic("a prop that fits must fit through its own base") }
   @spare_props -= 1
   @note(:prop_set, prop.base)
   @reconsider()
   if @doubt is none and @student.setback == :wary { @student.reassure() }
-  true
 }
 
 pub fn Excavation.take_prop(edit self, at: Vec2) -> Bool {
   claim @spare_props == old @spare_props + if result { 1 } else { 0 }
   claim @crushed_props == old @crushed_props and has_same_grains(@heap, old @heap)
 
-  prop = @prop_to_take(at) else return false
+  @take_down(@prop_to_take(at) else return false)
+  true
+}
+
+pub fn Excavation.take_down(edit self, prop: Prop) {
+  claim @spare_props == old @spare_props + 1
+  claim @crushed_props == old @crushed_props and has_same_grains(@heap, old @heap)
+
   @heap.remove_prop(prop.head)
   @spare_props += 1
   @reconsider()
-  true
 }

@@ -1,4 +1,5 @@
 // Ways for a test to play a bank as a person would.
+import random
 import shading { Vec2, vec2 }
 import ./autopilot { Autopilot }
 import ./banks
@@ -86,6 +87,33 @@ pub fn first_warning() -> Excavation {
   var work = Excavation(banks.all[0])
   send(edit work, vec2(37.7, 29.8))
   expect work.doubt is not none
+  work
+}
+
+// The same, once one prop has got her there, and she has stopped on her way to the second.
+pub fn second_warning() -> Excavation {
+  var work = first_warning()
+  expect work.set_prop(vec2(35, 29.4))
+  go_on(edit work)
+  send(edit work, vec2(52.7, 27.8))
+  expect work.doubt is not none
+  work
+}
+
+// Any bank, once she has been sent into it, and all is still. Some have had a cave-in, a scoop or
+// a prop.
+pub fn drawn_dig(edit chance: random.Rng) -> Excavation {
+  var work = Excavation(banks.all[chance.below(banks.all.size)])
+  send(edit work, vec2(F32(34 + chance.below(26)), F32(20 + chance.below(20))))
+  behind = work.student.chest() - vec2(F32(chance.below(8)), 0)
+  match chance.below(6) {
+    0 => if work.can_go_on() { go_on(edit work) }
+    1 => scoop(edit work, behind + vec2(0, F32(chance.below(7) - 3)))
+    2 => _ = work.set_prop(behind)
+    else => return work
+  }
+
+  settle(edit work)
   work
 }
 

@@ -73,6 +73,16 @@ pub fn fit(cells: [Cell], through: Place) -> Prop? {
   none
 }
 
+// Each is listed once.
+pub fn all_that_fit(cells: [Cell]) -> List<Prop> {
+  var found = List<Prop>()
+  for through in 0..cells.size {
+    if fit(cells, through) is some(prop) and not found.has(prop) { found.push(prop) }
+  }
+
+  found
+}
+
 pub fn standing(cells: [Cell]) -> List<Prop> {
   claim result.size == count(cells)
   claim every prop in result { cells.get(prop.head) == some(:prop(prop.base)) }
