@@ -70,7 +70,20 @@ header dd { margin: 0; white-space: nowrap; }
 .progress > div { white-space: nowrap; }
 .progress dd { display: inline-block; }
 header .practice { margin-left: 0.4em; padding: 0 0.4em; border-radius: 1em; font-size: 0.85em; background: #ffd9a0; color: #241503; text-shadow: none; }
-.reading { margin: 0; font-size: clamp(0.75rem, 1.9vmin, 0.95rem); color: #8fefff; }
+
+#callout {
+  width: max-content;
+  max-width: min(21rem, 100vw - 10px);
+  padding: 0.3em 0.7em;
+  border: 1px solid #ffffff2c;
+  background: #0b0a12f0;
+  font-size: clamp(0.8rem, 1.9vmin, 0.95rem);
+  line-height: 1.35;
+  pointer-events: none;
+  user-select: none;
+}
+#callout p { margin: 0; }
+.reading { color: #8fefff; }
 
 dialog { width: 38rem; }
 dl.shortcuts { display: grid; grid-template-columns: 1fr 1fr; column-gap: 2rem; }

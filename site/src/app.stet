@@ -5,7 +5,7 @@ import widgets/tooltips { Tooltips }
 import ./page/commands
 import ./page/help { Help }
 import ./page/ledger { Ledger }
-import ./page/report { Progress, Reading }
+import ./page/report { Callout, Progress }
 import ./page/session
 import ./page/stage { Stage }
 import ./page/toolbar { Toolbar }
@@ -27,8 +27,8 @@ view Page() {
       <h1>"Where the Weight Goes"</h1>
       <Ledger/>
       <Progress/>
-      <Reading/>
     </header>
+    <Callout/>
     <footer>
       <p role="status">
         if stage.has_gpu == false {

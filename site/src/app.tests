@@ -962,3 +962,40 @@ test "Go on is offered while she stands with an errand, works with any tool, and
   tab.press("g")
   expect becomes_true(1s, () => weight_of(tab) < 255_650)
 }
+
+// ## The callout
+
+// How many pixels the callout is from a point. It has to be inside the window.
+fn callout_gap(tab: BrowserTab, x: F64, y: F64, width: F64, height: F64) -> F64 {
+  box = tab.bounding_box(css("#callout"))
+  expect box.x >= 0 and box.y >= 0 and box.x + box.width <= width and box.y + box.height <= height
+  max(max(box.x - x, x - box.x - box.width), max(box.y - y, y - box.y - box.height))
+}
+
+test "the reading follows the mouse and the keys, and stays in the window without taking clicks" {
+  set_time_limit(5m)
+  tab = open_page()
+  for (x, y) in [(405.0, 305.0), (405.0, 260.0), (40.0, 400.0), (910.0, 400.0), (900.0, 75.0)] {
+    tab.point_at(css("canvas"), x, y)
+    expect 16.0 <= callout_gap(tab, x, y, 950.0, 520.0) <= 40.0
+  }
+
+  press_all(tab, "shift+down shift+left")
+  (x, y) = crosshair_of(tab)
+  expect 16.0 <= callout_gap(tab, x, y, 950.0, 520.0) <= 40.0
+  point(tab, vec2(10, 20))
+  expect tab.count(css("#callout")) == 0
+}
+
+test "on a phone, the reading keeps clear of a finger, even at the window's edges" {
+  set_time_limit(5m)
+  tab = open_phone()
+  tab.resize(568, 320)
+  wait(200ms)
+  tab.tap("Pour")
+  tab.finger_down(css("canvas"), 300.0, 200.0)
+  for (x, y) in [(300.0, 190.0), (25.0, 240.0), (545.0, 240.0), (500.0, 55.0)] {
+    tab.finger_move(css("canvas"), x, y)
+    expect 48.0 <= callout_gap(tab, x, y, 568.0, 320.0) <= 64.0
+  }
+}

@@ -1,4 +1,5 @@
 // How the excavation is going, in words.
+import widgets/floating { Panel, Placement }
 import ../game/excavation { Excavation, Verdict }
 import ../picture/seats
 import ../rules/heap { Heap }
@@ -20,12 +21,27 @@ pub view Progress() {
   </dl>
 }
 
-// What's under the pointer.
-pub view Reading() {
-  if stage.pointed is some(at)
-      and describe(session.work.heap, session.work.prop_at(at)?.head else seats.nearest(at))
-        is some(text) {
-    <p class="reading">{text}</p>
+// The callout keeps this many pixels from a pointer, to leave the roof in sight, and more from a
+// finger.
+const pointer_gap = 32
+const finger_gap = 56
+
+live reading: Text? = if stage.pointed is some(at) {
+  describe(session.work.heap, session.work.prop_at(at)?.head else seats.nearest(at))
+} else {
+  none
+}
+
+// What's under the pointer, shown beside it.
+pub view Callout() {
+  if @reading is some(text) {
+    <Panel
+      id="callout"
+      anchor={:point(F64(stage.hovered_pixel.x), F64(stage.hovered_pixel.y))}
+      placement={Placement { side: :top, align: :center, gap: if stage.pointer_kind == :finger { finger_gap } else { pointer_gap } }}
+    >
+      <p class="reading">{text}</p>
+    </Panel>
   }
 }
 

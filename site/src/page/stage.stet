@@ -21,10 +21,12 @@ const lead = vec2(7, -3)
 // An arrow key moves the pointer by a grain, or with Shift by this many.
 const stride: F32 = 5
 
+pub type PointerKind = mouse | finger | keys
+
 var framing = Framing(vec2(1, 1), excavation.camp + lead)
 var fingers = gestures.Pointers.new()
-var hovered_pixel = Vec2.zero()
-var is_steered = false
+pub var hovered_pixel = Vec2.zero()
+pub var pointer_kind = PointerKind.mouse
 var screen: HTMLCanvasElement? = none
 pub var has_gpu: Bool? = none
 
@@ -89,16 +91,21 @@ fn frame_the_student(canvas: HTMLCanvasElement, seconds: F32) {
 fn pixel_of(event: PointerEvent) -> Vec2 { vec2(F32(event.x), F32(event.y)) }
 fn point_of(event: PointerEvent) -> Vec2 { @framing.point_under(pixel_of(event)) }
 
+fn hover(event: PointerEvent) {
+  @hovered_pixel = pixel_of(event)
+  @pointer_kind = if event.touch or event.pen { :finger } else { :mouse }
+}
+
 fn press(event: PointerEvent) {
   if event.button == 2 { session.move_prop(point_of(event)) }
   if event.button != 0 { return }
-  (@hovered_pixel, @is_steered) = (pixel_of(event), false)
+  hover(event)
   @fingers.press(event)
   if @fingers.count() == 1 { session.press(point_of(event)) } else { session.begin_pinch() }
 }
 
 fn move(event: PointerEvent) {
-  (@hovered_pixel, @is_steered) = (pixel_of(event), false)
+  hover(event)
   motion = @fingers.move(event)
   if @fingers.count() < 2 { return session.move(point_of(event)) }
   if motion is some(pinch) { reframe(pinch) }
@@ -129,7 +136,7 @@ pub fn steer(event: KeyEvent) {
 // Returns where the pointer is now. It starts at the student.
 fn nudge(step: Vec2) -> Vec2 {
   from = session.pointer else session.work.student.chest()
-  (@hovered_pixel, @is_steered) = (@framing.bring_into_view(from + step), true)
+  (@hovered_pixel, @pointer_kind) = (@framing.bring_into_view(from + step), :keys)
   to = @framing.point_under(@hovered_pixel)
   session.move(to)
   to
@@ -169,7 +176,7 @@ pub view Stage() {
     on.keyup={if is_button(event) { session.release() }}
     on.blur={session.end_press()}
   ></canvas>
-  if @is_steered and session.pointer is not none {
+  if @pointer_kind == :keys and session.pointer is not none {
     <div class="crosshair" style.left="{@hovered_pixel.x}px" style.top="{@hovered_pixel.y}px"></div>
   }
 }
