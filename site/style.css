@@ -84,6 +84,7 @@ header .practice { margin-left: 0.4em; padding: 0 0.4em; border-radius: 1em; fon
 }
 #callout p { margin: 0; }
 .reading { color: #8fefff; }
+.forecast { color: #f3ead9; }
 
 dialog { width: 38rem; }
 dl.shortcuts { display: grid; grid-template-columns: 1fr 1fr; column-gap: 2rem; }

@@ -29,7 +29,7 @@ pub type Stage = searching | returning | finished
 pub type Verdict = marks(percent_standing: Int) | no_marks
 
 // `dug` has every place that a grain has been taken from. A dig is practice once Scoop or Pour has
-// moved a grain before its verdict.
+// moved a grain before its verdict. `revision` goes up with each send and each change to the heap.
 pub type Excavation {
   pub readonly bank: Bank,
   pub readonly heap: Heap,
@@ -42,6 +42,7 @@ pub type Excavation {
   pub readonly found: List<Fossil> = [],
   dug: Set<Place> = Set(),
   pub readonly doubt: Doubt? = none,
+  pub readonly revision: Int = 0,
   events: List<Event> = [],
 }
   // Every prop is standing, in hand or crushed.
@@ -131,6 +132,7 @@ fn Excavation.let_slip(edit self) {
   claim has_same_grains(@heap, old @heap)
 
   slips = @heap.step()
+  if not slips.is_empty() { @revision += 1 }
   @spare_props += slips.count(it => it.fells_prop(:unsupported))
   @crushed_props += slips.count(it => it.fells_prop(:overloaded))
   for slip in slips {
@@ -171,6 +173,7 @@ fn Excavation.dig(edit self, places: [Place]) -> ignorable Bool {
 
   if grains.is_empty() { return false }
   @heap.dig(grains)
+  @revision += 1
   true
 }
 
@@ -185,7 +188,9 @@ pub fn Excavation.pour(edit self, at: Vec2) {
       content is :air or @heap.cells[other] == content
     }
 
-    if @heap.pour(place) and @verdict is none { @is_practice = true }
+    if not @heap.pour(place) { continue }
+    @revision += 1
+    if @verdict is none { @is_practice = true }
   }
 
   @reconsider()
@@ -209,6 +214,7 @@ fn ground_of(heap: Heap, bank: Bank) -> Ground {
 
 pub fn Excavation.send_student(edit self, goal: Vec2) {
   @student.send(ground_of(@heap, @bank), goal)
+  @revision += 1
 }
 
 // What she would do if she were sent there.
@@ -336,6 +342,7 @@ pub fn Excavation.put_up(edit self, prop: Prop) {
 
   if not @heap.set_prop(prop.base) { panic("a prop that fits must fit through its own base") }
   @spare_props -= 1
+  @revision += 1
   @note(:prop_set, prop.base)
   @reconsider()
   if @doubt is none and @student.setback == :wary { @student.reassure() }
@@ -355,5 +362,6 @@ pub fn Excavation.take_down(edit self, prop: Prop) {
 
   @heap.remove_prop(prop.head)
   @spare_props += 1
+  @revision += 1
   @reconsider()
 }

@@ -2,7 +2,6 @@ import random
 import shading { vec2 }
 import ./banks { Bank, Fossil }
 import ./playing { first_warning, go_on, second_warning, send, settle }
-import ./space
 
 fn at_point(work: Excavation, x: F32, y: F32) -> Forecast? {
   of(work, try move_at(work, vec2(x, y)))

@@ -1,11 +1,13 @@
 // How the excavation is going, in words.
 import widgets/floating { Panel, Placement }
 import ../game/excavation { Excavation, Verdict }
+import ../game/forecast { Forecast, Trip }
 import ../picture/seats
 import ../rules/heap { Heap }
 import ../rules/lattice { Place }
 import ./session
 import ./stage
+import ./sums
 
 pub view Progress() {
   <dl class="progress" aria-label="Progress">
@@ -32,15 +34,16 @@ live reading: Text? = if stage.pointed is some(at) {
   none
 }
 
-// What's under the pointer, shown beside it.
+// What's under the pointer and what a click would do, shown beside it.
 pub view Callout() {
-  if @reading is some(text) {
+  if @reading is not none or sums.pointed is not none {
     <Panel
       id="callout"
       anchor={:point(F64(stage.hovered_pixel.x), F64(stage.hovered_pixel.y))}
       placement={Placement { side: :top, align: :center, gap: if stage.pointer_kind == :finger { finger_gap } else { pointer_gap } }}
     >
-      <p class="reading">{text}</p>
+      if @reading is some(text) { <p class="reading">{text}</p> }
+      if sums.pointed is some(foretold) { <p class="forecast">{foretell(foretold)}</p> }
     </Panel>
   }
 }
@@ -59,6 +62,25 @@ fn describe(heap: Heap, place: Place) -> Text? {
   }
 
   "This {name} bears {heap.bearings[place].load.with_commas()} N{limit}."
+}
+
+fn foretell(foretold: Forecast) -> Text {
+  match foretold {
+    :nothing_falls => "Without it, nothing would fall."
+    :leaves(percent) => "Without it, {percent}% of the tunnel would be left standing."
+    :bears(load, outlook) => "A prop here would bear {load.with_commas()} N" + match outlook {
+      :gives_way => ", and something would give way."
+      :no_errand => "."
+      :still_warned => ". It wouldn't end her warning."
+      :trip(trip) => ". {tell_of(trip)}"
+    }
+  }
+}
+
+fn tell_of(trip: Trip) -> Text {
+  grains = if trip.grains == 0 { "no more grains" } else { trip.grains.with_noun("more grain", "more grains") }
+  ending = if trip.gets_there { "get there" } else { "stop again" }
+  "She'd dig {grains} and {ending}."
 }
 
 // The one thing that's most worth saying just now. Nothing hides why she has stopped short.

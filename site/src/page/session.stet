@@ -27,6 +27,12 @@ pub var history = History<Excavation>.new(max_steps: 40)
 pub var tool = Tool.dig
 pub live bank_name = @work.bank.name
 
+// The stamp changes with every send, Undo, fresh bank and change to the heap. A pinch that undoes
+// a press puts it back. Undo and a fresh bank each begin an era, since they set the revision back.
+pub data Stamp { era: Int, revision: Int }
+var era = 0
+pub live stamp = Stamp { era: @era, revision: @work.revision }
+
 pub var is_watching = false
 var is_untouched = true
 var pilot = Autopilot()
@@ -53,6 +59,7 @@ task go_on_alone {
 
   await sleep(rest)
   @work = Excavation(banks.after(@work.bank))
+  @era += 1
 }
 
 pub fn toggle_watching() {
@@ -132,7 +139,9 @@ pub fn go_on() {
 
 pub fn take_back() {
   take_over()
-  if @history.undo(edit @work) { @work.halt_student() }
+  if not @history.undo(edit @work) { return }
+  @work.halt_student()
+  @era += 1
 }
 
 pub fn start_over() { begin(@work.bank) }
@@ -141,6 +150,7 @@ pub fn next_bank() { begin(banks.after(@work.bank)) }
 fn begin(bank: Bank) {
   @is_untouched = false
   @history.record(replace(edit @work, Excavation(bank)))
+  @era += 1
 }
 
 pub fn pass_time(seconds: F32) {

@@ -145,7 +145,13 @@ fn nudge(step: Vec2) -> Vec2 {
 fn is_button(event: KeyEvent) -> Bool { event.key is " " | "Enter" }
 
 fn press_key(event: KeyEvent) {
-  if is_button(event) and not event.repeat { session.press(nudge(Vec2.zero())) }
+  if is_button(event) and not event.repeat {
+    // A nudge may round the point, and the click has to be at the very one that was forecast.
+    aimed = session.pointer
+    shown = nudge(Vec2.zero())
+    session.press(aimed else shown)
+  }
+
   if gestures.key(event, 1.0, 1.0) is some(motion) and motion.scale != 1.0 {
     _ = nudge(Vec2.zero())
     @framing.drag(@hovered_pixel, @hovered_pixel, F32(motion.scale))
