@@ -35,7 +35,7 @@ main > footer p { margin: 0; padding: 0.1em 0.8em; border-radius: 1em; backgroun
   pointer-events: auto;
 }
 /* A low window only has room under the floor for one row of buttons. */
-@media (max-width: 34rem), (max-width: 58rem) and (max-height: 40rem) {
+@media (max-width: 34rem), (max-width: 58rem) and (max-height: 40rem), (pointer: coarse) and (max-width: 66rem) and (max-height: 40rem) {
   .tools button { min-width: 0; width: auto; padding-inline: 0.45rem; font-size: 0.85rem; }
 }
 @media (max-width: 28rem), (max-width: 49rem) and (max-height: 40rem) {
@@ -47,10 +47,13 @@ main > footer p { margin: 0; padding: 0.1em 0.8em; border-radius: 1em; backgroun
   .tools button { gap: 0.2em; padding-inline: 0.37rem; font-size: 0.8rem; }
 }
 .tools .errand:enabled { color: #ffb347; }
+/* It's as wide as "Set it" needs, so that no button moves when its label changes. */
+.tools button.hint { width: 4.4em; padding-inline: 0; }
 .tools [aria-pressed="true"] { background: #ffb347; color: #241503; }
 .count { min-width: 1.4em; border-radius: 1em; background: color-mix(in srgb, currentColor 18%, transparent); }
 
 .toasts { --toasts-inset: auto 1rem 4rem auto; }
+@media (orientation: portrait) { .toasts { --toasts-inset: auto 1rem 7.5rem auto; } }
 
 main > header { inset: 0.9rem auto auto 1.2rem; display: grid; gap: 0.5rem; text-shadow: 0 0 8px #0b1028; }
 h1 { margin: 0; font: italic 400 clamp(1.3rem, 4.4vmin, 2.4rem) / 1.1 Georgia, serif; color: #ffd9a0; }
@@ -71,18 +74,33 @@ header dd { margin: 0; white-space: nowrap; }
 .progress dd { display: inline-block; }
 header .practice { margin-left: 0.4em; padding: 0 0.4em; border-radius: 1em; font-size: 0.85em; background: #ffd9a0; color: #241503; text-shadow: none; }
 
+/* It's the color of the chalk that it speaks of. */
+.hint-note {
+  justify-self: start;
+  max-width: 18rem;
+  margin: 0;
+  padding: 0.2em 0.7em;
+  border-radius: 0.7em;
+  background: #f3ead9;
+  color: #0b0a12;
+  font-size: 0.85rem;
+  line-height: 1.35;
+  text-shadow: none;
+}
+.hint-note:empty { padding: 0; }
+
 #callout {
   width: max-content;
-  max-width: min(21rem, 100vw - 10px);
   padding: 0.3em 0.7em;
   border: 1px solid #ffffff2c;
+  border-radius: 0.7em;
   background: #0b0a12f0;
   font-size: clamp(0.8rem, 1.9vmin, 0.95rem);
   line-height: 1.35;
   pointer-events: none;
   user-select: none;
 }
-#callout p { margin: 0; }
+#callout p { max-width: 24em; margin: 0; }
 .reading { color: #8fefff; }
 .forecast { color: #f3ead9; }
 

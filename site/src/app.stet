@@ -5,7 +5,7 @@ import widgets/tooltips { Tooltips }
 import ./page/commands
 import ./page/help { Help }
 import ./page/ledger { Ledger }
-import ./page/report { Callout, Progress }
+import ./page/report { Callout, HintNote, Progress }
 import ./page/session
 import ./page/stage { Stage }
 import ./page/toolbar { Toolbar }
@@ -27,6 +27,7 @@ view Page() {
       <h1>"Where the Weight Goes"</h1>
       <Ledger/>
       <Progress/>
+      <HintNote/>
     </header>
     <Callout/>
     <footer>

@@ -204,7 +204,8 @@ test "with a prop when she asks for one, she reaches a fossil, and it rises into
   expect advice(tab) == "Click a fossil, and the student will dig toward it."
   use(tab, "Dig", ammonite)
   wait(12s)
-  expect advice(tab) == "One more grain will bring it down. Set a prop where it's red."
+  expect advice(tab)
+    == "One more grain will bring it down. Try a prop behind her, or ask for a hint."
 
   use(tab, "Prop", vec2(30, 30))
   use(tab, "Dig", ammonite)
@@ -1100,4 +1101,104 @@ test "the keys and a sliding finger get the forecast for the very prop that they
     expect foretold.starts_with("A prop here would bear {load} N")
     tab.press("ctrl+z")
   }
+}
+
+// ## The hint
+
+fn hint_note(tab: BrowserTab) -> Text { tab.texts(css(".hint-note")).join("") }
+
+fn ask_for_hint(tab: BrowserTab) {
+  tab.press("h")
+  wait(100ms)
+  expect tab.is_enabled("Set it") and hint_note(tab).starts_with("A prop here")
+}
+
+fn is_rubbed_out(tab: BrowserTab) -> Bool { not tab.is_visible("Set it") and hint_note(tab) == "" }
+
+// Whether there's a white line down the middle of the tunnel here.
+fn shows_chalk(tab: BrowserTab, at: Vec2) -> Bool {
+  look(tab)
+  seen = color(tab, at)
+  min(seen.r, min(seen.g, seen.b)) > 190
+}
+
+test "H chalks the best prop and then sets it, G gets her there, and two Undos bring it all back" {
+  set_time_limit(15m)
+  tab = open_page()
+  tab.press("h")
+  expect tab.is_disabled("Hint") and hint_note(tab) == ""
+  dig_until_warned(tab, vec2(37.7, 29.8))
+  expect tab.is_enabled("Hint")
+  use(tab, "Prop", vec2(35, 29.4))
+  expect tab.is_disabled("Hint")
+  go_on_to(tab, 1)
+
+  dig_until_warned(tab, vec2(52.7, 27.8))
+  (warning, post) = (advice(tab), vec2(45.5, 28.6))
+  point(tab, vec2(10, 20))
+  ask_for_hint(tab)
+  expect hint_note(tab)
+    == "A prop here would bear 11,456 N. She'd dig 40 more grains and get there."
+  expect props_in_hand(tab) == "4" and weight_of(tab) == 250_250 and advice(tab) == warning
+  expect shows_chalk(tab, post)
+
+  tab.press("h")
+  expect props_in_hand(tab) == "3" and is_rubbed_out(tab)
+  go_on_to(tab, 2)
+  expect weight_of(tab) == 246_250 and not shows_practice(tab)
+
+  press_all(tab, "ctrl+z ctrl+z")
+  expect advice(tab) == warning and props_in_hand(tab) == "4" and is_rubbed_out(tab)
+  expect tab.is_enabled("Go on") and tab.is_enabled("Hint") and not shows_chalk(tab, post)
+}
+
+test "a hint is rubbed out by a send, Undo or a change to the heap, even in the middle of the sums" {
+  set_time_limit(15m)
+  tab = open_page()
+  dig_until_warned(tab, vec2(37.7, 29.8))
+  for is_ready in [true, false] {
+    for deed in ["Go on", "Dig", "Scoop", "Pour", "Prop", "Start over", "Undo"] {
+      // A scoop of the sky changes nothing, but it's a step for Undo.
+      if deed == "Undo" { use(tab, "Scoop", vec2(10, 20)) }
+      if is_ready { ask_for_hint(tab) } else { tab.press("h") }
+      expect is_ready or hint_note(tab) == "She's doing the sums…"
+      match deed {
+        "Dig" | "Pour" => use(tab, deed, vec2(10, 29))
+        "Scoop" => use(tab, deed, vec2(80, 30))
+        "Prop" => use(tab, deed, vec2(28, 30))
+        else => tab.click(deed)
+      }
+
+      expect is_rubbed_out(tab)
+      wait(100ms)
+      if deed != "Undo" { tab.press("ctrl+z") }
+      wait(100ms)
+      expect is_rubbed_out(tab) and tab.is_enabled("Hint") and weight_of(tab) == 255_650
+    }
+  }
+}
+
+test "a hint takes over from Watch, and its chalk outlasts a pinch and what changes nothing" {
+  set_time_limit(10m)
+  tab = open_page(has_touch: true)
+  dig_until_warned(tab, vec2(37.7, 29.8))
+  tab.tap("Watch")
+  tab.tap("Hint")
+  expect tab.attribute("Watch", "aria-pressed") == "false"
+  wait(100ms)
+  said = hint_note(tab)
+  use(tab, "Scoop", vec2(10, 20))
+  use(tab, "Prop", vec2(10, 20))
+  tab.tap("Dig")
+  tab.finger_down(css("canvas"), 400.0, 300.0)
+  tab.finger_down(css("canvas"), 450.0, 300.0, finger: 2)
+  lift_fingers(tab)
+  wait(1s)
+  expect hint_note(tab) == said
+
+  tab.tap("Watch")
+  tab.tap("Set it")
+  expect tab.attribute("Watch", "aria-pressed") == "false" and props_in_hand(tab) == "4"
+  tab.tap("Undo")
+  expect props_in_hand(tab) == "5" and tab.is_enabled("Hint")
 }

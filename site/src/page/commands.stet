@@ -2,6 +2,7 @@
 import widgets/shortcuts { Command }
 import ./session
 import ./sound
+import ./sums
 
 pub table Action | label: Str   | keys: Str {
   dig            | "Dig"        | "1"
@@ -9,6 +10,7 @@ pub table Action | label: Str   | keys: Str {
   scoop          | "Scoop"      | "3"
   pour           | "Pour"       | "4"
   go_on          | "Go on"      | "g"
+  hint           | "Hint"       | "h"
   watch          | "Watch"      | "w"
   undo           | "Undo"       | "mod+z"
   start_over     | "Start over" | "r"
@@ -31,6 +33,7 @@ pub fn perform(chosen: Action) {
     :scoop => session.choose(:scoop)
     :pour => session.choose(:pour)
     :go_on => session.go_on()
+    :hint => sums.take_hint()
     :watch => session.toggle_watching()
     :undo => session.take_back()
     :start_over => session.start_over()

@@ -40,12 +40,28 @@ pub view Callout() {
     <Panel
       id="callout"
       anchor={:point(F64(stage.hovered_pixel.x), F64(stage.hovered_pixel.y))}
-      placement={Placement { side: :top, align: :center, gap: if stage.pointer_kind == :finger { finger_gap } else { pointer_gap } }}
+      placement={Placement {
+        side: :top,
+        align: :center,
+        gap: if stage.pointer_kind == :finger { finger_gap } else { pointer_gap },
+      }}
     >
       if @reading is some(text) { <p class="reading">{text}</p> }
       if sums.pointed is some(foretold) { <p class="forecast">{foretell(foretold)}</p> }
     </Panel>
   }
+}
+
+// It's always there, so that a screen reader hears it change.
+pub view HintNote() {
+  <p class="hint-note" role="status">
+    match sums.hinting {
+      :unasked => ""
+      :thinking => "She's doing the sums…"
+      :chalked(best) => "{foretell(:bears(best.load, :trip(best.trip)))}"
+      :no_prop => "No one prop would end her warning."
+    }
+  </p>
 }
 
 fn describe(heap: Heap, place: Place) -> Text? {
@@ -78,7 +94,12 @@ fn foretell(foretold: Forecast) -> Text {
 }
 
 fn tell_of(trip: Trip) -> Text {
-  grains = if trip.grains == 0 { "no more grains" } else { trip.grains.with_noun("more grain", "more grains") }
+  grains = if trip.grains == 0 {
+    "no more grains"
+  } else {
+    trip.grains.with_noun("more grain", "more grains")
+  }
+
   ending = if trip.gets_there { "get there" } else { "stop again" }
   "She'd dig {grains} and {ending}."
 }
@@ -101,7 +122,7 @@ fn guidance(work: Excavation) -> Text {
   }
 
   if work.doubt is not none and work.spare_props > 0 {
-    return "One more grain will bring it down. Set a prop where it's red."
+    return "One more grain will bring it down. Try a prop behind her, or ask for a hint."
   }
 
   if work.doubt is not none {

@@ -39,7 +39,7 @@ const no_marks = "Every fossil is home. Scoop or Pour was used, so this dig earn
 
 // ## Saying why she has stopped
 
-const warning = "One more grain will bring it down. Set a prop where it's red."
+const warning = "One more grain will bring it down. Try a prop behind her, or ask for a hint."
 const lapsed_warning = "She stopped for fear of the roof. Send her again."
 const cut_off = "Falling grains have cut her off. Send her again, and she'll dig through."
 const reasons = [warning, lapsed_warning, cut_off, "She's buried! Dig her out, or undo."]

@@ -5,6 +5,7 @@ import widgets/toasts
 import ../game/autopilot { Autopilot }
 import ../game/banks { Bank }
 import ../game/excavation { Excavation }
+import ../rules/props { Prop }
 
 pub table Tool | hint: Str {
   dig          | "Click or drag, and the student digs her way there."
@@ -67,7 +68,7 @@ pub fn toggle_watching() {
   (@is_watching, @is_untouched) = (not @is_watching, false)
 }
 
-fn take_over() { (@is_watching, @is_untouched) = (false, false) }
+pub fn take_over() { (@is_watching, @is_untouched) = (false, false) }
 
 pub fn choose(chosen: Tool) {
   take_over()
@@ -128,6 +129,12 @@ pub fn move_prop(at: Vec2) {
       "A prop needs a floor, and a roof not far above it."
     }
   )
+}
+
+pub fn put_up(prop: Prop) {
+  take_over()
+  @history.record(@work)
+  @work.put_up(prop)
 }
 
 pub fn go_on() {

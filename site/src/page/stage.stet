@@ -11,6 +11,7 @@ import ../picture/guides { Aim }
 import ../picture/scene { Scene }
 import ./session
 import ./sound
+import ./sums
 
 // A hidden tab gets no frames, so the time between two is limited.
 const longest_frame_ms = 100.0
@@ -62,7 +63,7 @@ task play {
     picture.follow(session.work, events, seconds)
     frame_the_student(canvas, seconds)
     graphics.resize_to_display(canvas)
-    picture.draw(canvas, @framing.camera(), session.work, aim(), @pointed)
+    picture.draw(canvas, @framing.camera(), session.work, aim(), @pointed, sums.chalked)
   }
 }
 

@@ -1,8 +1,14 @@
-// Her sums: the forecast for the pointer. They're done on a copy of the dig, off the page's thread,
-// and an answer only shows while the dig has the stamp that it was worked out for.
+// Her sums: the forecast for the pointer, and the hint. They're done on a copy of the dig, in a
+// worker, or else here if none can be loaded. An answer only shows while the dig has the stamp that
+// it was worked out for.
 import worker
+import ../game/excavation { Excavation }
 import ../game/forecast { Forecast, Move }
+import ../game/hint { Hint }
+import ../rules/props { Prop }
 import ./session { Stamp }
+
+// ## The forecast
 
 data Question { stamp: Stamp, move: Move }
 
@@ -22,8 +28,35 @@ task foretell {
   restart on @question
 
   work = session.work
-
-  // If no worker can be loaded, a pause is better than no answer.
   foretold = await worker.run(() => forecast.of(work, asked.move)) else forecast.of(work, asked.move)
   @answer = (asked, foretold)
 }
+
+// ## The hint
+
+pub type Hinting = unasked | thinking | chalked(Hint) | no_prop
+
+var latest_hint: (Stamp, Hinting)? = none
+
+pub live hinting: Hinting =
+  if @latest_hint is some((stamp, state)) and stamp == session.stamp { state } else { :unasked }
+
+pub live chalked: Prop? = if @hinting is :chalked(best) { best.prop } else { none }
+
+// Asks for a hint, or sets the prop that's chalked.
+pub fn take_hint() {
+  if @chalked is some(prop) { return session.put_up(prop) }
+  if not hint.is_offered(session.work) { return }
+  session.take_over()
+  if @hinting == :unasked { @latest_hint = (session.stamp, :thinking) }
+}
+
+task find_hint {
+  run while @hinting == :thinking
+  restart on session.stamp
+
+  (stamp, work) = (session.stamp, session.work)
+  @latest_hint = (stamp, await worker.run(() => hint_for(work)) else hint_for(work))
+}
+
+fn hint_for(work: Excavation) -> Hinting { :chalked(hint.best(work) else return :no_prop) }

@@ -1,8 +1,10 @@
 // The buttons along the bottom.
 import icons { Icon }
+import ../game/hint
 import ./commands { Action, perform }
 import ./session { Tool }
 import ./sound
+import ./sums
 
 pub view Toolbar() {
   <div class="toolbar">
@@ -19,6 +21,15 @@ pub view Toolbar() {
         on.click={perform(:go_on)}
       >
         "Go on"
+      </button>
+      <button
+        class="ghost errand hint"
+        disabled={not hint.is_offered(session.work)}
+        data-tip={if sums.chalked is none { "Chalk the best prop for her warning." } else { "Set the chalked prop." }}
+        data-tip-keys={Action.hint.keys}
+        on.click={perform(:hint)}
+      >
+        if sums.chalked is none { "Hint" } else { "Set it" }
       </button>
     </div>
     <div class="tools">

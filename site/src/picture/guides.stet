@@ -7,6 +7,7 @@ import ../game/plans { Plan }
 import ../game/space
 import ../game/tracer
 import ../rules/heap { Heap }
+import ../rules/props { Prop }
 import ./paint
 import ./seats { seat }
 import ./strokes { Stroke, dot, line }
@@ -38,6 +39,12 @@ pub fn marks(work: Excavation, aim: Aim?, time: F32) -> List<Stroke> {
   }
 
   all
+}
+
+// The hinted prop is drawn in thin, bright lines, unlike the faint one that follows the pointer.
+pub fn chalked(prop: Prop, time: F32) -> List<Stroke> {
+  timber.strokes_of(prop).map(it => line(it.from, it.to, 0.12, chalk))
+    + ring(seat(prop.base), 1.3, chalk, time)
 }
 
 fn preview(work: Excavation, aim: Aim, time: F32) -> List<Stroke> {

@@ -5,7 +5,7 @@ import graphics { Frame, RenderPass }
 import shading { Camera2d, Vec2 }
 import ../game/excavation { Event, Excavation }
 import ../rules/heap { Heap }
-import ../rules/props
+import ../rules/props { Prop }
 import ./backdrop
 import ./camp
 import ./chains { Beam, Chains }
@@ -63,6 +63,7 @@ pub fn Scene.draw(
   work: Excavation,
   aim: Aim?,
   pointed: Vec2?,
+  chalked: Prop?,
 ) {
   var frame = Frame.new(canvas)
   shot = Shot { time: @time, pixel: camera.size.y / F32(frame.height), lamp: @figure.lamp() }
@@ -73,6 +74,7 @@ pub fn Scene.draw(
     @draw_heap(edit pass, work.heap, shot)
     if pointed is some(at) { draw_strokes(edit pass, guides.traced(work.heap, at), shot) }
     @draw_foreground(edit pass, work, aim, shot)
+    if chalked is some(prop) { draw_strokes(edit pass, guides.chalked(prop, @time), shot) }
   })
 
   glow.develop(frame, picture)
