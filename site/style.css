@@ -89,6 +89,15 @@ header .practice { margin-left: 0.4em; padding: 0 0.4em; border-radius: 1em; fon
 }
 .hint-note:empty { padding: 0; }
 
+/* A low window has no room for the advice under the floor's gauges, so it goes in the sky. */
+@media (orientation: landscape) and (max-height: 52rem) {
+  main > footer p { position: fixed; inset: 0.9rem 0.5rem auto max(20rem, 52vmin); width: fit-content; font-size: clamp(0.8rem, 2.7vmin, 1rem); line-height: 1.4; text-align: left; }
+}
+/* In a lower one, a hint under the header would cover the tunnel. */
+@media (orientation: landscape) and (max-height: 28rem) {
+  .hint-note { position: fixed; inset: auto 0.5rem 3.8rem; justify-self: center; max-width: none; }
+}
+
 #callout {
   width: max-content;
   padding: 0.3em 0.7em;
@@ -105,4 +114,5 @@ header .practice { margin-left: 0.4em; padding: 0 0.4em; border-radius: 1em; fon
 .forecast { color: #f3ead9; }
 
 dialog { width: 38rem; }
+dialog h2 { outline: none; }
 dl.shortcuts { display: grid; grid-template-columns: 1fr 1fr; column-gap: 2rem; }

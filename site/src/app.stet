@@ -29,7 +29,6 @@ view Page() {
       <Progress/>
       <HintNote/>
     </header>
-    <Callout/>
     <footer>
       <p role="status">
         if stage.has_gpu == false {
@@ -40,7 +39,7 @@ view Page() {
       </p>
       <Toolbar/>
     </footer>
-    if commands.shows_help { <Help on.close={commands.perform(:help)}/> }
+    if commands.shows_help { <Help on.close={commands.perform(:help)}/> } else { <Callout/> }
     <Tooltips/>
     <ToastList/>
   </main>

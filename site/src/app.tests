@@ -325,7 +325,9 @@ test "on phones, tablets and small windows, either way up, the buttons leave eve
   set_time_limit(5m)
   tab = open_phone()
   lowest = space.center(lattice.place_at(1, lattice.floor_row - 1)).y
-  for (short, long) in [(320, 568), (360, 640), (360, 740), (375, 667), (390, 844), (768, 1024)] {
+  for (short, long) in [
+    (320, 568), (360, 640), (360, 740), (375, 667), (375, 812), (390, 844), (430, 932), (768, 1024),
+  ] {
     expect has_buttons_below(tab, long, short, lowest)
       and has_buttons_below(tab, short, long, lowest)
   }
@@ -1201,4 +1203,34 @@ test "a hint takes over from Watch, and its chalk outlasts a pinch and what chan
   expect tab.attribute("Watch", "aria-pressed") == "false" and props_in_hand(tab) == "4"
   tab.tap("Undo")
   expect props_in_hand(tab) == "5" and tab.is_enabled("Hint")
+}
+
+test "Help explains her errand, the forecast and the hint, and lists their keys" {
+  set_time_limit(5m)
+  tab = open_tab("/")
+  tab.click("Help")
+  for words in ["Her errand is", "point for a forecast", "Hint chalks the best prop, and Set it"] {
+    expect tab.has_text(css("dialog"), words)
+  }
+
+  expect tab.has_text(css("dl.shortcuts"), "Go on") and tab.has_text(css("dl.shortcuts"), "Hint")
+}
+
+// ## The advice
+
+test "at 950 by 520, the advice and the hint are off the gauges, the header and the buttons" {
+  set_time_limit(5m)
+  tab = open_page(has_touch: each(false, true))
+  dig_until_warned(tab, vec2(37.7, 29.8))
+  ask_for_hint(tab)
+
+  // No gauge reaches more than 4.3 grains below the floor.
+  (top, bottom) = (on_screen(vec2(0, space.floor_y)).1, on_screen(vec2(0, space.floor_y + 4.3)).1)
+  notes = tab.bounding_boxes(css("footer [role=status], .hint-note"))
+  others = tab.bounding_boxes(css("h1, header dl > div, .tools"))
+  expect notes.size == 2 and not notes[0].overlaps(notes[1])
+  for box in notes {
+    expect box.y + box.height <= top or box.y >= bottom
+    expect not others.any(it => it.overlaps(box))
+  }
 }

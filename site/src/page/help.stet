@@ -6,7 +6,8 @@ import ./commands
 pub view Help(on.close) {
   <Dialog aria-label="Help" on.close={on.close()}>
     <div class="stack">
-      <h2>"Reach every fossil, and leave the tunnel standing"</h2>
+      // With the focus on Close, a low window would open at the end.
+      <h2 tabindex="-1" autofocus>"Reach every fossil, and leave the tunnel standing"</h2>
       <p>
         "Each grain hands its weight, and all that it carries, to the grains that hold it up. Light loads glow blue and heavy ones gold. Red is near its limit."
       </p>
@@ -18,6 +19,15 @@ pub view Help(on.close) {
       </p>
       <p>
         "The verdict comes when she's home, and is final. If Scoop or Pour moves a grain before then, the dig is practice, and earns no marks."
+      </p>
+      <p>
+        "Her errand is the point that she was last sent to. Go on sends her there again, with any tool in hand, and overrules a warning that's still up."
+      </p>
+      <p>
+        "With Prop in hand and all at rest, point for a forecast: what a prop there would bear and how far Go on would then get her, or what would be left without one that's standing. A finger can slide about, and only sets a prop when it lifts."
+      </p>
+      <p>
+        "At a warning, Hint chalks the best prop, and Set it sets that one. Forecasts and hints change nothing, and none of this costs marks."
       </p>
       <p>"Point at a grain to see where its weight goes. Scroll or pinch to zoom."</p>
       <p>

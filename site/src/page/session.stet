@@ -9,7 +9,7 @@ import ../rules/props { Prop }
 
 pub table Tool | hint: Str {
   dig          | "Click or drag, and the student digs her way there."
-  prop         | "Click in a tunnel to set a prop, or on a prop to take it back. A right click does this with any tool."
+  prop         | "Click in a tunnel to set a prop, or on a prop to take it back. Point first for a forecast. A right click does this with any tool."
   scoop        | "Drag anywhere in the bank to lift grains out. Before the verdict, that makes the dig practice, which earns no marks."
   pour         | "Hold in the open to pour the spoil back. Before the verdict, that makes the dig practice, which earns no marks."
 }
