@@ -1205,6 +1205,24 @@ test "a hint takes over from Watch, and its chalk outlasts a pinch and what chan
   expect props_in_hand(tab) == "5" and tab.is_enabled("Hint")
 }
 
+test "with the floor scooped too deep for a prop, the hint says that none would do" {
+  set_time_limit(10m)
+  tab = open_page()
+  dig_until_warned(tab, vec2(37.7, 29.8))
+  tab.click("Scoop")
+  for y in 32..=38 by 2 {
+    point(tab, vec2(23, F32(y)))
+    tab.pointer_down()
+    point(tab, vec2(35, F32(y)))
+    tab.pointer_up()
+  }
+
+  wait(3s)
+  tab.click("Hint")
+  wait(100ms)
+  expect hint_note(tab) == "No one prop would end her warning." and tab.is_enabled("Hint")
+}
+
 test "Help explains her errand, the forecast and the hint, and lists their keys" {
   set_time_limit(5m)
   tab = open_tab("/")

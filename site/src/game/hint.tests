@@ -1,6 +1,6 @@
 import random
 import shading { Vec2, vec2 }
-import ./banks { Bank }
+import ./banks { Bank, Fossil }
 import ./playing { first_warning, go_on, second_warning, send, settle }
 import ./space
 
@@ -51,6 +51,32 @@ test "following the hints brings her home from every bank with full marks" {
   }
 
   expect work.verdict == :marks(100)
+}
+
+test "deep under the clay, there's a warning that no one prop would end" {
+  set_time_limit(3m)
+  var work = Excavation(banks.all[3])
+  send(edit work, vec2(48, 40))
+  for _ in 0..2 {
+    work.put_up(hinted(work).prop)
+    go_on(edit work)
+  }
+
+  expect is_offered(work) and best(work) is none
+}
+
+test "hints and going on work after the verdict, and leave it as it was" {
+  set_time_limit(3m)
+  var work =
+    Excavation(Bank { ..banks.all[0], fossils: [Fossil { species: :fern, at: vec2(30, 30) }] })
+  send(edit work, vec2(30, 30))
+  send(edit work, vec2(37.7, 29.8))
+  expect work.verdict == :marks(100)
+  (hint, spoil) = (hinted(work), work.heap.spoil.size)
+  work.put_up(hint.prop)
+  go_on(edit work)
+  expect hint.trip == Trip { gets_there: true, grains: work.heap.spoil.size - spoil }
+  expect work.student.errand is none and work.verdict == :marks(100)
 }
 
 test "a hint needs a warning, an errand, a spare prop, and all to be still" {
