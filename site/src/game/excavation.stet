@@ -64,9 +64,14 @@ pub type Excavation {
     @is_practice or @verdict is not none or @heap.spoil == old @heap.spoil
   }
 
+  // The revision never goes back, and the heap never changes without it.
+  claim every method {
+    @revision > old @revision or (@revision == old @revision and @heap.cells == old @heap.cells)
+  }
+
 pub fn Excavation.new(bank: Bank) -> Excavation {
   claim result.spare_props == bank.props
-  claim result.verdict is none and not result.is_practice
+  claim result.verdict is none and not result.is_practice and result.student.errand is none
 
   Excavation {
     bank,
@@ -92,6 +97,11 @@ pub fn Excavation.tick(edit self) {
   // Its figure is the score at that moment.
   claim if old @verdict is none and @verdict is some(:marks(percent)) {
     percent == @percent_standing()
+  }
+
+  // Waiting changes nothing that a forecast rests on.
+  claim if (old self).is_calm() {
+    identical(@heap, old @heap) and @student.place == old @student.place and @doubt == old @doubt
   }
 
   @let_slip()
@@ -130,6 +140,7 @@ pub fn Excavation.take_events(edit self) -> List<Event> { replace(edit @events, 
 
 fn Excavation.let_slip(edit self) {
   claim has_same_grains(@heap, old @heap)
+  claim if (old @heap).is_at_rest() { identical(self, old self) }
 
   slips = @heap.step()
   if not slips.is_empty() { @revision += 1 }
@@ -213,6 +224,8 @@ fn ground_of(heap: Heap, bank: Bank) -> Ground {
 }
 
 pub fn Excavation.send_student(edit self, goal: Vec2) {
+  claim identical(@student.errand, some(goal)) and @revision > old @revision
+
   @student.send(ground_of(@heap, @bank), goal)
   @revision += 1
 }

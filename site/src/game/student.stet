@@ -41,6 +41,10 @@ pub fn Student.reassure(edit self) { @setback = none }
 
 // Returns the place of a grain that she has worked free, if there is one.
 pub fn Student.tick(edit self, ground: Ground) -> Place? {
+  claim if (old self).is_standing_still(ground) {
+    result is none and identical(self, Student { ..old self, activity: @activity })
+  }
+
   @activity = :resting
   if not ground.has_room(@place) { return @struggle(ground) }
   if @is_falling(ground) {

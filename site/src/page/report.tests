@@ -18,17 +18,17 @@ test "a prop's reading gives its load and its limit" {
 }
 
 test foretell {
-  :nothing_falls => "Without it, nothing would fall."
-  :leaves(13) => "Without it, 13% of the tunnel would be left standing."
-  :bears(3636, :no_errand) => "A prop here would bear 3,636 N."
+  :nothing_falls              => "Without it, nothing would fall."
+  :leaves(13)                 => "Without it, 13% of the tunnel would be left standing."
+  :bears(3636, :no_errand)    => "A prop here would bear 3,636 N."
   :bears(3636, :still_warned) => "A prop here would bear 3,636 N. It wouldn't end her warning."
-  :bears(41_261, :gives_way) => "A prop here would bear 41,261 N, and something would give way."
+  :bears(41_261, :gives_way)  => "A prop here would bear 41,261 N, and something would give way."
 }
 
 test tell_of {
-  Trip { gets_there: true, grains: 0 } => "She'd dig no more grains and get there."
+  Trip { gets_there: true, grains: 0 }  => "She'd dig no more grains and get there."
   Trip { gets_there: false, grains: 1 } => "She'd dig 1 more grain and stop again."
-  Trip { gets_there: true, grains: 2 } => "She'd dig 2 more grains and get there."
+  Trip { gets_there: true, grains: 2 }  => "She'd dig 2 more grains and get there."
 }
 
 expect remark(95) == "Full marks!" and remark(94) == "Some of the roof came down."

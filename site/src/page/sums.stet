@@ -20,15 +20,19 @@ live question: Question? = if session.tool == :prop and session.pointer is some(
 
 var answer: (Question, Forecast)? = none
 
-pub live pointed: Forecast? =
-  if @answer is some((asked, foretold)) and asked == @question { foretold } else { none }
+pub live pointed: Forecast? = if @answer is some((asked, foretold)) and asked == @question {
+  foretold
+} else {
+  none
+}
 
 task foretell {
   run while @question is some(asked)
   restart on @question
 
   work = session.work
-  foretold = await worker.run(() => forecast.of(work, asked.move)) else forecast.of(work, asked.move)
+  foretold =
+    await worker.run(() => forecast.of(work, asked.move)) else forecast.of(work, asked.move)
   @answer = (asked, foretold)
 }
 
@@ -38,8 +42,11 @@ pub type Hinting = unasked | thinking | chalked(Hint) | no_prop
 
 var latest_hint: (Stamp, Hinting)? = none
 
-pub live hinting: Hinting =
-  if @latest_hint is some((stamp, state)) and stamp == session.stamp { state } else { :unasked }
+pub live hinting: Hinting = if @latest_hint is some((stamp, state)) and stamp == session.stamp {
+  state
+} else {
+  :unasked
+}
 
 pub live chalked: Prop? = if @hinting is :chalked(best) { best.prop } else { none }
 

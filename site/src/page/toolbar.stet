@@ -25,7 +25,13 @@ pub view Toolbar() {
       <button
         class="ghost errand hint"
         disabled={not hint.is_offered(session.work)}
-        data-tip={if sums.chalked is none { "Chalk the best prop for her warning." } else { "Set the chalked prop." }}
+        data-tip={
+          if sums.chalked is none {
+            "Chalk the best prop for her warning."
+          } else {
+            "Set the chalked prop."
+          }
+        }
         data-tip-keys={Action.hint.keys}
         on.click={perform(:hint)}
       >

@@ -75,6 +75,14 @@ pub fn fit(cells: [Cell], through: Place) -> Prop? {
 
 // Each is listed once.
 pub fn all_that_fit(cells: [Cell]) -> List<Prop> {
+  claim every through in 0..cells.size {
+    if fit(cells, through) is some(prop) { result.has(prop) }
+  }
+
+  claim every prop in result {
+    any through in 0..cells.size { fit(cells, through) == some(prop) }
+  }
+
   var found = List<Prop>()
   for through in 0..cells.size {
     if fit(cells, through) is some(prop) and not found.has(prop) { found.push(prop) }
