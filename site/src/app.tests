@@ -1236,6 +1236,21 @@ test "Help explains her errand, the forecast and the hint, and lists their keys"
 
 // ## The advice
 
+test "once she has walked off from a warning, the advice asks for a prop and not for a hint" {
+  set_time_limit(5m)
+  tab = open_page()
+  dig_until_warned(tab, vec2(37.7, 29.8))
+  expect advice(tab)
+    == "One more grain will bring it down. Try a prop behind her, or ask for a hint."
+
+  use(tab, "Dig", vec2(30, 30))
+  wait(3s)
+  expect tab.is_disabled("Hint")
+  expect advice(tab) == "One more grain will bring it down. Set a prop before you send her back."
+  use(tab, "Prop", vec2(35, 29.4))
+  expect advice(tab) == "When the roof glows red, set a prop under it."
+}
+
 test "at 950 by 520, the advice and the hint are off the gauges, the header and the buttons" {
   set_time_limit(5m)
   tab = open_page(has_touch: each(false, true))

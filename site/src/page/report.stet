@@ -122,6 +122,10 @@ fn guidance(work: Excavation) -> Text {
   }
 
   if work.doubt is not none and work.spare_props > 0 {
+    if work.student.errand is none {
+      return "One more grain will bring it down. Set a prop before you send her back."
+    }
+
     return "One more grain will bring it down. Try a prop behind her, or ask for a hint."
   }
 

@@ -65,9 +65,26 @@ test "the page says when falling grains cut her off, until she's sent again" {
 
 test "with no props left, her warning doesn't ask for one" {
   var work = Excavation(Bank { ..banks.all[0], props: 0 })
+  for goal in [vec2(60, 30.5), vec2(30, 30)] {
+    send(edit work, goal)
+    expect advice(work)
+      == "One more grain will bring it down, and no props are left. Move one, or risk it."
+  }
+}
+
+test "if she walks off from a warning, the call home and the verdict still come first" {
+  set_time_limit(2m)
+  var work = with_fossil_at(vec2(30, 30))
+  work.send_student(vec2(30, 30))
+  while work.stage == :searching { work.tick() }
   send(edit work, vec2(60, 30.5))
-  expect advice(work)
-    == "One more grain will bring it down, and no props are left. Move one, or risk it."
+  for (goal, said) in [
+    (vec2(30, 30), "That's every fossil. Now bring her back to camp."),
+    (excavation.camp, full_marks),
+  ] {
+    send(edit work, goal)
+    expect work.doubt is not none and work.student.errand is none and advice(work) == said
+  }
 }
 
 test "the page says when she's buried" {
