@@ -49,25 +49,47 @@ main > footer p { margin: 0; padding: 0.1em 0.8em; border-radius: 1em; backgroun
 .tools .errand:enabled { color: #ffb347; }
 /* It's as wide as "Set it" needs, so that no button moves when its label changes. */
 .tools button.hint { width: 4.4em; padding-inline: 0; }
-.tools [aria-pressed="true"] { background: #ffb347; color: #241503; }
+.tools [aria-pressed="true"], .books [aria-pressed="true"] { background: #ffb347; color: #241503; }
 .count { min-width: 1.4em; border-radius: 1em; background: color-mix(in srgb, currentColor 18%, transparent); }
 
 .toasts { --toasts-inset: auto 1rem 4rem auto; }
 @media (orientation: portrait) { .toasts { --toasts-inset: auto 1rem 7.5rem auto; } }
 
 main > header { inset: 0.9rem auto auto 1.2rem; display: grid; gap: 0.5rem; text-shadow: 0 0 8px #0b1028; }
-h1 { margin: 0; font: italic 400 clamp(1.3rem, 4.4vmin, 2.4rem) / 1.1 Georgia, serif; color: #ffd9a0; }
+h1 { justify-self: start; margin: 0; font: italic 400 clamp(1.3rem, 4.4vmin, 2.4rem) / 1.1 Georgia, serif; color: #ffd9a0; }
 
 header dl { display: flex; margin: 0; font-size: clamp(0.75rem, 2vmin, 1rem); font-variant-numeric: tabular-nums; }
 header dt { font-size: 0.75em; letter-spacing: 0.08em; text-transform: uppercase; color: #aab2d6; }
 header dd { margin: 0; white-space: nowrap; }
 
-/* The ledger reads as a sum. */
-.ledger dd::after { content: "+"; margin: 0 0.6em; color: #aab2d6; }
+/* The ledger reads as a sum. Its signs take up the slack as the figures change, so that the button
+   beside it keeps still, and a second press can't land on the bank. */
+.ledger { min-width: 21em; }
+.ledger > :not(:last-child) { flex-grow: 1; }
+.ledger dd { display: flex; }
+.ledger dd::after { content: "+"; margin: 0 auto; padding: 0 0.15em; color: #aab2d6; }
 .ledger > :nth-child(3) dd::after { content: "="; }
 .ledger > :last-child dd::after { content: none; }
 .ledger dt { padding-right: 1.4em; }
 .ledger .falling { color: #ff8a80; }
+
+.books { display: flex; align-items: center; gap: 0.4rem; }
+.books button {
+  min-width: 0;
+  min-height: 0;
+  height: 1.6rem;
+  padding: 0 0.35rem;
+  border: 1px solid #ffffff3c;
+  background: #15131dd9;
+  font-size: 0.75rem;
+  text-shadow: none;
+  pointer-events: auto;
+}
+/* On a small phone that's turned sideways, the bank rises right behind the Weight. */
+@media (orientation: landscape) and (max-width: 42rem) {
+  .books button { translate: -100% -1.8rem; }
+}
+
 .progress { gap: 1.4em; }
 @media (max-width: 24rem) { .progress { gap: 0.7em; } }
 .progress > div { white-space: nowrap; }

@@ -1267,3 +1267,218 @@ test "at 950 by 520, the advice and the hint are off the gauges, the header and 
     expect not others.any(it => it.overlaps(box))
   }
 }
+
+// ## Kilonewtons
+
+fn ledger(tab: BrowserTab) -> Text { tab.texts(css(".ledger dd")).join(" | ") }
+
+fn is_in_kilonewtons(tab: BrowserTab) -> Bool { tab.attribute("kN", "aria-pressed") == "true" }
+
+const ledge_in_newtons = "276,314 N | 6,286 N | 0 N | 282,600 N"
+const ledge_in_kilonewtons = "276.3 kN | 6.3 kN | 0.0 kN | 282.6 kN"
+
+test "U turns kilonewtons on, and the button turns them off without using the tool in hand" {
+  set_time_limit(5m)
+  tab = open_page()
+  tab.click("Next bank")
+  expect ledger(tab) == ledge_in_newtons and not is_in_kilonewtons(tab)
+  tab.press("u")
+  expect ledger(tab) == ledge_in_kilonewtons and is_in_kilonewtons(tab)
+
+  tab.click("kN")
+  wait(3s)
+  look(tab)
+  expect ledger(tab) == ledge_in_newtons and not is_in_kilonewtons(tab)
+  expect shows_student(tab, 21.5)
+  tab.click("Undo")
+  expect tab.is_visible("The Gravel Pit") and tab.is_disabled("Undo")
+}
+
+test "kilonewtons last through Next bank, Undo and Start over, but not over a reload" {
+  set_time_limit(5m)
+  tab = open_page()
+  press_all(tab, "n u n n")
+  expect ledger(tab) == "268.3 kN | 6.4 kN | 0.0 kN | 274.7 kN"
+  press_all(tab, "ctrl+z ctrl+z")
+  expect tab.is_visible("Ironstone Ledge") and ledger(tab) == ledge_in_kilonewtons
+  tab.click("Start over")
+  expect ledger(tab) == ledge_in_kilonewtons
+
+  tab.reload()
+  expect ledger(tab) == "256,075 N | 5,475 N | 0 N | 261,550 N" and not is_in_kilonewtons(tab)
+}
+
+test "the forecast and the reading are in kilonewtons, and switch at once under a still pointer" {
+  set_time_limit(10m)
+  tab = open_page()
+  tab.press("u")
+  dig_until_warned(tab, vec2(37.7, 29.8))
+  tab.click("Prop")
+  expect forecast_at(tab, 35, 29.4)
+    == ["A prop here would bear 6.8 kN. She'd dig 15 more grains and get there."]
+  tab.press("u")
+  expect callout(tab) == [first_forecast]
+  tab.press("u")
+
+  click_here(tab)
+  go_on_to(tab, 1)
+  expect callout(tab) == [
+    "This prop bears 9.0 kN, and its limit is 75.0 kN.",
+    "Without it, 13% of the tunnel would be left standing.",
+  ]
+
+  tab.click("Dig")
+  point(tab, vec2(33, 26.8))
+  expect callout(tab) == ["This packed gravel bears 3.0 kN, and its limit is 4.5 kN."]
+  tab.press("u")
+  expect callout(tab) == ["This packed gravel bears 2,993 N, and its limit is 4,500 N."]
+}
+
+test "a chalked hint switches to kilonewtons, and stays chalked" {
+  set_time_limit(10m)
+  tab = open_page()
+  tab.click("Next bank")
+  use(tab, "Dig", vec2(42.3, 30.4))
+  expect becomes_true(20s, () => tab.is_visible("1 of 3"))
+  wait(3s)
+  dig_until_warned(tab, vec2(60.3, 30.4))
+  ask_for_hint(tab)
+  tab.press("u")
+  expect tab.is_enabled("Set it") and ledger(tab).ends_with("| 271.8 kN")
+  expect hint_note(tab) == "A prop here would bear 27.1 kN. She'd dig 90 more grains and get there."
+}
+
+test "switching units doesn't take over from Watch" {
+  set_time_limit(10m)
+  tab = open_page()
+  tab.click("Watch")
+  wait(10s)
+  tab.press("u")
+  expect is_in_kilonewtons(tab) and tab.attribute("Watch", "aria-pressed") == "true"
+  expect becomes_true(90s, () => advice(tab) == full_marks)
+}
+
+test "with every tool, a drag does the same whether or not the units are switched in the middle" {
+  set_time_limit(10m)
+  (plain, switched) = (open_page(), open_page())
+  for (tool, from, to) in [
+    ("Scoop", vec2(41, 29.4), vec2(43, 29.4)),
+    ("Prop", vec2(41, 29.4), vec2(42, 29.4)),
+    ("Pour", vec2(10, 25), vec2(14, 25)),
+    ("Dig", vec2(20, 30.4), vec2(27, 30.4)),
+  ] {
+    before = state_of(plain)
+    for tab in [plain, switched] {
+      tab.click(tool)
+      point(tab, from)
+      tab.pointer_down()
+    }
+
+    press_all(switched, "u u")
+    for tab in [plain, switched] {
+      point(tab, to)
+      tab.pointer_up()
+    }
+
+    wait(3s)
+    expect state_of(plain) != before and readings_of(switched) == readings_of(plain)
+  }
+}
+
+// The ledger's figures, in tenths of a kilonewton.
+fn tenths(tab: BrowserTab) -> List<Int> {
+  tab.texts(css(".ledger dd")).filter_map(it => it.replace(".", "").replace(" kN", "").to_int())
+}
+
+test "in kilonewtons the ledger adds up, at rest and all through a collapse" {
+  set_time_limit(5m)
+  tab = open_page()
+  press_all(tab, "u n n n n")
+  expect ledger(tab) == "284.4 kN | 6.6 kN | 0.0 kN | 291.0 kN"
+
+  for x in 50..=66 by 2 { use(tab, "Scoop", vec2(F32(x), 30.3)) }
+  var has_fallen = false
+  for _ in 0..20 {
+    wait(100ms)
+    shown = tenths(tab)
+    tab.press("u")
+    expect shown[..3].sum() == shown[3]
+    for k, exact in books(tab) { expect (shown[k] * 100 - exact).abs() < 100 }
+    has_fallen = has_fallen or shown[2] > 0
+    tab.press("u")
+  }
+
+  expect has_fallen
+}
+
+test "Help lists the key for kilonewtons" {
+  set_time_limit(5m)
+  tab = open_tab("/")
+  tab.click("Help")
+  expect tab.has_text(css("dialog"), "in kilonewtons")
+  expect tab.texts(css("dl.shortcuts > div")).has("kN U")
+}
+
+// The kN button has to be in the window, next to the Weight, and off the words and the grains.
+fn expect_clear_button(tab: BrowserTab, width: Int, height: Int, heap: Heap) {
+  box = tab.bounding_box("kN")
+  weight = tab.bounding_box(css(".ledger > :last-child"))
+  expect box.x >= 0 and box.y >= 0 and box.x + box.width <= F64(width)
+  expect weight.x < box.x < weight.x + weight.width + 8.0
+  expect weight.y - 4.0 < box.y + box.height <= weight.y + weight.height
+  words = tab.bounding_boxes(css("h1, header dl > div, footer p, .tools"))
+  expect not words.any(it => it.overlaps(box))
+
+  // An upright window pans, so this tries it at the highest end of the bank.
+  framing = Framing(vec2(F32(width), F32(height)), vec2(space.width, 0))
+  corner = framing.point_under(vec2(F32(box.x + box.width), F32(box.y + box.height)))
+  for place, content in heap.cells {
+    rim = seats.seat(place) - 0.6
+    expect content is not :grain(_, _) or rim.x > corner.x or rim.y > corner.y
+  }
+}
+
+test "in any window, either way up, the kN button fits and covers no grain or words" {
+  set_time_limit(10m)
+  tab = open_phone()
+  for bank in banks.all {
+    heap = bank.lay_down()
+    for (short, long) in [
+      (320, 568), (331, 667), (360, 640), (360, 740), (375, 667), (375, 812), (390, 844),
+      (430, 932), (520, 950), (768, 1024),
+    ] {
+      for (width, height) in [(short, long), (long, short)] {
+        tab.resize(width, height)
+        expect_clear_button(tab, width, height, heap)
+      }
+    }
+
+    tab.tap("Next bank")
+  }
+}
+
+test "on the narrowest phone, the kN button keeps still through a switch and a great fall" {
+  set_time_limit(10m)
+  tab = open_page(has_touch: true)
+  press_all(tab, "n n n n 3")
+  for y in [38, 40] {
+    point(tab, vec2(2, F32(y)))
+    tab.pointer_down()
+    point(tab, vec2(88, F32(y)))
+    tab.pointer_up()
+  }
+
+  tab.resize(320, 568)
+  box = tab.bounding_box("kN")
+  var most = 0
+  for _ in 0..20 {
+    wait(100ms)
+    most = max(most, books(tab)[2])
+    for is_on in [true, false] {
+      tab.tap("kN")
+      expect is_in_kilonewtons(tab) == is_on and (tab.bounding_box("kN").x - box.x).abs() < 1.0
+    }
+  }
+
+  expect most >= 100_000 and box.x + box.width <= 320
+}

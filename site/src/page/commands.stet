@@ -16,6 +16,7 @@ pub table Action | label: Str   | keys: Str {
   start_over     | "Start over" | "r"
   next_bank      | "Next bank"  | "n"
   sound          | "Sound"      | "s"
+  units          | "kN"         | "u"
   help           | "Help"       | "?"
 }
 
@@ -26,7 +27,8 @@ pub var shows_help = false
 
 pub fn perform(chosen: Action) {
   // A press that went on would use another tool, or change another dig, with no step for Undo.
-  session.end_press()
+  // Switching units does neither, and has to leave the dig alone.
+  if chosen != :units { session.end_press() }
   match chosen {
     :dig => session.choose(:dig)
     :prop => session.choose(:prop)
@@ -39,6 +41,7 @@ pub fn perform(chosen: Action) {
     :start_over => session.start_over()
     :next_bank => session.next_bank()
     :sound => sound.toggle()
+    :units => session.switch_units()
     :help => @shows_help = not @shows_help
   }
 }

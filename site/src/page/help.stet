@@ -29,6 +29,7 @@ pub view Help(on.close) {
       <p>
         "At a warning, Hint chalks the best prop, and Set it sets that one. Forecasts and hints change nothing, and none of this costs marks."
       </p>
+      <p>"The kN button, beside the Weight, gives every load and limit in kilonewtons."</p>
       <p>"Point at a grain to see where its weight goes. Scroll or pinch to zoom."</p>
       <p>
         "The arrow keys point too, faster with Shift. Space or Enter is a click, and + and − zoom."

@@ -1,18 +1,24 @@
 // The books: where the heap's weight is going just now.
 import ../rules/cell { Newtons }
+import ./commands { Action, perform }
 import ./session
 
 pub view Ledger() {
-  live falling = session.work.heap.falling_load()
+  live books = session.unit.books(session.work.heap)
 
-  <dl class="ledger" aria-label="Where the weight goes">
-    <Entry label="Floor" amount={session.work.heap.floor_load()}/>
-    <Entry label="Walls" amount={session.work.heap.wall_load()}/>
-    <Entry label="Falling" amount={@falling} class.falling={@falling > 0}/>
-    <Entry label="Weight" amount={session.work.heap.weight()}/>
-  </dl>
+  <div class="books">
+    <dl class="ledger" aria-label="Where the weight goes">
+      <Entry label="Floor" amount={@books.floor}/>
+      <Entry label="Walls" amount={@books.walls}/>
+      <Entry label="Falling" amount={@books.falling} class.falling={@books.falling > 0}/>
+      <Entry label="Weight" amount={@books.weight}/>
+    </dl>
+    <button class="ghost" aria-pressed={session.unit == :kilonewtons} on.click={perform(:units)}>
+      {Action.units.label}
+    </button>
+  </div>
 }
 
 view Entry(label: Str, amount: Newtons, ...div) {
-  <div ...><dt>{label}</dt><dd>"{amount.with_commas()} N"</dd></div>
+  <div ...><dt>{label}</dt><dd>{session.unit.write(amount)}</dd></div>
 }

@@ -8,6 +8,7 @@ import ../rules/lattice { Place }
 import ./session
 import ./stage
 import ./sums
+import ./units { Unit }
 
 pub view Progress() {
   <dl class="progress" aria-label="Progress">
@@ -29,7 +30,7 @@ const pointer_gap = 32
 const finger_gap = 56
 
 live reading: Text? = if stage.pointed is some(at) {
-  describe(session.work.heap, session.work.prop_at(at)?.head else seats.nearest(at))
+  describe(session.work.heap, session.work.prop_at(at)?.head else seats.nearest(at), session.unit)
 } else {
   none
 }
@@ -47,7 +48,9 @@ pub view Callout() {
       }}
     >
       if @reading is some(text) { <p class="reading">{text}</p> }
-      if sums.pointed is some(foretold) { <p class="forecast">{foretell(foretold)}</p> }
+      if sums.pointed is some(foretold) {
+        <p class="forecast">{foretell(foretold, session.unit)}</p>
+      }
     </Panel>
   }
 }
@@ -58,33 +61,29 @@ pub view HintNote() {
     match sums.hinting {
       :unasked => ""
       :thinking => "She's doing the sums…"
-      :chalked(best) => "{foretell(:bears(best.load, :trip(best.trip)))}"
+      :chalked(best) => "{foretell(:bears(best.load, :trip(best.trip)), session.unit)}"
       :no_prop => "No one prop would end her warning."
     }
   </p>
 }
 
-fn describe(heap: Heap, place: Place) -> Text? {
+fn describe(heap: Heap, place: Place, unit: Unit) -> Text? {
   name = match heap.cells[place] {
     :grain(grain, bond) => "{bond.name} {grain.soil.name}"
     :prop(_) => "prop"
     else => return none
   }
 
-  limit = if heap.limit(place) is some(most) {
-    ", and its limit is {most.with_commas()} N"
-  } else {
-    ""
-  }
+  limit = if heap.limit(place) is some(most) { ", and its limit is {unit.write(most)}" } else { "" }
 
-  "This {name} bears {heap.bearings[place].load.with_commas()} N{limit}."
+  "This {name} bears {unit.write(heap.bearings[place].load)}{limit}."
 }
 
-fn foretell(foretold: Forecast) -> Text {
+fn foretell(foretold: Forecast, unit: Unit) -> Text {
   match foretold {
     :nothing_falls => "Without it, nothing would fall."
     :leaves(percent) => "Without it, {percent}% of the tunnel would be left standing."
-    :bears(load, outlook) => "A prop here would bear {load.with_commas()} N" + match outlook {
+    :bears(load, outlook) => "A prop here would bear {unit.write(load)}" + match outlook {
       :gives_way => ", and something would give way."
       :no_errand => "."
       :still_warned => ". It wouldn't end her warning."

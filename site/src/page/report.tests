@@ -6,23 +6,26 @@ import ../game/space
 import ../rules/props
 import ../rules/sketches { sketch, spot }
 
-expect describe(Heap(sketch([" o o", ". . ."])), spot(1, 1))
+expect describe(Heap(sketch([" o o", ". . ."])), spot(1, 1), :newtons)
   == "This packed gravel bears 200 N, and its limit is 4,500 N."
 
-expect describe(Heap(sketch(["o"])), spot(4, 0)) is none
+expect describe(Heap(sketch(["o"])), spot(4, 0), :newtons) is none
 
 test "a prop's reading gives its load and its limit" {
   var heap = Heap(sketch([" . . o", ". . . .", " . . . .", ". . . ."]))
   expect heap.set_prop(spot(4, 0))
-  expect describe(heap, spot(4, 2)) == "This prop bears 100 N, and its limit is 75,000 N."
+  expect describe(heap, spot(4, 2), :newtons) == "This prop bears 100 N, and its limit is 75,000 N."
+  expect describe(heap, spot(4, 2), :kilonewtons)
+    == "This prop bears 0.1 kN, and its limit is 75.0 kN."
 }
 
 test foretell {
-  :nothing_falls              => "Without it, nothing would fall."
-  :leaves(13)                 => "Without it, 13% of the tunnel would be left standing."
-  :bears(3636, :no_errand)    => "A prop here would bear 3,636 N."
-  :bears(3636, :still_warned) => "A prop here would bear 3,636 N. It wouldn't end her warning."
-  :bears(41_261, :gives_way)  => "A prop here would bear 41,261 N, and something would give way."
+  :nothing_falls, :newtons                 => "Without it, nothing would fall."
+  :leaves(13), :newtons                    => "Without it, 13% of the tunnel would be left standing."
+  :bears(3636, :no_errand), :newtons       => "A prop here would bear 3,636 N."
+  :bears(3636, :still_warned), :newtons    => "A prop here would bear 3,636 N. It wouldn't end her warning."
+  :bears(41_261, :gives_way), :newtons     => "A prop here would bear 41,261 N, and something would give way."
+  :bears(41_261, :gives_way), :kilonewtons => "A prop here would bear 41.3 kN, and something would give way."
 }
 
 test tell_of {

@@ -1,4 +1,4 @@
-// The page's state: the excavation, the tool in hand and the pointer.
+// The page's state: the excavation, the tool in hand, the unit for loads and the pointer.
 import shading { Vec2 }
 import extra/undo { History }
 import widgets/toasts
@@ -6,6 +6,7 @@ import ../game/autopilot { Autopilot }
 import ../game/banks { Bank }
 import ../game/excavation { Excavation }
 import ../rules/props { Prop }
+import ./units { Unit }
 
 pub table Tool | hint: Str {
   dig          | "Click or drag, and the student digs her way there."
@@ -26,6 +27,7 @@ const pinch_delay: F32 = 0.3
 pub var work = Excavation(banks.all[0])
 pub var history = History<Excavation>.new(max_steps: 40)
 pub var tool = Tool.dig
+pub var unit = Unit.newtons
 pub live bank_name = @work.bank.name
 
 // The stamp changes with every send, Undo, fresh bank and change to the heap. A pinch that undoes
@@ -73,6 +75,10 @@ pub fn take_over() { (@is_watching, @is_untouched) = (false, false) }
 pub fn choose(chosen: Tool) {
   take_over()
   @tool = chosen
+}
+
+pub fn switch_units() {
+  @unit = if @unit == :newtons { :kilonewtons } else { :newtons }
 }
 
 pub fn press(at: Vec2) {
