@@ -631,6 +631,12 @@ test "holding R doesn't push the dig out of Undo's reach" {
 
 fn key_for(chosen: Action) -> Text { chosen.keys.replace("mod", "ctrl") }
 
+// Closes Help, or goes back to newtons, so that the dig can be read exactly.
+fn restore_page(tab: BrowserTab, after: Action) {
+  if tab.is_visible("Close") { tab.click("Close") }
+  if after == :units { tab.press("u") }
+}
+
 test "whichever key is pressed or held, the dig is either still there or one Undo away" {
   set_time_limit(10m)
   tab = open_page()
@@ -639,7 +645,7 @@ test "whichever key is pressed or held, the dig is either still there or one Und
   for chosen in Action.all.filter(it => it != :undo) {
     for repeats in [0, 3] {
       hold(tab, key_for(chosen), repeats)
-      if tab.is_visible("Close") { tab.click("Close") }
+      restore_page(tab, chosen)
       if state_of(tab) != dig { tab.press("ctrl+z") }
       expect state_of(tab) == dig
     }
@@ -671,7 +677,7 @@ test "whichever key is pressed in the middle of a press, Undo gets back to the u
       tab.press(key_for(chosen))
       wait(200ms)
       tab.pointer_up()
-      if tab.is_visible("Close") { tab.click("Close") }
+      restore_page(tab, chosen)
       while tab.is_enabled("Undo") { tab.press("ctrl+z") }
       expect state_of(tab) == untouched
     }
