@@ -35,3 +35,25 @@ These are as README.md or an earlier note says, but could hurt a player.
 - **The advice says "ask for a hint" while she's walking away from a warning,** though Hint is disabled until she stops, and stays so when she arrives.
 
 She also gives no warning of running sand: one click at (58, 8) on a fresh Running Sands leaves 83% standing. The owner has already chosen to keep that, and to save nothing over a reload.
+
+## 2027-01-08, of efcb3a0
+
+This one looked where the review above didn't. The code is the same, so that review's three bugs still stand. I tried these:
+- 260 games of five sends each, mostly to the walls, the floor, the top and beyond them, with Go on until she got there. She never hung, went round in circles or stopped without a reason.
+- 1,500 sends to near a bank's first fossil, after which Watch always reached it. About 60,000 points of open air, on every bank, fresh and finished: a send to any of them digs nothing.
+- 862 forecasts for setting or taking back a prop, in digs that Watch had begun. Each trip and each fall was as forecast, and a second click always took back the prop that the first had set.
+- The built site in Chromium, on the real clock: a worker that won't load, Sound on, Enter held on a button, keys in Help and after a button is disabled, a drag that ends on the toolbar, and four sizes of phone. With drawing off, digging through running sand slowed it to 12 frames a second at worst. The slowest of five hints for far errands took 2.4 seconds.
+
+### Bugs
+
+**1. The + and − keys don't zoom on a fresh page, or after a click on a button.**
+- Input: load the page, open Help and close it, put the mouse over the bank, and press +. It's the same without opening Help. Or zoom in, click Prop, and press −.
+- Right: the view zooms. README.md and Help both say that "+ and − zoom", with no condition, and the arrows and the letter keys do work at those times.
+- Seen: nothing happens. They only work after an arrow key or a click on the bank, which uses the tool in hand, and they stop again at the next click on a button.
+
+### For the owner to decide
+
+Each was seen on the page.
+- **Reading Help, or pointing with the arrow keys, counts as leaving her alone.** Open Help as the page loads, and she starts by herself behind it. Close it a minute and a half later: The Gravel Pit is gone, she has a fossil from Ironstone Ledge, and Undo is disabled. It takes four presses of Next bank to get back to the first bank. Should those put off her start?
+- **On a phone that's turned sideways, the notice for a misplaced prop covers the tunnel, and takes the next tap.** At 667 by 375, on The Gravel Pit, follow the first hint, and send her to (52.7, 27.8). At her warning, tap (46, 20) and (46, 21) with Prop, which both miss. Two copies of the notice hide the right half of the tunnel for five seconds. A tap at (45, 29) then does nothing, though it sets a prop once they've gone.
+- **Being buried hides a warning.** At 950 by 520, on Running Sands, click pixel (465, 304), and press Go on each of the first four times that she stops. She then stops at a warning while buried, and Hint is offered, but the advice is still "She's buried! Dig her out, or undo." Doing as it says overrules a warning that was never put in words. README.md says both that being buried comes first, and that the page says why she has stopped "at any stage of the dig".
