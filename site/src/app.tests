@@ -1488,3 +1488,35 @@ test "on the narrowest phone, the kN button keeps still through a switch and a g
 
   expect most >= 100_000 and box.x + box.width <= 320
 }
+
+// ## Watch at a warning
+
+// Presses Watch, and expects her to set a prop before she digs on, and to earn full marks.
+fn watch_her_prop_and_finish(tab: BrowserTab) {
+  (weight, in_hand) = (weight_of(tab), props_in_hand(tab))
+  tab.click("Watch")
+  expect becomes_true(20s, () => props_in_hand(tab) != in_hand or weight_of(tab) != weight)
+  expect weight_of(tab) == weight
+  expect becomes_true(120s, () => advice(tab).starts_with("She came home"))
+  expect advice(tab) == full_marks
+}
+
+test "Watch props the roof again, after it was undone" {
+  set_time_limit(10m)
+  tab = open_page()
+  dig_until_warned(tab, vec2(37.7, 29.8))
+  tab.click("Watch")
+  wait(1.5s)
+  tab.click("Undo")
+  watch_her_prop_and_finish(tab)
+}
+
+test "Watch props the roof, though someone took over just after she started by herself" {
+  set_time_limit(10m)
+  tab = open_page()
+  wait(12.5s)
+  expect tab.attribute("Watch", "aria-pressed") == "true"
+  use(tab, "Dig", vec2(37.7, 29.8))
+  wait(20s)
+  watch_her_prop_and_finish(tab)
+}
