@@ -1520,3 +1520,31 @@ test "Watch props the roof, though someone took over just after she started by h
   wait(20s)
   watch_her_prop_and_finish(tab)
 }
+
+// Presses Watch, and gives the dig's state after each of her first two thoughts.
+fn opening_of_watch(tab: BrowserTab) -> List<(Text, Int, Text)> {
+  tab.press("w")
+  [1.4s, 1.2s].map(pause => {
+    wait(pause)
+    state_of(tab)
+  })
+}
+
+test "however and whenever Watch was interrupted, it begins the same way from the same dig" {
+  set_time_limit(15m)
+  tab = open_page()
+  dig_until_warned(tab, vec2(37.7, 29.8))
+  opening = opening_of_watch(tab)
+  expect opening[0] == ("The Gravel Pit", 255_650, "4") and opening[1].1 < 255_650
+  tab.press("ctrl+z")
+  for (keys, steps) in [("w", 1), ("2 1", 1), ("ctrl+z", 0), ("r", 2), ("right space", 2)] {
+    for delay in [600ms, 1.8s] {
+      tab.press("w")
+      wait(delay)
+      press_all(tab, keys)
+      for _ in 0..steps { tab.press("ctrl+z") }
+      expect opening_of_watch(tab) == opening
+      tab.press("ctrl+z")
+    }
+  }
+}
