@@ -36,15 +36,16 @@ pub data Stamp { era: Int, revision: Int }
 var era = 0
 pub live stamp = Stamp { era: @era, revision: @work.revision }
 
-pub var is_watching = false
+// Each Watch has an autopilot of its own, so that none takes up where another left off.
+var pilot: Autopilot? = none
+pub live is_watching = @pilot is not none
 var is_untouched = true
-var pilot = Autopilot()
 
 // Where the pointer is in the world, while it's over the picture.
 pub var pointer: Vec2? = none
 pub var is_pressed = false
 var seconds_since_press: F32 = 0
-var press_ended_watching = false
+var pilot_before_press: Autopilot? = none
 
 // The part of a tick that has passed since the last one.
 var unspent: F32 = 0
@@ -53,7 +54,7 @@ task start_alone {
   run while @is_untouched
 
   await sleep(patience)
-  @is_watching = true
+  @pilot = Autopilot()
 }
 
 // This needs no step of its own, since Undo goes back to when Watch was pressed.
@@ -66,11 +67,12 @@ task go_on_alone {
 }
 
 pub fn toggle_watching() {
-  if not @is_watching { @history.record(@work) }
-  (@is_watching, @is_untouched) = (not @is_watching, false)
+  if @is_watching { return take_over() }
+  @history.record(@work)
+  (@pilot, @is_untouched) = (Autopilot(), false)
 }
 
-pub fn take_over() { (@is_watching, @is_untouched) = (false, false) }
+pub fn take_over() { (@pilot, @is_untouched) = (none, false) }
 
 pub fn choose(chosen: Tool) {
   take_over()
@@ -82,7 +84,7 @@ pub fn switch_units() {
 }
 
 pub fn press(at: Vec2) {
-  (@seconds_since_press, @press_ended_watching) = (0, @is_watching)
+  (@seconds_since_press, @pilot_before_press) = (0, @pilot)
   take_over()
   (@pointer, @is_pressed) = (at, true)
   if @tool == :prop { return }
@@ -107,7 +109,7 @@ pub fn end_press() { @is_pressed = false }
 pub fn begin_pinch() {
   if @is_pressed and @seconds_since_press < pinch_delay {
     if @tool != :prop { @history.undo(edit @work) }
-    @is_watching = @press_ended_watching
+    @pilot = @pilot_before_press
   }
 
   leave()
@@ -177,7 +179,7 @@ pub fn pass_time(seconds: F32) {
 
 fn tick() {
   if @is_pressed and @tool is :scoop | :pour and @pointer is some(at) { use_tool(at, at) }
-  if @is_watching { @pilot.tick(edit @work) }
+  if edit @pilot is some(pilot) { pilot.tick(edit @work) }
   doubted = @work.doubt?.grain
   @work.tick()
 
