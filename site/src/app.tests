@@ -1548,3 +1548,13 @@ test "however and whenever Watch was interrupted, it begins the same way from th
     }
   }
 }
+
+test "Watch props the roof, though she has walked from her warning to the tent" {
+  set_time_limit(10m)
+  tab = open_page()
+  dig_until_warned(tab, vec2(37.7, 29.8))
+  use(tab, "Dig", vec2(13.5, 30.4))
+  wait(4s)
+  expect tab.is_disabled("Go on")
+  watch_her_prop_and_finish(tab)
+}
