@@ -1,6 +1,7 @@
-import shading { vec2 }
+import random
+import shading { Vec2, vec2 }
 import ./banks { Bank }
-import ./playing { send, watch }
+import ./playing { send, settle, watch }
 
 fn played(bank: Bank, seconds: Int) -> Excavation {
   var work = Excavation(bank), pilot = Autopilot()
@@ -43,4 +44,72 @@ test "she earns full marks from a warning, whether or not she has walked to the 
   expect work.doubt is not none
   watch(edit work)
   expect work.verdict == :marks(100)
+}
+
+// A point that she can get to without digging.
+fn draw_stroll(edit chance: random.Rng, work: Excavation) -> Vec2 {
+  loop {
+    goal = vec2(F32(2 + chance.below(86)), F32(chance.below(36)))
+    if work.plan_for(goal).cut is none { return goal }
+  }
+}
+
+test "in any dig, wherever she has walked from her warning, she does as well as if she hadn't" (
+  seed: u64,
+) {
+  set_time_limit(10m)
+  var chance = random.new(seed), stayed = playing.drawn_dig(edit chance)
+  if stayed.student.setback != :wary or stayed.doubt is none { return }
+  var strolled = copy stayed
+  send(edit strolled, draw_stroll(edit chance, stayed))
+  watch(edit stayed)
+  watch(edit strolled)
+  expect strolled.percent_standing() >= stayed.percent_standing()
+}
+
+// Whether some spare prop, if it were really set once all was still, would end her warning with
+// nothing slipping.
+fn could_be_propped(take work: Excavation) -> Bool {
+  work.halt_student()
+  settle(edit work)
+  if work.doubt is none or work.spare_props == 0 { return false }
+  props.all_that_fit(work.heap.cells).any(prop => {
+    var trial = copy work
+    trial.put_up(prop)
+    trial.doubt is none and trial.heap.is_at_rest()
+  })
+}
+
+fn watch_for_needless_risks(take work: Excavation) {
+  var pilot = Autopilot()
+  for _ in 0..300 * excavation.ticks_a_second {
+    if work.stage == :finished { return }
+    pilot.tick(edit work)
+    doubt = work.doubt else {
+      work.tick()
+      continue
+    }
+
+    _ = work.take_events()
+    before = copy work
+    work.tick()
+    is_taken = work.take_events().any(it => it.what == :dug and it.at == space.center(doubt.grain))
+    expect not (is_taken and work.spare_props > 0 and could_be_propped(before))
+  }
+
+  panic("she never gets home")
+}
+
+test "from any moment of any dig, she gets home, and takes no warned grain that a prop could spare" (
+  seed: u64,
+) {
+  set_time_limit(10m)
+  var chance = random.new(seed), work = playing.drawn_dig(edit chance)
+  errand = work.student.errand else return
+  if chance.below(2) == 0 { send(edit work, draw_stroll(edit chance, work)) }
+
+  // She may be on her way back to the grain, and grains may be falling somewhere else.
+  if chance.below(2) == 0 { work.send_student(errand) }
+  if chance.below(3) == 0 { work.pour(vec2(5, 2)) }
+  watch_for_needless_risks(work)
 }
