@@ -1,5 +1,6 @@
 // The student's own judgment, for someone who'd rather watch. She makes for each fossil in turn,
 // and props the roof when she must. She can do nothing that a player can't.
+import shading { Vec2 }
 import ../rules/heap { Heap }
 import ../rules/lattice { Place }
 import ../rules/props
@@ -14,7 +15,7 @@ const prop_range: F32 = 12
 
 const safe_strain: F32 = 0.93
 
-pub type Autopilot { idle_ticks: Int = 0 }
+pub type Autopilot { idle_ticks: Int = 0, has_begun: Bool = false }
 
 pub fn Autopilot.new() -> Autopilot { Autopilot {} }
 
@@ -25,10 +26,27 @@ pub fn Autopilot.tick(edit self, edit work: Excavation) {
     0
   }
 
+  if @idle_ticks > 0 and not @has_begun {
+    walk_back(edit work)
+    @has_begun = true
+  }
+
   if @idle_ticks == thinking_ticks { prop_up(edit work) }
   if @idle_ticks == 2 * thinking_ticks {
-    work.send_student(work.buried_fossils().first()?.at else excavation.camp)
+    work.send_student(next_goal(work))
     @idle_ticks = 0
+  }
+}
+
+fn next_goal(work: Excavation) -> Vec2 { work.buried_fossils().first()?.at else excavation.camp }
+
+// If she has been sent away from a warning, she goes back before she digs on. From anywhere else
+// she'd find no prop for it, or might cut a second tunnel beside the first.
+fn walk_back(edit work: Excavation) {
+  if work.doubt is none or work.student.setback == :wary { return }
+  spot = work.warned_from else panic("every warning begins with a stop")
+  if work.plan_for(spot).cut is none and work.plan_for(next_goal(work)).cut is not none {
+    work.send_student(spot)
   }
 }
 

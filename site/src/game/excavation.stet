@@ -30,6 +30,7 @@ pub type Verdict = marks(percent_standing: Int) | no_marks
 
 // `dug` has every place that a grain has been taken from. A dig is practice once Scoop or Pour has
 // moved a grain before its verdict. `revision` goes up with each send and each change to the heap.
+// `warned_from` is where her chest was when she last stopped for a warning.
 pub type Excavation {
   pub readonly bank: Bank,
   pub readonly heap: Heap,
@@ -42,6 +43,7 @@ pub type Excavation {
   pub readonly found: List<Fossil> = [],
   dug: Set<Place> = Set(),
   pub readonly doubt: Doubt? = none,
+  pub readonly warned_from: Vec2? = none,
   pub readonly revision: Int = 0,
   events: List<Event> = [],
 }
@@ -267,6 +269,7 @@ fn Excavation.dig_with_care(edit self, grain: Place) {
   }
 
   @student.stop(:wary)
+  @warned_from = @student.chest()
   @note(:balked, grain)
 }
 
