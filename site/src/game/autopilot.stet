@@ -3,7 +3,7 @@
 import shading { Vec2 }
 import ../rules/heap { Heap }
 import ../rules/lattice { Place }
-import ../rules/props
+import ../rules/props { Prop }
 import ./excavation { Excavation }
 import ./foresight
 import ./space
@@ -36,6 +36,8 @@ pub fn Autopilot.tick(edit self, edit work: Excavation) {
     work.send_student(next_goal(work))
     @idle_ticks = 0
   }
+
+  if is_about_to_risk_it(work) { think_again(edit work) }
 }
 
 fn next_goal(work: Excavation) -> Vec2 { work.buried_fossils().first()?.at else excavation.camp }
@@ -65,4 +67,41 @@ fn is_good_base(heap: Heap, base: Place, grain: Place) -> Bool {
   if is_at_face or props.fit(heap.cells, base)?.base != base { return false }
   var trial = copy heap
   trial.set_prop(base) and foresight.weak_without(trial, grain, safe_strain).is_empty()
+}
+
+// Whether the next tick would have her take the grain that she warned of, with a prop in hand.
+fn is_about_to_risk_it(work: Excavation) -> Bool {
+  grain = work.doubt?.grain else return false
+  if work.student.plan is none { return false }
+  var trial = copy work
+  trial.tick()
+  trial.spare_props > 0
+    and trial.heap.spoil.size > work.heap.spoil.size
+    and trial.heap.cells[grain] is :air
+}
+
+// Whoever sent her, any prop that ends her warning is better than none, even if it leaves no margin
+// of safety. She can't tell which would while grains are falling, so she waits.
+fn think_again(edit work: Excavation) {
+  // She only carries on with her warning still up if all is at rest, and no prop would end it.
+  claim if work.student.plan is not none and work.doubt is not none {
+    (old work).heap.is_at_rest() and every prop in props.all_that_fit((old work).heap.cells) {
+      not ends_warning(old work, prop)
+    }
+  }
+
+  if not work.heap.is_at_rest() { return work.halt_student() }
+  grain = work.doubt?.grain else panic("she only thinks again about a warning")
+  chest = work.student.chest()
+  remedies = props.all_that_fit(work.heap.cells).filter(it => ends_warning(copy work, it))
+  best = remedies.min_by(it => {
+    (not is_good_base(work.heap, it.base, grain), space.distance(it.base, chest))
+  })
+
+  if best is some(prop) { work.put_up(prop) }
+}
+
+fn ends_warning(take trial: Excavation, prop: Prop) -> Bool {
+  trial.put_up(prop)
+  trial.doubt is none and trial.heap.is_at_rest()
 }

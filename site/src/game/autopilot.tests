@@ -58,7 +58,7 @@ test "in any dig, wherever she has walked from her warning, she does as well as 
   seed: u64,
 ) {
   set_time_limit(10m)
-  var chance = random.new(seed), stayed = playing.drawn_dig(edit chance)
+  var chance = random.new(seed), stayed = playing.drawn_dig(edit chance, has_one_fossil: true)
   if stayed.student.setback != :wary or stayed.doubt is none { return }
   var strolled = copy stayed
   send(edit strolled, draw_stroll(edit chance, stayed))
@@ -104,12 +104,34 @@ test "from any moment of any dig, she gets home, and takes no warned grain that 
   seed: u64,
 ) {
   set_time_limit(10m)
-  var chance = random.new(seed), work = playing.drawn_dig(edit chance)
+  var chance = random.new(seed), work = playing.drawn_dig(edit chance, has_one_fossil: true)
   errand = work.student.errand else return
   if chance.below(2) == 0 { send(edit work, draw_stroll(edit chance, work)) }
 
   // She may be on her way back to the grain, and grains may be falling somewhere else.
   if chance.below(2) == 0 { work.send_student(errand) }
   if chance.below(3) == 0 { work.pour(vec2(5, 2)) }
+  watch_for_needless_risks(work)
+}
+
+test "already sent at the grain, she props it first, and waits for any fall to end" {
+  set_time_limit(3m)
+  var work = playing.first_warning()
+  work.go_on()
+  if each(false, true) { work.pour(vec2(5, 2)) }
+  watch(edit work)
+  expect work.percent_standing() == 100
+}
+
+test "where no prop leaves her a margin of safety, she sets one that just ends her warning" {
+  set_time_limit(3m)
+  (bank, goal) = each((3, vec2(48, 40)), (4, vec2(60, 22)))
+  var work = Excavation(banks.all[bank])
+  send(edit work, goal)
+  prop_up(edit work)
+  playing.go_on(edit work)
+  prop_up(edit work)
+  expect could_be_propped(work)
+  work.go_on()
   watch_for_needless_risks(work)
 }

@@ -101,9 +101,11 @@ pub fn second_warning() -> Excavation {
 }
 
 // Any bank, once she has been sent into it, and all is still. Some have had a cave-in, a scoop or
-// a prop.
-pub fn drawn_dig(edit chance: random.Rng) -> Excavation {
-  var work = Excavation(banks.all[chance.below(banks.all.size)])
+// a prop. A dig with one fossil is quicker to finish.
+pub fn drawn_dig(edit chance: random.Rng, has_one_fossil: Bool = false) -> Excavation {
+  var bank = copy banks.all[chance.below(banks.all.size)]
+  if has_one_fossil { bank.fossils.truncate(1) }
+  var work = Excavation(bank)
   send(edit work, vec2(F32(34 + chance.below(26)), F32(20 + chance.below(20))))
   behind = work.student.chest() - vec2(F32(chance.below(8)), 0)
   match chance.below(6) {
