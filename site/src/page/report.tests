@@ -1,6 +1,8 @@
 import random
 import shading { Vec2, vec2 }
+import ../game/autopilot { Autopilot }
 import ../game/banks { Bank, Fossil }
+import ../game/hint
 import ../game/playing { clear_rubble, dig_heedlessly, dump, scoop, send, settle, watch }
 import ../game/space
 import ../rules/props
@@ -191,6 +193,42 @@ test "whatever happens on the way, she gets where she's sent or the page says wh
       or (is_homeward and (chest - excavation.camp).length() < 4)
       or reasons.any(it => said.ends_with(it))
   }
+}
+
+// ## A warning that's still up
+
+const still_stands = "Her warning still stands: one more grain will bring it down."
+const call_home = "That's every fossil. Now bring her back to camp."
+const buried = "She's buried! Dig her out, or undo."
+
+test "the call home and the verdict go on to say that her warning stands, until a prop ends it" {
+  set_time_limit(3m)
+  (stage, said) = each<(excavation.Stage, Str)>((:returning, call_home), (:finished, full_marks))
+  var work = Excavation(banks.all[0]), pilot = Autopilot()
+  while work.stage != stage {
+    pilot.tick(edit work)
+    work.tick()
+  }
+
+  send(edit work, vec2(86, 31))
+  expect advice(work) == if stage == :finished { "{full_marks} {warning}" } else { warning }
+  var answered = copy work
+  send(edit work, vec2(60, 29.5))
+  expect advice(work) == "{said} {still_stands}"
+
+  answered.put_up(hint.best(answered)?.prop else panic("no one prop would do"))
+  send(edit answered, vec2(60, 29.5))
+  expect advice(answered) == said
+}
+
+test "being buried doesn't hide a warning" {
+  set_time_limit(3m)
+  var work = Excavation(banks.all[2])
+  send(edit work, playing.pixel(465, 304))
+  for _ in 0..3 { playing.go_on(edit work) }
+  expect advice(work) == buried
+  playing.go_on(edit work)
+  expect hint.is_offered(work) and advice(work) == "{buried} {still_stands}"
 }
 
 // ## The verdict
