@@ -105,6 +105,11 @@ fn tell_of(trip: Trip) -> Text {
 
 // The one thing that's most worth saying just now. Nothing hides why she has stopped short.
 pub fn advice(work: Excavation) -> Text {
+  // While a warning is up, the advice says so.
+  claim work.doubt is none
+    or result.contains("One more grain will bring it down")
+    or result.ends_with("Her warning still stands: one more grain will bring it down.")
+
   marks = wording(work.verdict else return guidance(work))
   if work.student.setback is none { marks } else { "{marks} {guidance(work)}" }
 }

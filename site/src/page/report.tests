@@ -289,6 +289,23 @@ test "whatever is done after the verdict, the page goes on giving it word for wo
   }
 }
 
+test "at any stage of any play, the advice tells of a warning just when one is up" (
+  seed: u64,
+  stage: excavation.Stage,
+) {
+  set_time_limit(10m)
+  var chance = random.new(seed), work = at_stage(stage)
+  send(edit work, vec2(60, 30.5))
+  for _ in 0..8 {
+    play(edit work, edit chance, Deed.all[chance.below(Deed.all.size)])
+    for _ in 0..=chance.below(12) {
+      said = advice(work).lower_ascii()
+      expect said.contains("one more grain will bring it down") == (work.doubt is not none)
+      work.tick()
+    }
+  }
+}
+
 // ## Practice
 
 test "scooping the whole hill away earns no marks" {
