@@ -103,13 +103,21 @@ fn tell_of(trip: Trip) -> Text {
   "She'd dig {grains} and {ending}."
 }
 
-// The one thing that's most worth saying just now. Nothing hides why she has stopped short.
+const warning_words = "One more grain will bring it down"
+
 pub fn advice(work: Excavation) -> Text {
   // While a warning is up, the advice says so.
   claim work.doubt is none
     or result.contains("One more grain will bring it down")
     or result.ends_with("Her warning still stands: one more grain will bring it down.")
 
+  said = foremost(work)
+  if work.doubt is none or said.contains(warning_words) { return said }
+  "{said} Her warning still stands: one more grain will bring it down."
+}
+
+// The one thing that's most worth saying just now. Nothing hides why she has stopped short.
+fn foremost(work: Excavation) -> Text {
   marks = wording(work.verdict else return guidance(work))
   if work.student.setback is none { marks } else { "{marks} {guidance(work)}" }
 }
@@ -127,14 +135,14 @@ fn guidance(work: Excavation) -> Text {
 
   if work.doubt is not none and work.spare_props > 0 {
     if work.student.errand is none {
-      return "One more grain will bring it down. Set a prop before you send her back."
+      return "{warning_words}. Set a prop before you send her back."
     }
 
-    return "One more grain will bring it down. Try a prop behind her, or ask for a hint."
+    return "{warning_words}. Try a prop behind her, or ask for a hint."
   }
 
   if work.doubt is not none {
-    return "One more grain will bring it down, and no props are left. Move one, or risk it."
+    return "{warning_words}, and no props are left. Move one, or risk it."
   }
 
   if setback == :wary { return "She stopped for fear of the roof. Send her again." }

@@ -47,7 +47,10 @@ const no_marks = "Every fossil is home. Scoop or Pour was used, so this dig earn
 const warning = "One more grain will bring it down. Try a prop behind her, or ask for a hint."
 const lapsed_warning = "She stopped for fear of the roof. Send her again."
 const cut_off = "Falling grains have cut her off. Send her again, and she'll dig through."
-const reasons = [warning, lapsed_warning, cut_off, "She's buried! Dig her out, or undo."]
+const buried = "She's buried! Dig her out, or undo."
+const reasons = [warning, lapsed_warning, cut_off, buried]
+const call_home = "That's every fossil. Now bring her back to camp."
+const still_stands = "Her warning still stands: one more grain will bring it down."
 
 fn with_fossil_at(at: Vec2) -> Excavation {
   Excavation(Bank { ..banks.all[0], fossils: [Fossil { species: :fern, at }] })
@@ -83,12 +86,9 @@ test "if she walks off from a warning, the call home and the verdict still come 
   work.send_student(vec2(30, 30))
   while work.stage == :searching { work.tick() }
   send(edit work, vec2(60, 30.5))
-  for (goal, said) in [
-    (vec2(30, 30), "That's every fossil. Now bring her back to camp."),
-    (excavation.camp, full_marks),
-  ] {
+  for (goal, said) in [(vec2(30, 30), call_home), (excavation.camp, full_marks)] {
     send(edit work, goal)
-    expect work.doubt is not none and work.student.errand is none and advice(work) == said
+    expect work.student.errand is none and advice(work) == "{said} {still_stands}"
   }
 }
 
@@ -98,7 +98,7 @@ test "the page says when she's buried" {
   send(edit work, vec2(12, 39))
   dump(edit work, vec2(12, 38), 4)
   settle(edit work)
-  expect advice(work) == "She's buried! Dig her out, or undo."
+  expect advice(work) == buried
 }
 
 test "a warning on her way home is shown" {
@@ -110,9 +110,9 @@ test "a warning on her way home is shown" {
   expect work.stage == :returning and advice(work) == warning
 
   work.send_student(excavation.camp)
-  expect advice(work) == "That's every fossil. Now bring her back to camp."
+  expect advice(work) == "{call_home} {still_stands}"
   settle(edit work)
-  expect advice(work) == full_marks
+  expect advice(work) == "{full_marks} {still_stands}"
 }
 
 test "a warning after the verdict is shown, until a prop answers it" {
@@ -167,6 +167,8 @@ fn draw_point(edit chance: random.Rng, bank: Bank) -> Vec2 {
   vec2(x, shading.mix(bank.surface_y(x) - 1, 38, down))
 }
 
+fn without_reminder(said: Str) -> Text { said.strip_suffix(" {still_stands}") else said }
+
 test "whatever happens on the way, she gets where she's sent or the page says why not" (
   seed: u64,
   stage: excavation.Stage,
@@ -188,7 +190,7 @@ test "whatever happens on the way, she gets where she's sent or the page says wh
       work.tick()
     }
 
-    (chest, said) = (work.student.chest(), advice(work))
+    (chest, said) = (work.student.chest(), without_reminder(advice(work)))
     expect (chest - goal).length() < 2.6
       or (is_homeward and (chest - excavation.camp).length() < 4)
       or reasons.any(it => said.ends_with(it))
@@ -196,10 +198,6 @@ test "whatever happens on the way, she gets where she's sent or the page says wh
 }
 
 // ## A warning that's still up
-
-const still_stands = "Her warning still stands: one more grain will bring it down."
-const call_home = "That's every fossil. Now bring her back to camp."
-const buried = "She's buried! Dig her out, or undo."
 
 test "the call home and the verdict go on to say that her warning stands, until a prop ends it" {
   set_time_limit(3m)
@@ -280,11 +278,11 @@ test "whatever is done after the verdict, the page goes on giving it word for wo
   var chance = random.new(seed), work = with_fossil_at(vec2(38, 30))
   if chance.below(2) == 0 { dig_heedlessly(edit work) }
   watch(edit work)
-  said = advice(work)
+  said = without_reminder(advice(work))
   for _ in 0..10 {
     play(edit work, edit chance, Deed.all[chance.below(Deed.all.size)])
     for _ in 0..chance.below(30) { work.tick() }
-    expect advice(work)
+    expect without_reminder(advice(work))
       == if work.student.setback is none { said } else { "{said} {guidance(work)}" }
   }
 }
