@@ -1257,6 +1257,21 @@ test "once she has walked off from a warning, the advice asks for a prop and not
   expect advice(tab) == "When the roof glows red, set a prop under it."
 }
 
+test "the advice stops mentioning a hint as soon as she's sent away, and Undo brings that back" {
+  set_time_limit(5m)
+  tab = open_page()
+  dig_until_warned(tab, vec2(37.7, 29.8))
+  use(tab, "Dig", vec2(10, 30))
+  for _ in 0..15 {
+    expect advice(tab) == "One more grain will bring it down. Set a prop before you send her back."
+    wait(200ms)
+  }
+
+  tab.click("Undo")
+  expect advice(tab)
+    == "One more grain will bring it down. Try a prop behind her, or ask for a hint."
+}
+
 test "at 950 by 520, the advice and the hint are off the gauges, the header and the buttons" {
   set_time_limit(5m)
   tab = open_page(has_touch: each(false, true))

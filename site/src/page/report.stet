@@ -2,6 +2,7 @@
 import widgets/floating { Panel, Placement }
 import ../game/excavation { Excavation, Verdict }
 import ../game/forecast { Forecast, Trip }
+import ../game/hint
 import ../picture/seats
 import ../rules/heap { Heap }
 import ../rules/lattice { Place }
@@ -134,11 +135,11 @@ fn guidance(work: Excavation) -> Text {
   }
 
   if work.doubt is not none and work.spare_props > 0 {
-    if work.student.errand is none {
-      return "{warning_words}. Set a prop before you send her back."
+    if hint.is_offered(work) {
+      return "{warning_words}. Try a prop behind her, or ask for a hint."
     }
 
-    return "{warning_words}. Try a prop behind her, or ask for a hint."
+    return "{warning_words}. Set a prop before you send her back."
   }
 
   if work.doubt is not none {

@@ -2,7 +2,6 @@ import random
 import shading { Vec2, vec2 }
 import ../game/autopilot { Autopilot }
 import ../game/banks { Bank, Fossil }
-import ../game/hint
 import ../game/playing { clear_rubble, dig_heedlessly, dump, scoop, send, settle, watch }
 import ../game/space
 import ../rules/props
@@ -45,10 +44,14 @@ const no_marks = "Every fossil is home. Scoop or Pour was used, so this dig earn
 // ## Saying why she has stopped
 
 const warning = "One more grain will bring it down. Try a prop behind her, or ask for a hint."
+
+const warning_without_hint =
+  "One more grain will bring it down. Set a prop before you send her back."
+
 const lapsed_warning = "She stopped for fear of the roof. Send her again."
 const cut_off = "Falling grains have cut her off. Send her again, and she'll dig through."
 const buried = "She's buried! Dig her out, or undo."
-const reasons = [warning, lapsed_warning, cut_off, buried]
+const reasons = [warning, warning_without_hint, lapsed_warning, cut_off, buried]
 const call_home = "That's every fossil. Now bring her back to camp."
 const still_stands = "Her warning still stands: one more grain will bring it down."
 
@@ -287,7 +290,7 @@ test "whatever is done after the verdict, the page goes on giving it word for wo
   }
 }
 
-test "at any stage of any play, the advice tells of a warning just when one is up" (
+test "at any stage of any play, the advice tells of just a warning that's up, and a hint on offer" (
   seed: u64,
   stage: excavation.Stage,
 ) {
@@ -299,6 +302,7 @@ test "at any stage of any play, the advice tells of a warning just when one is u
     for _ in 0..=chance.below(12) {
       said = advice(work).lower_ascii()
       expect said.contains("one more grain will bring it down") == (work.doubt is not none)
+      expect hint.is_offered(work) or not said.contains("hint")
       work.tick()
     }
   }
