@@ -1573,3 +1573,25 @@ test "Watch props the roof, though she has walked from her warning to the tent" 
   expect tab.is_disabled("Go on")
   watch_her_prop_and_finish(tab)
 }
+
+// ## A pinch changes only the view
+
+fn pinch(tab: BrowserTab, x: F64, y: F64, gap: Duration) {
+  tab.finger_down(css("canvas"), x, y)
+  wait(gap)
+  tab.finger_down(css("canvas"), x + 100.0, y, finger: 2)
+  lift_fingers(tab)
+}
+
+test "a pinch at a warning leaves the chalk, her errand and Undo, though she warns again meanwhile" {
+  set_time_limit(10m)
+  tab = open_page(has_touch: true)
+  dig_until_warned(tab, vec2(37.7, 29.8))
+  tab.tap("Hint")
+  wait(100ms)
+  pinch(tab, 550.0, 270.0, 250ms)
+  wait(1s)
+  expect tab.is_visible("Set it") and hint_note(tab) == first_forecast
+  tab.tap("Undo")
+  expect weight_of(tab) == 261_550 and tab.is_disabled("Undo")
+}
