@@ -15,6 +15,12 @@ with test_tabs
 
 // In a window of this size, a grain is ten pixels wide.
 fn open_page(has_touch: Bool = false) -> BrowserTab {
+  tab = load_page(has_touch)
+  wait(1s)
+  tab
+}
+
+fn load_page(has_touch: Bool) -> BrowserTab {
   tab = open_blank_tab()
   tab.add_gpu()
   if has_touch { tab.add_touch_screen() }
@@ -22,7 +28,6 @@ fn open_page(has_touch: Bool = false) -> BrowserTab {
   tab.set_frame_rate(10)
   tab.visit("/")
   tab.set_gpu_drawing(false)
-  wait(1s)
   tab
 }
 
@@ -1594,4 +1599,52 @@ test "a pinch at a warning leaves the chalk, her errand and Undo, though she war
   expect tab.is_visible("Set it") and hint_note(tab) == first_forecast
   tab.tap("Undo")
   expect weight_of(tab) == 261_550 and tab.is_disabled("Undo")
+}
+
+// Two pages that are the same age, so that she does the same on both.
+fn open_twins() -> (BrowserTab, BrowserTab) {
+  twins = (load_page(true), load_page(true))
+  wait(1s)
+  twins
+}
+
+// All that the page says about the dig, and which of its buttons are on and offered.
+fn all_but_the_view(tab: BrowserTab) -> List<Text> {
+  tab.texts(css("header dd, [role=status], .count, [aria-pressed=true], .tools :enabled"))
+}
+
+test "left alone, she starts, digs and goes on to the next bank just the same, pinched or not" {
+  set_time_limit(20m)
+  (plain, pinched) = open_twins()
+  var chance = random.new(3)
+  for _ in 0..60 {
+    wait(1.3s)
+    gap = Duration.from_ms([0, 120, 299][chance.below(3)])
+    pinch(pinched, F64(300 + chance.below(400)), F64(200 + chance.below(180)), gap)
+    expect all_but_the_view(pinched) == all_but_the_view(plain)
+    if plain.is_visible("Ironstone Ledge") { break }
+  }
+
+  expect pinched.is_visible("Ironstone Ledge")
+}
+
+test "with any tool, pinches on her way to a warning change nothing, nor does one cost a step of Undo" {
+  set_time_limit(20m)
+  (plain, pinched) = open_twins()
+  for tab in [plain, pinched] {
+    // With these, Undo has all the 40 steps that it can hold.
+    use(tab, "Scoop", vec2(80, 25))
+    use(tab, "Dig", vec2(37.7, 29.8))
+    for _ in 0..38 { click_here(tab) }
+  }
+
+  for round in 0..32 {
+    for tab in [plain, pinched] { tab.press("{round % 4 + 1}") }
+    pinch(pinched, 550.0, if round % 4 == 3 { 40.0 } else { 270.0 }, 290ms)
+    expect all_but_the_view(pinched) == all_but_the_view(plain)
+  }
+
+  expect pinched.is_enabled("Hint")
+  hold(pinched, "ctrl+z", 39)
+  expect weight_of(pinched) == 261_550 and pinched.is_disabled("Undo")
 }
