@@ -1645,6 +1645,21 @@ test "with any tool, pinches on her way to a warning change nothing, nor does on
   }
 
   expect pinched.is_enabled("Hint")
-  hold(pinched, "ctrl+z", 39)
+  for _ in 0..40 { pinched.press("ctrl+z") }
   expect weight_of(pinched) == 261_550 and pinched.is_disabled("Undo")
+}
+
+test "a press that's held through her start, or joined after 0.3 seconds, takes over as one step" {
+  set_time_limit(5m)
+  tab = open_page(has_touch: true)
+  wait(10.8s)
+  tab.finger_down(css("canvas"), 400.0, 300.0)
+  wait(each(300ms, 3s))
+  expect tab.is_enabled("Undo") and tab.attribute("Watch", "aria-pressed") == "false"
+  tab.finger_down(css("canvas"), 500.0, 300.0, finger: 2)
+  lift_fingers(tab)
+  wait(1s)
+  expect weight_of(tab) < 261_550 and tab.attribute("Watch", "aria-pressed") == "false"
+  tab.tap("Undo")
+  expect weight_of(tab) == 261_550 and tab.is_disabled("Undo")
 }

@@ -21,11 +21,12 @@ const patience = 12s
 // While she's digging by herself, she admires a finished bank for this long.
 const rest = 6s
 
-// The two fingers of a pinch land within this many seconds of each other.
-const pinch_delay: F32 = 0.3
+// The two fingers of a pinch land less than this many milliseconds apart.
+const pinch_delay_ms = 300.0
 
 pub var work = Excavation(banks.all[0])
-pub var history = History<Excavation>.new(max_steps: 40)
+var history = History<Excavation>.new(max_steps: 40)
+pub live can_undo = @history.can_undo() or (@held is not none and @tool != :prop)
 pub var tool = Tool.dig
 pub var unit = Unit.newtons
 pub live bank_name = @work.bank.name
@@ -38,14 +39,18 @@ pub live stamp = Stamp { era: @era, revision: @work.revision }
 
 // Each Watch has an autopilot of its own, so that none takes up where another left off.
 var pilot: Autopilot? = none
-pub live is_watching = @pilot is not none
+pub live is_watching = @pilot is not none and @held is none
 var is_untouched = true
 
 // Where the pointer is in the world, while it's over the picture.
 pub var pointer: Vec2? = none
 pub var is_pressed = false
-var seconds_since_press: F32 = 0
-var pilot_before_press: Autopilot? = none
+
+// A press may turn out to be the start of a pinch. So while it's held it only changes the dig, and
+// pauses Watch. It takes over, and becomes a step of Undo, when it ends.
+data Press { time_ms: F64, before: Excavation }
+var held: Press? = none
+var ticks_since_press = 0
 
 // The part of a tick that has passed since the last one.
 var unspent: F32 = 0
@@ -59,9 +64,10 @@ task start_alone {
 
 // This needs no step of its own, since Undo goes back to when Watch was pressed.
 task go_on_alone {
-  run while @is_watching and @work.stage == :finished
+  run while @pilot is not none and @work.stage == :finished
 
   await sleep(rest)
+  await until @is_watching
   @work = Excavation(banks.after(@work.bank))
   @era += 1
 }
@@ -72,7 +78,10 @@ pub fn toggle_watching() {
   (@pilot, @is_untouched) = (Autopilot(), false)
 }
 
-pub fn take_over() { (@pilot, @is_untouched) = (none, false) }
+pub fn take_over() {
+  if @held.take() is some(ended) and @tool != :prop { @history.record(ended.before) }
+  (@pilot, @is_untouched) = (none, false)
+}
 
 pub fn choose(chosen: Tool) {
   take_over()
@@ -83,12 +92,10 @@ pub fn switch_units() {
   @unit = if @unit == :newtons { :kilonewtons } else { :newtons }
 }
 
-pub fn press(at: Vec2) {
-  (@seconds_since_press, @pilot_before_press) = (0, @pilot)
-  take_over()
+pub fn press(at: Vec2, time_ms: F64) {
+  end_press()
+  (@held, @ticks_since_press) = (Press { time_ms, before: @work }, 0)
   (@pointer, @is_pressed) = (at, true)
-  if @tool == :prop { return }
-  @history.record(@work)
   use_tool(at, at)
 }
 
@@ -103,19 +110,27 @@ pub fn release() {
   end_press()
 }
 
-pub fn end_press() { @is_pressed = false }
+pub fn end_press() {
+  if @held is not none { take_over() }
+  @is_pressed = false
+}
 
-// A second finger ends the press, and undoes it if it was only the start of this pinch.
-pub fn begin_pinch() {
-  if @is_pressed and @seconds_since_press < pinch_delay {
-    if @tool != :prop { @history.undo(edit @work) }
-    @pilot = @pilot_before_press
+// A second finger ends the press. If that was only the start of this pinch, the dig goes back to
+// before it, and makes up the time.
+pub fn begin_pinch(time_ms: F64) {
+  if @held is some(first) and time_ms - first.time_ms < pinch_delay_ms {
+    missed = @ticks_since_press
+    (@work, @held, @is_pressed) = (first.before, none, false)
+    for _ in 0..missed { tick() }
   }
 
   leave()
 }
 
-pub fn leave() { (@pointer, @is_pressed) = (none, false) }
+pub fn leave() {
+  end_press()
+  @pointer = none
+}
 
 fn use_tool(from: Vec2, to: Vec2) {
   match @tool {
@@ -169,7 +184,6 @@ fn begin(bank: Bank) {
 }
 
 pub fn pass_time(seconds: F32) {
-  @seconds_since_press += seconds
   @unspent += seconds * excavation.ticks_a_second
   while @unspent >= 1 {
     @unspent -= 1
@@ -178,13 +192,14 @@ pub fn pass_time(seconds: F32) {
 }
 
 fn tick() {
+  @ticks_since_press += 1
   if @is_pressed and @tool is :scoop | :pour and @pointer is some(at) { use_tool(at, at) }
-  if edit @pilot is some(pilot) { pilot.tick(edit @work) }
+  if @is_watching and edit @pilot is some(pilot) { pilot.tick(edit @work) }
   doubted = @work.doubt?.grain
   @work.tick()
 
   // Overruling her takes a new press, or a drag would do it before the warning could be read.
-  if @work.doubt is some(doubt) and doubted != doubt.grain and @tool == :dig { release() }
+  if @work.doubt is some(doubt) and doubted != doubt.grain and @tool == :dig { @is_pressed = false }
 }
 
 pub fn take_events() -> List<excavation.Event> { @work.take_events() }

@@ -102,7 +102,11 @@ fn press(event: PointerEvent) {
   if event.button != 0 { return }
   hover(event)
   @fingers.press(event)
-  if @fingers.count() == 1 { session.press(point_of(event)) } else { session.begin_pinch() }
+  if @fingers.count() == 1 {
+    session.press(point_of(event), event.time_stamp)
+  } else {
+    session.begin_pinch(event.time_stamp)
+  }
 }
 
 fn move(event: PointerEvent) {
@@ -150,7 +154,7 @@ fn press_key(event: KeyEvent) {
     // A nudge may round the point, and the click has to be at the very one that was forecast.
     aimed = session.pointer
     shown = nudge(Vec2.zero())
-    session.press(aimed else shown)
+    session.press(aimed else shown, event.time_stamp)
   }
 
   if gestures.key(event, 1.0, 1.0) is some(motion) and motion.scale != 1.0 {
