@@ -1663,3 +1663,26 @@ test "a press that's held through her start, or joined after 0.3 seconds, takes 
   tab.tap("Undo")
   expect weight_of(tab) == 261_550 and tab.is_disabled("Undo")
 }
+
+// ## The zoom keys
+
+fn reading_at(tab: BrowserTab, x: F64, y: F64) -> List<Text> {
+  tab.point_at(css("canvas"), x, y)
+  tab.texts(css(".reading"))
+}
+
+const ironstone_reading = "This packed ironstone bears 2,232 N."
+
+test "+ zooms in on a fresh page, and − zooms out after a click on a button" {
+  set_time_limit(5m)
+  tab = open_page()
+  expect reading_at(tab, 725.0, 405.0) == [ironstone_reading]
+  tab.point_at(css("canvas"), 625.0, 355.0)
+  press_all(tab, "+ +")
+  expect reading_at(tab, 725.0, 405.0) == gravel_reading("6,323")
+
+  tab.click("Prop")
+  tab.point_at(css("canvas"), 725.0, 405.0)
+  press_all(tab, "- -")
+  expect tab.texts(css(".reading")) == [ironstone_reading] and tab.is_disabled("Undo")
+}
