@@ -1686,3 +1686,31 @@ test "+ zooms in on a fresh page, and − zooms out after a click on a button" {
   press_all(tab, "- -")
   expect tab.texts(css(".reading")) == [ironstone_reading] and tab.is_disabled("Undo")
 }
+
+// Whether a key, pressed with the mouse on the bank, brings another pebble under a second pixel.
+fn zooms(tab: BrowserTab, key: Str) -> Bool {
+  before = reading_at(tab, 725.0, 405.0)
+  tab.point_at(css("canvas"), 625.0, 355.0)
+  tab.press(key)
+  reading_at(tab, 725.0, 405.0) != before
+}
+
+test "wherever the focus is, + and − zoom as the arrows point, unless Ctrl, Alt or ⌘ is held" {
+  set_time_limit(10m)
+  tab = open_page()
+  for button in ["Help", "Dig", "Prop", "Sound", "Start over", "Undo", "kN"] {
+    for key in ["+", "-", "right"] {
+      // Undo is left disabled, and Help is closed, so each of those loses the focus.
+      if button == "Undo" and tab.is_disabled("Undo") { tab.press("r") }
+      tab.click(button)
+      if button == "Undo" {
+        while tab.is_enabled("Undo") { tab.click("Undo") }
+      }
+
+      if button == "Help" { tab.click("Close") }
+      for held in ["ctrl", "alt", "meta"] { expect not zooms(tab, "{held}+{key}") }
+      expect not tab.is_focused(css("canvas"))
+      expect zooms(tab, key) == (key != "right") and tab.is_focused(css("canvas"))
+    }
+  }
+}
