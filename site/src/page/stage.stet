@@ -129,13 +129,26 @@ table direction_of(key: Str) -> Vec2? {
   else         => none
 }
 
-// An arrow works wherever the focus is, and brings it to the canvas.
+// gestures ignores a key that was pressed on another element, so each is passed as the canvas's
+// own.
+fn zoom_of(event: KeyEvent) -> F32? {
+  motion = try gestures.key(KeyEvent { ..event, target_is_self: true }, 1.0, 1.0)
+  if motion.scale == 1.0 { none } else { F32(motion.scale) }
+}
+
+// The arrows and the zoom keys work wherever the focus is, and bring it to the canvas.
 pub fn steer(event: KeyEvent) {
-  way = direction_of(event.key) else return
   if event.ctrl or event.alt or event.meta { return }
+  if direction_of(event.key) is some(way) {
+    _ = nudge(if event.shift { way * stride } else { way })
+  } else {
+    scale = zoom_of(event) else return
+    _ = nudge(Vec2.zero())
+    @framing.drag(@hovered_pixel, @hovered_pixel, scale)
+  }
+
   event.prevent_default()
   Window.focus("stage")
-  _ = nudge(if event.shift { way * stride } else { way })
 }
 
 // Returns where the pointer is now. It starts at the student.
@@ -155,11 +168,6 @@ fn press_key(event: KeyEvent) {
     aimed = session.pointer
     shown = nudge(Vec2.zero())
     session.press(aimed else shown, event.time_stamp)
-  }
-
-  if gestures.key(event, 1.0, 1.0) is some(motion) and motion.scale != 1.0 {
-    _ = nudge(Vec2.zero())
-    @framing.drag(@hovered_pixel, @hovered_pixel, F32(motion.scale))
   }
 }
 
