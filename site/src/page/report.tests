@@ -51,7 +51,6 @@ const warning_without_hint =
 const lapsed_warning = "She stopped for fear of the roof. Send her again."
 const cut_off = "Falling grains have cut her off. Send her again, and she'll dig through."
 const buried = "She's buried! Dig her out, or undo."
-const reasons = [warning, warning_without_hint, lapsed_warning, cut_off, buried]
 const call_home = "That's every fossil. Now bring her back to camp."
 const still_stands = "Her warning still stands: one more grain will bring it down."
 
@@ -172,6 +171,23 @@ fn draw_point(edit chance: random.Rng, bank: Bank) -> Vec2 {
 
 fn without_reminder(said: Str) -> Text { said.strip_suffix(" {still_stands}") else said }
 
+// The advice to set a prop also shows for an old warning that she has walked away from. So it's
+// only a reason if she has stopped for that warning, and still has her errand.
+fn says_why_she_stopped(work: Excavation) -> Bool {
+  said = without_reminder(advice(work))
+  is_held_up = work.student.errand is not none and work.student.setback == :wary
+  [warning, lapsed_warning, cut_off, buried].any(it => said.ends_with(it))
+    or (is_held_up and said.ends_with(warning_without_hint))
+}
+
+test "the advice to set a prop says why she stopped at a warning, but not once she has left it" {
+  var trickling = playing.first_warning(), away = playing.first_warning()
+  trickling.pour(vec2(5, 5))
+  send(edit away, vec2(10, 30))
+  expect advice(trickling) == warning_without_hint and says_why_she_stopped(trickling)
+  expect advice(away) == warning_without_hint and not says_why_she_stopped(away)
+}
+
 test "whatever happens on the way, she gets where she's sent or the page says why not" (
   seed: u64,
   stage: excavation.Stage,
@@ -193,10 +209,10 @@ test "whatever happens on the way, she gets where she's sent or the page says wh
       work.tick()
     }
 
-    (chest, said) = (work.student.chest(), without_reminder(advice(work)))
+    chest = work.student.chest()
     expect (chest - goal).length() < 2.6
       or (is_homeward and (chest - excavation.camp).length() < 4)
-      or reasons.any(it => said.ends_with(it))
+      or says_why_she_stopped(work)
   }
 }
 
