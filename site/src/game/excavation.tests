@@ -1,9 +1,9 @@
 import random
 import ../rules/footing
 import ../rules/sketches { ids }
-import ./playing { pixel, scoop, send, settle }
-
-fn first_bank() -> Excavation { Excavation(banks.all[0]) }
+import ./playing {
+  far_inside, first_bank, first_warning, pixel, scoop, send, settle, with_fossil_at,
+}
 
 fn Excavation.run_for(edit self, seconds: Int) {
   for _ in 0..seconds * ticks_a_second { @tick() }
@@ -215,18 +215,17 @@ test "halted on a ladder, she stays there" {
 
 test "she stops before the roof would fall, and brings it down if she's sent on without a prop" {
   var work = first_bank()
-  work.send_student(vec2(60, 30.5))
+  work.send_student(far_inside)
   work.run_for(30)
   expect work.doubt is not none and work.student.plan is none and work.is_open_at(30, 32)
 
-  work.send_student(vec2(60, 30.5))
+  work.send_student(far_inside)
   work.run_for(10)
   expect not work.is_open_at(30, 32) and work.percent_standing() < 90
 }
 
 test "a fossil is found when the student reaches it, and with the last one she walks home" {
-  var work =
-    Excavation(Bank { ..banks.all[0], fossils: [Fossil { species: :fern, at: vec2(30, 30) }] })
+  var work = with_fossil_at(vec2(30, 30))
   work.scoop(vec2(30, 30), vec2(30, 30))
   work.run_for(1)
   expect work.found.is_empty() and work.stage == :searching
@@ -248,7 +247,7 @@ test "each event is reported once" {
 test "she still stops in time while grains are trickling somewhere else" {
   var work = first_bank()
   work.scoop(vec2(80, 12), vec2(80, 38))
-  work.send_student(vec2(60, 30.5))
+  work.send_student(far_inside)
   for _ in 0..15 * ticks_a_second {
     work.pour(vec2(5, 5))
     work.tick()
@@ -304,7 +303,7 @@ test "any play keeps the student inside the walls, and accounts for every grain 
 
 test "her warning is dropped once the roof has come down anyway" {
   var work = first_bank()
-  work.send_student(vec2(60, 30.5))
+  work.send_student(far_inside)
   work.run_for(15)
   expect work.doubt is not none
   work.scoop(vec2(33, 29), vec2(40, 29))
@@ -314,16 +313,8 @@ test "her warning is dropped once the roof has come down anyway" {
 
 // ## Warnings
 
-fn warned() -> Excavation {
-  var work = first_bank()
-  send(edit work, vec2(60, 30.5))
-  expect work.doubt is not none and work.student.setback == :wary
-  _ = work.take_events()
-  work
-}
-
 test "her warning outlasts a scoop and a prop somewhere else" {
-  var work = warned()
+  var work = first_warning(far_inside)
   doubt = work.doubt
   work.scoop(vec2(78, 30), vec2(82, 30))
   expect work.set_prop(vec2(80, 30))
@@ -341,7 +332,7 @@ test "she doubts a grain whose loss would crush a prop" {
 
 test "she stops before she undermines the prop that's holding the roof up" {
   set_time_limit(2m)
-  var work = warned()
+  var work = first_warning(far_inside)
   expect work.set_prop(vec2(32, 30))
   send(edit work, vec2(39, 30.5))
   send(edit work, vec2(31, 34))
@@ -358,7 +349,8 @@ test "she stops at just those grains that would overload something, unless she's
   seed: u64,
 ) {
   set_time_limit(10m)
-  var chance = random.new(seed), work = warned()
+  var chance = random.new(seed), work = first_warning(far_inside)
+  _ = work.take_events()
   for _ in 0..4 {
     work.send_student(vec2(F32(36 + chance.below(20)), F32(20 + chance.below(20))))
     for _ in 0..3 * ticks_a_second {
@@ -401,7 +393,7 @@ test "whatever is done while she waits, a warning that's still up is true of the
   seed: u64,
 ) {
   set_time_limit(10m)
-  var chance = random.new(seed), work = warned()
+  var chance = random.new(seed), work = first_warning(far_inside)
   for _ in 0..6 {
     at = vec2(F32(26 + chance.below(12)), F32(15 + chance.below(16)))
     match chance.below(5) {
@@ -507,13 +499,13 @@ test "she can't go on while she's on her way, and can once she's halted" {
 }
 
 test "halting her where she has already stopped doesn't hide why" {
-  var work = warned()
+  var work = first_warning(far_inside)
   work.halt_student()
   expect work.student.setback == :wary
 }
 
 test "she can't go on while she's dropping, and can once she has landed" {
-  var work = warned()
+  var work = first_warning(far_inside)
   feet = space.center(work.student.place)
   work.scoop(feet, feet + vec2(0, 4))
   expect not work.can_go_on()
@@ -522,10 +514,7 @@ test "she can't go on while she's dropping, and can once she has landed" {
 }
 
 test "turning for home is an errand, and being halted inside the camp ends it" {
-  var work =
-    Excavation(Bank { ..banks.all[0], fossils: [Fossil { species: :fern, at: vec2(30, 30) }] })
-  work.send_student(vec2(30, 30))
-  while work.stage == :searching { work.tick() }
+  var work = playing.turning_for_home()
   work.halt_student()
   expect work.student.errand == camp and work.can_go_on()
 

@@ -1,7 +1,6 @@
 import random
 import shading { vec2 }
-import ./banks { Bank, Fossil }
-import ./playing { first_warning, go_on, second_warning, send, settle }
+import ./playing { first_bank, first_warning, go_on, second_warning, send, settle, with_fossil_at }
 
 fn at_point(work: Excavation, x: F32, y: F32) -> Forecast? {
   of(work, try move_at(work, vec2(x, y)))
@@ -49,14 +48,13 @@ test "there's no forecast while the roof is falling, while she's on her way, or 
   work.halt_student()
   expect work.prop_to_set(vec2(28, 30)) is not none and at_point(work, 28, 30) is none
 
-  var without = Excavation(Bank { ..banks.all[0], props: 0 })
+  var without = playing.with_no_props()
   send(edit without, vec2(37.7, 29.8))
   expect at_point(without, 35, 29.4) is none
 }
 
 test "turning for home with the last fossil is getting there, however far she was sent" {
-  var work =
-    Excavation(Bank { ..banks.all[0], fossils: [Fossil { species: :fern, at: vec2(38, 30) }] })
+  var work = with_fossil_at(vec2(38, 30))
   send(edit work, vec2(80, 30))
   foretold = at_point(work, 35, 29.4)
   spoil = work.heap.spoil.size
@@ -67,7 +65,7 @@ test "turning for home with the last fossil is getting there, however far she wa
 }
 
 test "being cut off is stopping" {
-  var work = Excavation(banks.all[0])
+  var work = first_bank()
   send(edit work, vec2(30, 30.5))
   send(edit work, vec2(2, 30.5))
   work.send_student(vec2(30, 30.5))

@@ -1,7 +1,7 @@
 import random
 import shading { Vec2, vec2 }
-import ./banks { Bank, Fossil }
-import ./playing { first_warning, go_on, second_warning, send, settle }
+import ./banks
+import ./playing { first_bank, first_warning, go_on, second_warning, send, settle, with_fossil_at }
 import ./space
 
 fn hinted(work: Excavation) -> Hint {
@@ -67,8 +67,7 @@ test "deep under the clay, there's a warning that no one prop would end" {
 
 test "hints and going on work after the verdict, and leave it as it was" {
   set_time_limit(3m)
-  var work =
-    Excavation(Bank { ..banks.all[0], fossils: [Fossil { species: :fern, at: vec2(30, 30) }] })
+  var work = with_fossil_at(vec2(30, 30))
   send(edit work, vec2(30, 30))
   send(edit work, vec2(37.7, 29.8))
   expect work.verdict == :marks(100)
@@ -80,7 +79,7 @@ test "hints and going on work after the verdict, and leave it as it was" {
 }
 
 test "a hint needs a warning, an errand, a spare prop, and all to be still" {
-  expect is_offered(first_warning()) and not is_offered(Excavation(banks.all[0]))
+  expect is_offered(first_warning()) and not is_offered(first_bank())
 
   var answered = first_warning()
   expect answered.set_prop(vec2(35, 29.4)) and answered.can_go_on() and not is_offered(answered)
@@ -95,7 +94,7 @@ test "a hint needs a warning, an errand, a spare prop, and all to be still" {
   trickling.pour(vec2(5, 5))
   expect trickling.doubt is not none and trickling.can_go_on() and not is_offered(trickling)
 
-  var without = Excavation(Bank { ..banks.all[0], props: 0 })
+  var without = playing.with_no_props()
   send(edit without, vec2(37.7, 29.8))
   expect without.doubt is not none and not is_offered(without)
 }

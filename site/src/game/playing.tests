@@ -1,8 +1,8 @@
-// Ways for a test to play a bank as a person would.
+// Ways for a test to play a bank as a person would, and the digs that tests start from.
 import random
 import shading { Vec2, vec2 }
 import ./autopilot { Autopilot }
-import ./banks
+import ./banks { Bank, Fossil }
 import ./excavation { Excavation }
 import ./space
 
@@ -11,6 +11,12 @@ pub fn pixel(x: F32, y: F32) -> Vec2 { vec2(x - 25, y - 4.7) / 10 }
 
 // A click lands on a whole pixel.
 pub fn clicked(at: Vec2) -> Vec2 { pixel((at.x * 10 + 25).round(), (at.y * 10 + 4.7).round()) }
+
+// A point far inside The Gravel Pit, on the level of the camp. Her tunnel to it is level, unlike
+// the one to the first fossil, so a test can aim anywhere along it at one height.
+pub const far_inside = vec2(60, 30.5)
+
+// ## Playing
 
 // Lets one tick pass, and says whether she and the grains kept still.
 pub fn keeps_still(edit work: Excavation) -> Bool {
@@ -75,18 +81,38 @@ pub fn clear_rubble(edit work: Excavation) {
   }
 }
 
+// ## Digs to start from
+
+// The Gravel Pit.
+pub fn first_bank() -> Excavation { Excavation(banks.all[0]) }
+
+pub fn with_no_props() -> Excavation { Excavation(Bank { ..banks.all[0], props: 0 }) }
+
+// The Gravel Pit, with one fern in place of its fossils.
+pub fn with_fossil_at(at: Vec2) -> Excavation {
+  Excavation(Bank { ..banks.all[0], fossils: [Fossil { species: :fern, at }] })
+}
+
+// The moment when she has the only fossil, which was too near the camp to need a prop.
+pub fn turning_for_home() -> Excavation {
+  var work = with_fossil_at(vec2(30, 30))
+  work.send_student(vec2(30, 30))
+  while work.stage == :searching { work.tick() }
+  work
+}
+
 // The Gravel Pit, once she has walked up its slope.
 pub fn up_the_slope() -> Excavation {
-  var work = Excavation(banks.all[0])
+  var work = first_bank()
   send(edit work, pixel(385, 145))
   work
 }
 
-// The Gravel Pit, once she has stopped on her way to the first fossil.
-pub fn first_warning() -> Excavation {
-  var work = Excavation(banks.all[0])
-  send(edit work, vec2(37.7, 29.8))
-  expect work.doubt is not none
+// The Gravel Pit, once she has stopped on her first errand. By default that's to the first fossil.
+pub fn first_warning(errand: Vec2 = vec2(37.7, 29.8)) -> Excavation {
+  var work = first_bank()
+  send(edit work, errand)
+  expect work.doubt is not none and work.student.setback == :wary
   work
 }
 
@@ -121,7 +147,7 @@ pub fn drawn_dig(edit chance: random.Rng, has_one_fossil: Bool = false) -> Excav
 
 // The Gravel Pit, dug with just one prop, at the moment when she has the last fossil.
 pub fn caved_in() -> Excavation {
-  var work = Excavation(banks.all[0])
+  var work = first_bank()
   send(edit work, clicked(work.bank.fossils[0].at))
   expect work.doubt is not none and work.set_prop(pixel(345, 305))
   dig_heedlessly(edit work)

@@ -1,8 +1,11 @@
 import random
 import shading { Vec2, vec2 }
 import ../game/autopilot { Autopilot }
-import ../game/banks { Bank, Fossil }
-import ../game/playing { clear_rubble, dig_heedlessly, dump, scoop, send, settle, watch }
+import ../game/banks { Bank }
+import ../game/playing {
+  clear_rubble, dig_heedlessly, dump, far_inside, first_bank, first_warning, scoop, send, settle,
+  watch, with_fossil_at,
+}
 import ../game/space
 import ../rules/props
 import ../rules/sketches { sketch, spot }
@@ -54,12 +57,8 @@ const buried = "She's buried! Dig her out, or undo."
 const call_home = "That's every fossil. Now bring her back to camp."
 const still_stands = "Her warning still stands: one more grain will bring it down."
 
-fn with_fossil_at(at: Vec2) -> Excavation {
-  Excavation(Bank { ..banks.all[0], fossils: [Fossil { species: :fern, at }] })
-}
-
 test "the page says when falling grains cut her off, until she's sent again" {
-  var work = Excavation(banks.all[0])
+  var work = first_bank()
   send(edit work, vec2(21.5, 40))
   work.send_student(excavation.camp)
   dump(edit work, vec2(21.5, 34), 2)
@@ -74,8 +73,8 @@ test "the page says when falling grains cut her off, until she's sent again" {
 }
 
 test "with no props left, her warning doesn't ask for one" {
-  var work = Excavation(Bank { ..banks.all[0], props: 0 })
-  for goal in [vec2(60, 30.5), vec2(30, 30)] {
+  var work = playing.with_no_props()
+  for goal in [far_inside, vec2(30, 30)] {
     send(edit work, goal)
     expect advice(work)
       == "One more grain will bring it down, and no props are left. Move one, or risk it."
@@ -84,10 +83,8 @@ test "with no props left, her warning doesn't ask for one" {
 
 test "if she walks off from a warning, the call home and the verdict still come first" {
   set_time_limit(2m)
-  var work = with_fossil_at(vec2(30, 30))
-  work.send_student(vec2(30, 30))
-  while work.stage == :searching { work.tick() }
-  send(edit work, vec2(60, 30.5))
+  var work = playing.turning_for_home()
+  send(edit work, far_inside)
   for (goal, said) in [(vec2(30, 30), call_home), (excavation.camp, full_marks)] {
     send(edit work, goal)
     expect work.student.errand is none and advice(work) == "{said} {still_stands}"
@@ -95,7 +92,7 @@ test "if she walks off from a warning, the call home and the verdict still come 
 }
 
 test "the page says when she's buried" {
-  var work = Excavation(banks.all[0])
+  var work = first_bank()
   work.scoop(vec2(70, 10), vec2(70, 38))
   send(edit work, vec2(12, 39))
   dump(edit work, vec2(12, 38), 4)
@@ -105,10 +102,8 @@ test "the page says when she's buried" {
 
 test "a warning on her way home is shown" {
   set_time_limit(2m)
-  var work = with_fossil_at(vec2(30, 30))
-  work.send_student(vec2(30, 30))
-  while work.stage == :searching { work.tick() }
-  send(edit work, vec2(60, 30.5))
+  var work = playing.turning_for_home()
+  send(edit work, far_inside)
   expect work.stage == :returning and advice(work) == warning
 
   work.send_student(excavation.camp)
@@ -121,7 +116,7 @@ test "a warning after the verdict is shown, until a prop answers it" {
   set_time_limit(2m)
   var work = with_fossil_at(vec2(30, 30))
   send(edit work, vec2(30, 30))
-  send(edit work, vec2(60, 30.5))
+  send(edit work, far_inside)
   expect work.stage == :finished and advice(work) == "{full_marks} {warning}"
   expect work.set_prop(vec2(30, 30))
   expect advice(work) == full_marks
@@ -129,8 +124,7 @@ test "a warning after the verdict is shown, until a prop answers it" {
 
 test "the page still says why she stopped, once a fall somewhere else has ended her warning" {
   set_time_limit(2m)
-  var work = Excavation(banks.all[0])
-  send(edit work, vec2(60, 30.5))
+  var work = first_warning(far_inside)
   work.scoop(vec2(60, 30), vec2(80, 30))
   settle(edit work)
   expect work.doubt is none and advice(work) == lapsed_warning
@@ -138,8 +132,7 @@ test "the page still says why she stopped, once a fall somewhere else has ended 
 
 test "the page stops foretelling a cave-in once the load has been scooped off the roof" {
   set_time_limit(2m)
-  var work = Excavation(banks.all[0])
-  send(edit work, vec2(60, 30.5))
+  var work = first_warning(far_inside)
   expect advice(work) == warning
   for y in 14..27 { work.scoop(vec2(24, F32(y)), vec2(40, F32(y))) }
   settle(edit work)
@@ -181,7 +174,7 @@ fn says_why_she_stopped(work: Excavation) -> Bool {
 }
 
 test "the advice to set a prop says why she stopped at a warning, but not once she has left it" {
-  var trickling = playing.first_warning(), away = playing.first_warning()
+  var trickling = first_warning(), away = first_warning()
   trickling.pour(vec2(5, 5))
   send(edit away, vec2(10, 30))
   expect advice(trickling) == warning_without_hint and says_why_she_stopped(trickling)
@@ -221,7 +214,7 @@ test "whatever happens on the way, she gets where she's sent or the page says wh
 test "the call home and the verdict go on to say that her warning stands, until a prop ends it" {
   set_time_limit(3m)
   (stage, said) = each<(excavation.Stage, Str)>((:returning, call_home), (:finished, full_marks))
-  var work = Excavation(banks.all[0]), pilot = Autopilot()
+  var work = first_bank(), pilot = Autopilot()
   while work.stage != stage {
     pilot.tick(edit work)
     work.tick()
@@ -252,7 +245,7 @@ test "being buried doesn't hide a warning" {
 
 test "full marks outlast taking the props back and letting the roof fall" {
   set_time_limit(3m)
-  var work = Excavation(banks.all[0])
+  var work = first_bank()
   watch(edit work)
   (said, standing) = (advice(work), props.standing(work.heap.cells))
   expect said == full_marks and standing.size == 3
@@ -265,7 +258,7 @@ test "full marks outlast taking the props back and letting the roof fall" {
 
 test "a ruin is still a ruin once the rubble is scooped out" {
   set_time_limit(3m)
-  var work = Excavation(banks.all[0])
+  var work = first_bank()
   dig_heedlessly(edit work)
   watch(edit work)
   said = advice(work)
@@ -312,7 +305,7 @@ test "at any stage of any play, the advice tells of just a warning that's up, an
 ) {
   set_time_limit(10m)
   var chance = random.new(seed), work = at_stage(stage)
-  send(edit work, vec2(60, 30.5))
+  send(edit work, far_inside)
   for _ in 0..8 {
     play(edit work, edit chance, Deed.all[chance.below(Deed.all.size)])
     for _ in 0..=chance.below(12) {
@@ -328,7 +321,7 @@ test "at any stage of any play, the advice tells of just a warning that's up, an
 
 test "scooping the whole hill away earns no marks" {
   set_time_limit(3m)
-  var work = Excavation(banks.all[0])
+  var work = first_bank()
   for y in 0..=32 by 2 { work.scoop(vec2(20, F32(y)), vec2(90, F32(y))) }
   watch(edit work)
   expect advice(work) == no_marks
@@ -336,7 +329,7 @@ test "scooping the whole hill away earns no marks" {
 
 test "scooping the rubble out just before she's home earns no marks" {
   set_time_limit(3m)
-  var work = Excavation(banks.all[0])
+  var work = first_bank()
   dig_heedlessly(edit work)
   work.halt_student()
   expect not work.is_practice
@@ -348,7 +341,7 @@ test "scooping the rubble out just before she's home earns no marks" {
 
 test "pouring some of her own spoil earns no marks" {
   set_time_limit(3m)
-  var work = Excavation(banks.all[0])
+  var work = first_bank()
   send(edit work, vec2(38, 30))
   expect not work.is_practice
   work.pour(vec2(10, 10))
