@@ -1,28 +1,18 @@
 import random
 import shading { Vec2, vec2 }
 import ./banks { Bank }
-import ./playing { send, settle, watch }
-
-fn played(bank: Bank, seconds: Int) -> Excavation {
-  var work = Excavation(bank), pilot = Autopilot()
-  for _ in 0..seconds * excavation.ticks_a_second {
-    pilot.tick(edit work)
-    work.tick()
-    if work.stage == :finished { break }
-  }
-
-  work
-}
+import ./playing { send, settle, watch, watch_until }
 
 test "every bank can be dug with its props, and left standing" {
   set_time_limit(3m)
-  work = played(banks.all[each(0..banks.all.size)], 180)
-  expect work.stage == :finished and work.percent_standing() == 100
+  var work = Excavation(banks.all[each(0..banks.all.size)])
+  expect watch_until(edit work, :finished, seconds: 180) and work.percent_standing() == 100
 }
 
 test "the same digging with no props brings the roof down" {
   set_time_limit(3m)
-  work = played(Bank { ..banks.all[each(0..banks.all.size)], props: 0 }, 60)
+  var work = Excavation(Bank { ..banks.all[each(0..banks.all.size)], props: 0 })
+  _ = watch_until(edit work, :finished, seconds: 60)
   expect work.percent_standing() < 95
 }
 
@@ -80,24 +70,17 @@ fn could_be_propped(take work: Excavation) -> Bool {
   })
 }
 
+fn tick_with_no_needless_risk(edit work: Excavation) {
+  doubt = work.doubt else return work.tick()
+  _ = work.take_events()
+  before = copy work
+  work.tick()
+  is_taken = work.take_events().any(it => it.what == :dug and it.at == space.center(doubt.grain))
+  expect not (is_taken and work.spare_props > 0 and could_be_propped(before))
+}
+
 fn watch_for_needless_risks(take work: Excavation) {
-  var pilot = Autopilot()
-  for _ in 0..300 * excavation.ticks_a_second {
-    if work.stage == :finished { return }
-    pilot.tick(edit work)
-    doubt = work.doubt else {
-      work.tick()
-      continue
-    }
-
-    _ = work.take_events()
-    before = copy work
-    work.tick()
-    is_taken = work.take_events().any(it => it.what == :dug and it.at == space.center(doubt.grain))
-    expect not (is_taken and work.spare_props > 0 and could_be_propped(before))
-  }
-
-  panic("she never gets home")
+  expect watch_until(edit work, :finished, pass_tick: tick_with_no_needless_risk)
 }
 
 test "from any moment of any dig, she gets home, and takes no warned grain that a prop could spare" (

@@ -3,7 +3,7 @@ import random
 import shading { Vec2, vec2 }
 import ./autopilot { Autopilot }
 import ./banks { Bank, Fossil }
-import ./excavation { Excavation }
+import ./excavation { Excavation, Stage }
 import ./space
 
 // The point under a pixel, in a window of 950 by 520.
@@ -54,17 +54,28 @@ pub fn dump(edit work: Excavation, at: Vec2, radius: F32) {
   for place in space.places_along(at, at, radius) { work.pour(space.center(place)) }
 }
 
-// Lets her dig by herself until she's home.
-pub fn watch(edit work: Excavation) {
+pub fn just_tick(edit work: Excavation) { work.tick() }
+
+// Lets her dig by herself until the dig is at a stage, and returns false if the time runs out
+// first. A test that looks at each of the dig's ticks passes them itself.
+pub fn watch_until(
+  edit work: Excavation,
+  stage: Stage,
+  seconds: Int = 300,
+  pass_tick: fn(edit Excavation) = just_tick,
+) -> Bool {
   var pilot = Autopilot()
-  for _ in 0..300 * excavation.ticks_a_second {
-    if work.stage == :finished { return }
+  for _ in 0..seconds * excavation.ticks_a_second {
+    if work.stage == stage { return true }
     pilot.tick(edit work)
-    work.tick()
+    pass_tick(edit work)
   }
 
-  panic("she never gets home")
+  false
 }
+
+// Lets her dig by herself until she's home.
+pub fn watch(edit work: Excavation) { expect watch_until(edit work, :finished) }
 
 // Sends her on at every warning, until she has the last fossil.
 pub fn dig_heedlessly(edit work: Excavation) {

@@ -1,6 +1,5 @@
 import random
 import shading { Vec2, vec2 }
-import ../game/autopilot { Autopilot }
 import ../game/banks { Bank }
 import ../game/playing {
   clear_rubble, dig_heedlessly, dump, far_inside, first_bank, first_warning, scoop, send, settle,
@@ -214,12 +213,8 @@ test "whatever happens on the way, she gets where she's sent or the page says wh
 test "the call home and the verdict go on to say that her warning stands, until a prop ends it" {
   set_time_limit(3m)
   (stage, said) = each<(excavation.Stage, Str)>((:returning, call_home), (:finished, full_marks))
-  var work = first_bank(), pilot = Autopilot()
-  while work.stage != stage {
-    pilot.tick(edit work)
-    work.tick()
-  }
-
+  var work = first_bank()
+  expect playing.watch_until(edit work, stage)
   send(edit work, vec2(86, 31))
   expect advice(work) == if stage == :finished { "{full_marks} {warning}" } else { warning }
   var answered = copy work
