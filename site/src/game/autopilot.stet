@@ -5,7 +5,7 @@ import ../rules/heap { Heap }
 import ../rules/lattice { Place }
 import ../rules/props { Prop }
 import ./excavation { Excavation }
-import ./foresight
+import ./warnings
 import ./space
 
 const thinking_ticks = excavation.ticks_a_second
@@ -45,7 +45,7 @@ fn next_goal(work: Excavation) -> Vec2 { work.buried_fossils().first()?.at else 
 // If she has been sent away from a warning, she goes back before she digs on. From anywhere else
 // she'd find no prop for it, or might cut a second tunnel beside the first.
 fn walk_back(edit work: Excavation) {
-  if work.doubt is none or work.student.setback == :wary { return }
+  if work.warning is none or work.student.setback == :warned { return }
   spot = work.warned_from else panic("every warning begins with a stop")
   if work.plan_for(spot).cut is none and work.plan_for(next_goal(work)).cut is not none {
     work.send_student(spot)
@@ -54,7 +54,7 @@ fn walk_back(edit work: Excavation) {
 
 // She sets the nearest prop that leaves a margin of safety, so that they go as far as they can.
 fn prop_up(edit work: Excavation) {
-  grain = work.doubt?.grain else return
+  grain = work.warning?.grain else return
   chest = work.student.chest()
   nearby = space.places_along(chest, chest, prop_range).sorted_by(it => space.distance(it, chest))
   base = nearby.first_where(it => is_good_base(work.heap, it, grain)) else return
@@ -66,12 +66,12 @@ fn is_good_base(heap: Heap, base: Place, grain: Place) -> Bool {
   is_at_face = (space.center(base).x - space.center(grain).x).abs() < 2
   if is_at_face or props.fit(heap.cells, base)?.base != base { return false }
   var trial = copy heap
-  trial.set_prop(base) and foresight.weak_without(trial, grain, safe_strain).is_empty()
+  trial.set_prop(base) and warnings.weak_without(trial, grain, safe_strain).is_empty()
 }
 
 // Whether the next tick would have her take the grain that she warned of, with a prop in hand.
 fn is_about_to_risk_it(work: Excavation) -> Bool {
-  grain = work.doubt?.grain else return false
+  grain = work.warning?.grain else return false
   if work.student.plan is none { return false }
   var trial = copy work
   trial.tick()
@@ -84,14 +84,14 @@ fn is_about_to_risk_it(work: Excavation) -> Bool {
 // of safety. She can't tell which would while grains are falling, so she waits.
 fn think_again(edit work: Excavation) {
   // She only carries on with her warning still up if all is at rest, and no prop would end it.
-  claim if work.student.plan is not none and work.doubt is not none {
+  claim if work.student.plan is not none and work.warning is not none {
     (old work).heap.is_at_rest() and every prop in props.all_that_fit((old work).heap.cells) {
       not ends_warning(old work, prop)
     }
   }
 
   if not work.heap.is_at_rest() { return work.halt_student() }
-  grain = work.doubt?.grain else panic("she only thinks again about a warning")
+  grain = work.warning?.grain else panic("she only thinks again about a warning")
   chest = work.student.chest()
   remedies = props.all_that_fit(work.heap.cells).filter(it => ends_warning(copy work, it))
   best = remedies.min_by(it => {
@@ -103,5 +103,5 @@ fn think_again(edit work: Excavation) {
 
 fn ends_warning(take trial: Excavation, prop: Prop) -> Bool {
   trial.put_up(prop)
-  trial.doubt is none and trial.heap.is_at_rest()
+  trial.warning is none and trial.heap.is_at_rest()
 }

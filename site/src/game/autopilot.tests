@@ -31,7 +31,7 @@ test "she earns full marks from a warning, whether or not she has walked to the 
   var work = Excavation(banks.all[bank])
   for goal in goals { send(edit work, goal) }
   if each(false, true) { send(edit work, tent) }
-  expect work.doubt is not none
+  expect work.warning is not none
   watch(edit work)
   expect work.verdict == :marks(100)
 }
@@ -49,7 +49,7 @@ test "in any dig, wherever she has walked from her warning, she does as well as 
 ) {
   set_time_limit(10m)
   var chance = random.new(seed), stayed = playing.drawn_dig(edit chance, has_one_fossil: true)
-  if stayed.student.setback != :wary or stayed.doubt is none { return }
+  if stayed.student.setback != :warned or stayed.warning is none { return }
   var strolled = copy stayed
   send(edit strolled, draw_stroll(edit chance, stayed))
   watch(edit stayed)
@@ -62,20 +62,20 @@ test "in any dig, wherever she has walked from her warning, she does as well as 
 fn could_be_propped(take work: Excavation) -> Bool {
   work.halt_student()
   settle(edit work)
-  if work.doubt is none or work.spare_props == 0 { return false }
+  if work.warning is none or work.spare_props == 0 { return false }
   props.all_that_fit(work.heap.cells).any(prop => {
     var trial = copy work
     trial.put_up(prop)
-    trial.doubt is none and trial.heap.is_at_rest()
+    trial.warning is none and trial.heap.is_at_rest()
   })
 }
 
 fn tick_with_no_needless_risk(edit work: Excavation) {
-  doubt = work.doubt else return work.tick()
+  warning = work.warning else return work.tick()
   _ = work.take_events()
   before = copy work
   work.tick()
-  is_taken = work.take_events().any(it => it.what == :dug and it.at == space.center(doubt.grain))
+  is_taken = work.take_events().any(it => it.what == :dug and it.at == space.center(warning.grain))
   expect not (is_taken and work.spare_props > 0 and could_be_propped(before))
 }
 

@@ -5,7 +5,7 @@ import ../rules/heap { Heap }
 import ../rules/lattice { Place }
 import ../rules/props { Prop }
 import ./banks { Bank, Fossil }
-import ./foresight { Doubt, doubt_about }
+import ./warnings { Warning, warning_about }
 import ./plans { Plan }
 import ./routes { Ground }
 import ./space
@@ -22,7 +22,7 @@ const arms_reach: F32 = 2.4
 
 // Something to be seen and heard.
 pub data Event { what: Happening, at: Vec2 }
-pub type Happening = dug | broke_away | prop_set | prop_lost | balked | found
+pub type Happening = dug | broke_away | prop_set | prop_lost | warned | found
 
 pub type Stage = searching | returning | finished
 
@@ -42,7 +42,7 @@ pub type Excavation {
   pub readonly is_practice: Bool = false,
   pub readonly found: List<Fossil> = [],
   dug: Set<Place> = Set(),
-  pub readonly doubt: Doubt? = none,
+  pub readonly warning: Warning? = none,
   pub readonly warned_from: Vec2? = none,
   pub readonly revision: Int = 0,
   events: List<Event> = [],
@@ -103,7 +103,9 @@ pub fn Excavation.tick(edit self) {
 
   // Waiting changes nothing that a forecast rests on.
   claim if (old self).is_calm() {
-    identical(@heap, old @heap) and @student.place == old @student.place and @doubt == old @doubt
+    identical(@heap, old @heap)
+      and @student.place == old @student.place
+      and @warning == old @warning
   }
 
   @let_slip()
@@ -151,7 +153,7 @@ fn Excavation.let_slip(edit self) {
   for slip in slips {
     if slip.content is :grain(_, :packed | :shaken) {
       @note(:broke_away, slip.from)
-      @doubt = none
+      @warning = none
     }
 
     if slip.content is :prop(_) { @note(:prop_lost, slip.from) }
@@ -257,25 +259,25 @@ pub fn Excavation.go_on(edit self) {
   @send_student(@student.errand else panic("she can only go on with an errand"))
 }
 
-// She does her sums before she takes a grain, and stops if that would overload something. If she's
-// sent at the same grain again, she takes it.
+// She stops with a warning if taking a grain would overload something. If she's sent at the same
+// grain again, she takes it.
 fn Excavation.dig_with_care(edit self, grain: Place) {
   claim @has_counted_digging(old self) and has_same_grains(@heap, old @heap)
 
-  @doubt = if @doubt?.grain == grain { none } else { doubt_about(@heap, grain) }
-  if @doubt is none {
+  @warning = if @warning?.grain == grain { none } else { warning_about(@heap, grain) }
+  if @warning is none {
     @dig([grain])
     return
   }
 
-  @student.stop(:wary)
+  @student.stop(:warned)
   @warned_from = @student.chest()
-  @note(:balked, grain)
+  @note(:warned, grain)
 }
 
 // Whatever changes the heap may end her warning, or move it.
 fn Excavation.reconsider(edit self) {
-  if @doubt?.grain is some(grain) { @doubt = doubt_about(@heap, grain) }
+  if @warning?.grain is some(grain) { @warning = warning_about(@heap, grain) }
 }
 
 // ## The fossils
@@ -361,7 +363,7 @@ pub fn Excavation.put_up(edit self, prop: Prop) {
   @revision += 1
   @note(:prop_set, prop.base)
   @reconsider()
-  if @doubt is none and @student.setback == :wary { @student.reassure() }
+  if @warning is none and @student.setback == :warned { @student.reassure() }
 }
 
 pub fn Excavation.take_prop(edit self, at: Vec2) -> Bool {

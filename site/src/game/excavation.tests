@@ -217,7 +217,7 @@ test "she stops before the roof would fall, and brings it down if she's sent on 
   var work = first_bank()
   work.send_student(far_inside)
   work.run_for(30)
-  expect work.doubt is not none and work.student.plan is none and work.is_open_at(30, 32)
+  expect work.warning is not none and work.student.plan is none and work.is_open_at(30, 32)
 
   work.send_student(far_inside)
   work.run_for(10)
@@ -253,7 +253,7 @@ test "she still stops in time while grains are trickling somewhere else" {
     work.tick()
   }
 
-  expect work.doubt is not none and work.is_open_at(30, 32)
+  expect work.warning is not none and work.is_open_at(30, 32)
 }
 
 test "when she's buried she waits, and digs herself out when she's sent" {
@@ -305,29 +305,30 @@ test "her warning is dropped once the roof has come down anyway" {
   var work = first_bank()
   work.send_student(far_inside)
   work.run_for(15)
-  expect work.doubt is not none
+  expect work.warning is not none
   work.scoop(vec2(33, 29), vec2(40, 29))
   work.run_for(2)
-  expect work.doubt is none
+  expect work.warning is none
 }
 
 // ## Warnings
 
 test "her warning outlasts a scoop and a prop somewhere else" {
   var work = first_warning(far_inside)
-  doubt = work.doubt
+  warning = work.warning
   work.scoop(vec2(78, 30), vec2(82, 30))
   expect work.set_prop(vec2(80, 30))
   settle(edit work)
-  expect work.doubt == doubt and work.student.setback == :wary
+  expect work.warning == warning and work.student.setback == :warned
 }
 
-test "she doubts a grain whose loss would crush a prop" {
+test "she warns of a grain whose loss would crush a prop" {
   var work = Excavation(banks.all[4])
   work.scoop(vec2(54, 37), vec2(88, 37))
   expect work.set_prop(vec2(70, 37))
   head = props.standing(work.heap.cells)[0].head
-  expect doubt_about(work.heap, space.place_near(vec2(56, 34.6))) is some(it) and it.weak.has(head)
+  expect warning_about(work.heap, space.place_near(vec2(56, 34.6))) is some(it)
+    and it.weak.has(head)
 }
 
 test "she stops before she undermines the prop that's holding the roof up" {
@@ -336,7 +337,9 @@ test "she stops before she undermines the prop that's holding the roof up" {
   expect work.set_prop(vec2(32, 30))
   send(edit work, vec2(39, 30.5))
   send(edit work, vec2(31, 34))
-  expect work.student.setback == :wary and work.spare_props == 4 and work.percent_standing() == 100
+  expect work.student.setback == :warned
+    and work.spare_props == 4
+    and work.percent_standing() == 100
 }
 
 fn overloaded_places(heap: Heap) -> List<Place> {
@@ -355,20 +358,20 @@ test "she stops at just those grains that would overload something, unless she's
     work.send_student(vec2(F32(36 + chance.below(20)), F32(20 + chance.below(20))))
     for _ in 0..3 * ticks_a_second {
       if not work.heap.is_at_rest() { return }
-      (doubted, spoil) = (work.doubt?.grain, work.heap.spoil.size)
+      (warned_of, spoil) = (work.warning?.grain, work.heap.spoil.size)
       work.tick()
       for event in work.take_events() {
         grain = space.place_near(event.at)
-        if event.what == :balked and work.doubt is some(doubt) {
+        if event.what == :warned and work.warning is some(warning) {
           var trial = copy work.heap
           trial.dig([grain])
           while overloaded_places(trial).is_empty() and not trial.is_at_rest() { _ = trial.step() }
-          expect doubted != grain and work.heap.spoil.size == spoil
-          expect doubt == Doubt { grain, weak: overloaded_places(trial) }
-            and not doubt.weak.is_empty()
+          expect warned_of != grain and work.heap.spoil.size == spoil
+          expect warning == Warning { grain, weak: overloaded_places(trial) }
+            and not warning.weak.is_empty()
         }
 
-        if event.what == :dug and doubted != grain {
+        if event.what == :dug and warned_of != grain {
           expect overloaded_places(work.heap).is_empty()
         }
       }
@@ -383,9 +386,9 @@ test "if her warnings are heeded, nothing that she digs ever leads to an overloa
   for _ in 0..5 {
     work.send_student(vec2(F32(24 + chance.below(30)), F32(18 + chance.below(22))))
     while not playing.keeps_still(edit work) { expect overloaded_places(work.heap).is_empty() }
-    if work.doubt is none { continue }
+    if work.warning is none { continue }
     _ = work.set_prop(work.student.chest() - vec2(F32(2 + chance.below(3)), 0))
-    if work.doubt is not none or not work.heap.is_at_rest() { return }
+    if work.warning is not none or not work.heap.is_at_rest() { return }
   }
 }
 
@@ -404,8 +407,8 @@ test "whatever is done while she waits, a warning that's still up is true of the
     }
 
     while not work.heap.is_at_rest() { work.tick() }
-    doubt = work.doubt else return
-    expect doubt_about(work.heap, doubt.grain) == doubt
+    warning = work.warning else return
+    expect warning_about(work.heap, warning.grain) == warning
   }
 }
 
@@ -501,7 +504,7 @@ test "she can't go on while she's on her way, and can once she's halted" {
 test "halting her where she has already stopped doesn't hide why" {
   var work = first_warning(far_inside)
   work.halt_student()
-  expect work.student.setback == :wary
+  expect work.student.setback == :warned
 }
 
 test "she can't go on while she's dropping, and can once she has landed" {

@@ -39,7 +39,7 @@ fn of_setting(take trial: Excavation, prop: Prop) -> Forecast {
 fn outlook_of(take trial: Excavation) -> Outlook {
   if not trial.heap.is_at_rest() { return :gives_way }
   if trial.student.errand is none { return :no_errand }
-  if trial.doubt is not none { :still_warned } else { :trip(trip_of(trial)) }
+  if trial.warning is not none { :still_warned } else { :trip(trip_of(trial)) }
 }
 
 fn trip_of(take trial: Excavation) -> Trip {

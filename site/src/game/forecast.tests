@@ -29,7 +29,7 @@ test "a prop may not end her warning, or may only get her part of the way" {
   expect at_point(work, 41.5, 28.6) == :bears(8953, short(27)) and work.heap.weight() == 250_250
   expect work.set_prop(vec2(41.5, 28.6))
   go_on(edit work)
-  expect work.student.setback == :wary and work.heap.weight() == 247_550
+  expect work.student.setback == :warned and work.heap.weight() == 247_550
 }
 
 test "a prop that nothing needs can be taken back with no grain moving" {
@@ -99,7 +99,7 @@ fn seen_after_click(edit work: Excavation, at: Vec2, ticks_to_wait: Int) -> Fore
 
   if has_slipped { return Forecast.bears(newtons, :gives_way) }
   if not work.can_go_on() { return Forecast.bears(newtons, :no_errand) }
-  if work.doubt is not none { return Forecast.bears(newtons, :still_warned) }
+  if work.warning is not none { return Forecast.bears(newtons, :still_warned) }
   for _ in 0..ticks_to_wait { work.tick() }
   _ = work.take_events()
   buried = work.buried_fossils().size

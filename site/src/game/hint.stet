@@ -8,7 +8,7 @@ import ./forecast { Trip }
 pub data Hint { prop: Prop, load: Int, trip: Trip }
 
 pub fn is_offered(work: Excavation) -> Bool {
-  work.doubt is not none and work.spare_props > 0 and work.can_go_on() and work.heap.is_at_rest()
+  work.warning is not none and work.spare_props > 0 and work.can_go_on() and work.heap.is_at_rest()
 }
 
 // It's none if no one prop would end her warning.
@@ -24,7 +24,7 @@ pub fn best(work: Excavation) -> Hint? {
   // No prop does better, or wins a tie with it.
   claim every rival in fitting { holds_off(result, work, rival) }
 
-  grain = work.doubt?.grain else panic("a hint needs a warning")
+  grain = work.warning?.grain else panic("a hint needs a warning")
   in_order = props.all_that_fit(work.heap.cells).sorted_by(it => precedence(it.base, grain))
   prove every rival in fitting { in_order.has(rival) }
   var leader: Hint? = none
@@ -56,10 +56,10 @@ pub fn best(work: Excavation) -> Hint? {
 // rival, or else as well and comes first.
 spec fn holds_off(hinted: Hint?, work: Excavation, rival: Prop) -> Bool {
   :bears(_, :trip(trip)) = forecast.of(work, :set(rival)) else return true
-  (some(hint), some(doubt)) = (hinted, work.doubt) else return false
+  (some(hint), some(warning)) = (hinted, work.warning) else return false
   is_better(hint.trip, trip)
     or (not is_better(trip, hint.trip)
-      and precedence(hint.prop.base, doubt.grain) <= precedence(rival.base, doubt.grain))
+      and precedence(hint.prop.base, warning.grain) <= precedence(rival.base, warning.grain))
 }
 
 spec fn is_better(trip: Trip, other: Trip) -> Bool {

@@ -44,7 +44,7 @@ test "following the hints brings her home from every bank with full marks" {
   var work = Excavation(banks.all[each(0..banks.all.size)])
   for fossil in work.bank.fossils.sorted_by(it => it.at.x.to_int_clamped()) {
     send(edit work, fossil.at)
-    while work.doubt is not none {
+    while work.warning is not none {
       work.put_up(hinted(work).prop)
       go_on(edit work)
     }
@@ -88,15 +88,15 @@ test "a hint needs a warning, an errand, a spare prop, and all to be still" {
   away.send_student(vec2(10, 30))
   expect not is_offered(away)
   settle(edit away)
-  expect away.doubt is not none and not is_offered(away)
+  expect away.warning is not none and not is_offered(away)
 
   var trickling = first_warning()
   trickling.pour(vec2(5, 5))
-  expect trickling.doubt is not none and trickling.can_go_on() and not is_offered(trickling)
+  expect trickling.warning is not none and trickling.can_go_on() and not is_offered(trickling)
 
   var without = playing.with_no_props()
   send(edit without, vec2(37.7, 29.8))
-  expect without.doubt is not none and not is_offered(without)
+  expect without.warning is not none and not is_offered(without)
 }
 
 test "ties go to the nearest base, then the leftmost, then the highest" {
@@ -111,7 +111,7 @@ test "ties go to the nearest base, then the leftmost, then the highest" {
 // isn't in the running.
 fn score_by_playing(take work: Excavation, prop: Prop) -> Int? {
   work.put_up(prop)
-  if work.doubt is not none or not work.heap.is_at_rest() { return none }
+  if work.warning is not none or not work.heap.is_at_rest() { return none }
   spoil = work.heap.spoil.size
   work.go_on()
   while work.student.plan is not none { work.tick() }
@@ -130,7 +130,7 @@ test "in any dig, no prop does better than the hinted one, or wins a tie with it
   var chance = random.new(seed)
   work = playing.drawn_dig(edit chance)
   if not is_offered(work) { return }
-  (hint, grain) = (best(work), space.center(work.doubt?.grain else panic("it has no warning")))
+  (hint, grain) = (best(work), space.center(work.warning?.grain else panic("it has no warning")))
   top = hint.map(it => score_by_playing(work, it.prop) else panic("it isn't in the running"))
   for base in 0..lattice.place_count {
     rival = props.fit(work.heap.cells, base) else continue

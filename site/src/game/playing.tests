@@ -123,7 +123,7 @@ pub fn up_the_slope() -> Excavation {
 pub fn first_warning(errand: Vec2 = vec2(37.7, 29.8)) -> Excavation {
   var work = first_bank()
   send(edit work, errand)
-  expect work.doubt is not none and work.student.setback == :wary
+  expect work.warning is not none and work.student.setback == :warned
   work
 }
 
@@ -133,7 +133,7 @@ pub fn second_warning() -> Excavation {
   expect work.set_prop(vec2(35, 29.4))
   go_on(edit work)
   send(edit work, vec2(52.7, 27.8))
-  expect work.doubt is not none
+  expect work.warning is not none
   work
 }
 
@@ -160,7 +160,7 @@ pub fn drawn_dig(edit chance: random.Rng, has_one_fossil: Bool = false) -> Excav
 pub fn caved_in() -> Excavation {
   var work = first_bank()
   send(edit work, clicked(work.bank.fossils[0].at))
-  expect work.doubt is not none and work.set_prop(pixel(345, 305))
+  expect work.warning is not none and work.set_prop(pixel(345, 305))
   dig_heedlessly(edit work)
   work
 }

@@ -10,7 +10,7 @@ import ./space
 pub type Activity = resting | walking | digging | buried
 
 // Why she has stopped short of her goal.
-pub type Setback = wary | cut_off
+pub type Setback = warned | cut_off
 
 // `errand` is the point that she was last sent to, until she gets there. `setback` lasts until
 // she's sent again or reassured. `effort` counts the ticks that she has spent on one grain.

@@ -108,12 +108,12 @@ const warning_words = "One more grain will bring it down"
 
 pub fn advice(work: Excavation) -> Text {
   // While a warning is up, the advice says so.
-  claim work.doubt is none
+  claim work.warning is none
     or result.contains("One more grain will bring it down")
     or result.ends_with("Her warning still stands: one more grain will bring it down.")
 
   said = foremost(work)
-  if work.doubt is none or said.contains(warning_words) { return said }
+  if work.warning is none or said.contains(warning_words) { return said }
   "{said} Her warning still stands: one more grain will bring it down."
 }
 
@@ -134,7 +134,7 @@ fn guidance(work: Excavation) -> Text {
     return "That's every fossil. Now bring her back to camp."
   }
 
-  if work.doubt is not none and work.spare_props > 0 {
+  if work.warning is not none and work.spare_props > 0 {
     if hint.is_offered(work) {
       return "{warning_words}. Try a prop behind her, or ask for a hint."
     }
@@ -142,11 +142,11 @@ fn guidance(work: Excavation) -> Text {
     return "{warning_words}. Set a prop before you send her back."
   }
 
-  if work.doubt is not none {
+  if work.warning is not none {
     return "{warning_words}, and no props are left. Move one, or risk it."
   }
 
-  if setback == :wary { return "She stopped for fear of the roof. Send her again." }
+  if setback == :warned { return "She stopped for fear of the roof. Send her again." }
   if work.heap.spoil.is_empty() { return "Click a fossil, and the student will dig toward it." }
   work.bank.advice
 }

@@ -126,7 +126,7 @@ test "the page still says why she stopped, once a fall somewhere else has ended 
   var work = first_warning(far_inside)
   work.scoop(vec2(60, 30), vec2(80, 30))
   settle(edit work)
-  expect work.doubt is none and advice(work) == lapsed_warning
+  expect work.warning is none and advice(work) == lapsed_warning
 }
 
 test "the page stops foretelling a cave-in once the load has been scooped off the roof" {
@@ -167,7 +167,7 @@ fn without_reminder(said: Str) -> Text { said.strip_suffix(" {still_stands}") el
 // only a reason if she has stopped for that warning, and still has her errand.
 fn says_why_she_stopped(work: Excavation) -> Bool {
   said = without_reminder(advice(work))
-  is_held_up = work.student.errand is not none and work.student.setback == :wary
+  is_held_up = work.student.errand is not none and work.student.setback == :warned
   [warning, lapsed_warning, cut_off, buried].any(it => said.ends_with(it))
     or (is_held_up and said.ends_with(warning_without_hint))
 }
@@ -305,7 +305,7 @@ test "at any stage of any play, the advice tells of just a warning that's up, an
     play(edit work, edit chance, Deed.all[chance.below(Deed.all.size)])
     for _ in 0..=chance.below(12) {
       said = advice(work).lower_ascii()
-      expect said.contains("one more grain will bring it down") == (work.doubt is not none)
+      expect said.contains("one more grain will bring it down") == (work.warning is not none)
       expect hint.is_offered(work) or not said.contains("hint")
       work.tick()
     }

@@ -195,11 +195,13 @@ fn tick() {
   @ticks_since_press += 1
   if @is_pressed and @tool is :scoop | :pour and @pointer is some(at) { use_tool(at, at) }
   if @is_watching and edit @pilot is some(pilot) { pilot.tick(edit @work) }
-  doubted = @work.doubt?.grain
+  warned_of = @work.warning?.grain
   @work.tick()
 
   // Overruling her takes a new press, or a drag would do it before the warning could be read.
-  if @work.doubt is some(doubt) and doubted != doubt.grain and @tool == :dig { @is_pressed = false }
+  if @work.warning is some(warning) and warned_of != warning.grain and @tool == :dig {
+    @is_pressed = false
+  }
 }
 
 pub fn take_events() -> List<excavation.Event> { @work.take_events() }

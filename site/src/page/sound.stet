@@ -31,7 +31,7 @@ fn sound(context: AudioContext, what: Happening) {
     :prop_set => tone(context, 170.0, volume: 0.4, seconds: 0.2)
     :prop_lost => tone(context, 420.0, volume: 0.4, seconds: 0.12)
     // Two low tones that nearly agree beat against each other, like a groan.
-    :balked => for pitch in [82.0, 89.0] { tone(context, pitch, volume: 0.2, seconds: 1.8) }
+    :warned => for pitch in [82.0, 89.0] { tone(context, pitch, volume: 0.2, seconds: 1.8) }
     :found => for pitch in [523.0, 659.0, 784.0, 1047.0] {
       tone(context, pitch, volume: 0.06, seconds: 2.5)
     }

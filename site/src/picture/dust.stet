@@ -37,7 +37,7 @@ pub fn Dust.raise(edit self, event: Event) {
     :prop_set => @scatter(:cloud, 5, event.at)
     :prop_lost => @scatter(:splinter, 30, event.at)
     :found => @scatter(:sparkle, 60, event.at)
-    :balked => @scatter(:cloud, 8, event.at)
+    :warned => @scatter(:cloud, 8, event.at)
     :broke_away => {
       @scatter(:cloud, 1, event.at)
       @tremor = min(@tremor + 0.01, 0.25)

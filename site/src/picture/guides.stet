@@ -32,8 +32,8 @@ pub fn traced(heap: Heap, from: Vec2) -> List<Stroke> {
 pub fn marks(work: Excavation, aim: Aim?, time: F32) -> List<Stroke> {
   var all = if aim is some(poised) { preview(work, poised, time) } else { List<Stroke>() }
   if work.student.plan is some(plan) { all.append(ring(plan.goal, 0.6, chalk, time)) }
-  if work.doubt is some(doubt) {
-    for place in doubt.weak {
+  if work.warning is some(warning) {
+    for place in warning.weak {
       all.append(ring(seat(place), 0.9 + fract(time) * 0.7, paint.alarm_light, 0))
     }
   }

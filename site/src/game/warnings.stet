@@ -1,18 +1,25 @@
-// The student's sums: what would happen if she took one more grain.
+// Her warning, that taking one more grain would overload something.
+//
+// When she stops for one, three things begin, and each lasts for a different time:
+// - The event `:warned` is that moment, for the sound and the dust.
+// - The dig's `warning` is the danger. It stays up if she's sent away, until she next works a grain
+//   free, a grain breaks away, or a change to the heap leaves nothing to fear.
+// - Her setback `:warned` is why she's standing there. It lasts until she's sent again or a prop
+//   reassures her, even if the warning has ended in some other way.
 import ../rules/heap { Heap }
 import ../rules/lattice { Place }
 
 // A grain that she has stopped at, and what would give way without it.
-pub data Doubt { grain: Place, weak: List<Place> }
+pub data Warning { grain: Place, weak: List<Place> }
 
-pub fn doubt_about(heap: Heap, grain: Place) -> Doubt? {
+pub fn warning_about(heap: Heap, grain: Place) -> Warning? {
   var weak = weak_without(copy heap, grain, 1)
   if weak.is_empty() { return none }
 
   // It's too late to worry about what's going to give way in any case.
   doomed = first_to_exceed(copy heap, 1)
   weak.retain(place => not doomed.has(place))
-  if weak.is_empty() { none } else { Doubt { grain, weak } }
+  if weak.is_empty() { none } else { Warning { grain, weak } }
 }
 
 // The places that would be the first to bear more than this part of their limits, if a grain were
