@@ -7,6 +7,7 @@ import ../rules/props { Prop }
 import ./excavation { Excavation }
 import ./warnings
 import ./space
+import ./student
 
 const thinking_ticks = excavation.ticks_a_second
 
@@ -45,8 +46,9 @@ fn next_goal(work: Excavation) -> Vec2 { work.buried_fossils().first()?.at else 
 // If she has been sent away from a warning, she goes back before she digs on. From anywhere else
 // she'd find no prop for it, or might cut a second tunnel beside the first.
 fn walk_back(edit work: Excavation) {
-  if work.warning is none or work.student.setback == :warned { return }
-  spot = work.warned_from else panic("every warning begins with a stop")
+  warning = work.warning else return
+  if work.student.setback == :warned { return }
+  spot = student.chest_at(warning.stood_at)
   if work.plan_for(spot).cut is none and work.plan_for(next_goal(work)).cut is not none {
     work.send_student(spot)
   }

@@ -30,7 +30,6 @@ pub type Verdict = marks(percent_standing: Int) | no_marks
 
 // `dug` has every place that a grain has been taken from. A dig is practice once Scoop or Pour has
 // moved a grain before its verdict. `revision` goes up with each send and each change to the heap.
-// `warned_from` is where her chest was when she last stopped for a warning.
 pub type Excavation {
   pub readonly bank: Bank,
   pub readonly heap: Heap,
@@ -43,7 +42,6 @@ pub type Excavation {
   pub readonly found: List<Fossil> = [],
   dug: Set<Place> = Set(),
   pub readonly warning: Warning? = none,
-  pub readonly warned_from: Vec2? = none,
   pub readonly revision: Int = 0,
   events: List<Event> = [],
 }
@@ -264,20 +262,24 @@ pub fn Excavation.go_on(edit self) {
 fn Excavation.dig_with_care(edit self, grain: Place) {
   claim @has_counted_digging(old self) and has_same_grains(@heap, old @heap)
 
-  @warning = if @warning?.grain == grain { none } else { warning_about(@heap, grain) }
+  @warning = if @warning?.grain == grain {
+    none
+  } else {
+    warning_about(@heap, grain, @student.place)
+  }
+
   if @warning is none {
     @dig([grain])
     return
   }
 
   @student.stop(:warned)
-  @warned_from = @student.chest()
   @note(:warned, grain)
 }
 
 // Whatever changes the heap may end her warning, or move it.
 fn Excavation.reconsider(edit self) {
-  if @warning?.grain is some(grain) { @warning = warning_about(@heap, grain) }
+  if @warning is some(given) { @warning = warning_about(@heap, given.grain, given.stood_at) }
 }
 
 // ## The fossils

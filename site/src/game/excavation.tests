@@ -327,8 +327,8 @@ test "she warns of a grain whose loss would crush a prop" {
   work.scoop(vec2(54, 37), vec2(88, 37))
   expect work.set_prop(vec2(70, 37))
   head = props.standing(work.heap.cells)[0].head
-  expect warning_about(work.heap, space.place_near(vec2(56, 34.6))) is some(it)
-    and it.weak.has(head)
+  grain = space.place_near(vec2(56, 34.6))
+  expect warning_about(work.heap, grain, work.student.place) is some(it) and it.weak.has(head)
 }
 
 test "she stops before she undermines the prop that's holding the roof up" {
@@ -367,7 +367,8 @@ test "she stops at just those grains that would overload something, unless she's
           trial.dig([grain])
           while overloaded_places(trial).is_empty() and not trial.is_at_rest() { _ = trial.step() }
           expect warned_of != grain and work.heap.spoil.size == spoil
-          expect warning == Warning { grain, weak: overloaded_places(trial) }
+          expect warning
+              == Warning { grain, stood_at: work.student.place, weak: overloaded_places(trial) }
             and not warning.weak.is_empty()
         }
 
@@ -397,6 +398,7 @@ test "whatever is done while she waits, a warning that's still up is true of the
 ) {
   set_time_limit(10m)
   var chance = random.new(seed), work = first_warning(far_inside)
+  stood_at = work.student.place
   for _ in 0..6 {
     at = vec2(F32(26 + chance.below(12)), F32(15 + chance.below(16)))
     match chance.below(5) {
@@ -408,7 +410,7 @@ test "whatever is done while she waits, a warning that's still up is true of the
 
     while not work.heap.is_at_rest() { work.tick() }
     warning = work.warning else return
-    expect warning_about(work.heap, warning.grain) == warning
+    expect warning_about(work.heap, warning.grain, stood_at) == warning
   }
 }
 

@@ -27,7 +27,9 @@ pub type Student {
 
 pub fn Student.new(place: Place) -> Student { Student { place, previous: place } }
 
-pub fn Student.chest(self) -> Vec2 { space.center(@place) + plans.to_chest }
+pub fn chest_at(feet: Place) -> Vec2 { space.center(feet) + plans.to_chest }
+
+pub fn Student.chest(self) -> Vec2 { chest_at(@place) }
 
 pub fn Student.send(edit self, ground: Ground, goal: Vec2) {
   (@errand, @plan, @setback) = (goal, plans.make(ground, @place, goal), none)

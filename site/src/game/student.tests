@@ -68,8 +68,6 @@ fn Crags.draw_climber(self, edit chance: random.Rng) -> Student {
   Student { ..Student(rung), ladders: Set.of([rung]) }
 }
 
-fn chest_at(feet: Place) -> Vec2 { space.center(feet) + plans.to_chest }
-
 // One tick, in which she may take a single step, and never into a grain. It's true if she dug.
 fn Crags.tick(edit self, edit her: Student) -> Bool {
   before = her.place

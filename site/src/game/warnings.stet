@@ -9,17 +9,17 @@
 import ../rules/heap { Heap }
 import ../rules/lattice { Place }
 
-// A grain that she has stopped at, and what would give way without it.
-pub data Warning { grain: Place, weak: List<Place> }
+// A grain that she has stopped at, where she stood then, and what would give way without it.
+pub data Warning { grain: Place, stood_at: Place, weak: List<Place> }
 
-pub fn warning_about(heap: Heap, grain: Place) -> Warning? {
+pub fn warning_about(heap: Heap, grain: Place, stood_at: Place) -> Warning? {
   var weak = weak_without(copy heap, grain, 1)
   if weak.is_empty() { return none }
 
   // It's too late to worry about what's going to give way in any case.
   doomed = first_to_exceed(copy heap, 1)
   weak.retain(place => not doomed.has(place))
-  if weak.is_empty() { none } else { Warning { grain, weak } }
+  if weak.is_empty() { none } else { Warning { grain, stood_at, weak } }
 }
 
 // The places that would be the first to bear more than this part of their limits, if a grain were
