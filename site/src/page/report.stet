@@ -104,54 +104,71 @@ fn tell_of(trip: Trip) -> Text {
   "She'd dig {grains} and {ending}."
 }
 
-const warning_words = "One more grain will bring it down"
+// ## The advice
 
+type Topic =
+  | verdict(Verdict)
+  | buried
+  | cut_off
+  | call_home
+  | warning
+  | lapsed_warning
+  | first_click
+  | bank_tip
+
+// It gives any verdict, then the most pressing topic, and then any warning that's still unsaid.
 pub fn advice(work: Excavation) -> Text {
   // While a warning is up, the advice says so.
   claim work.warning is none
     or result.contains("One more grain will bring it down")
     or result.ends_with("Her warning still stands: one more grain will bring it down.")
 
-  said = foremost(work)
-  if work.warning is none or said.contains(warning_words) { return said }
+  topic = most_pressing_topic(work)
+  var said = words_for_topic(topic, work)
+  if work.verdict is some(verdict) and topic is not :verdict(_) {
+    said = "{words_for_verdict(verdict)} {said}"
+  }
+
+  if work.warning is none or topic is :warning { return said }
   "{said} Her warning still stands: one more grain will bring it down."
 }
 
-// The one thing that's most worth saying just now. Nothing hides why she has stopped short.
-fn foremost(work: Excavation) -> Text {
-  marks = wording(work.verdict else return guidance(work))
-  if work.student.setback is none { marks } else { "{marks} {guidance(work)}" }
-}
-
-fn guidance(work: Excavation) -> Text {
+// Neither the verdict nor the call home hides why she has stopped short.
+fn most_pressing_topic(work: Excavation) -> Topic {
   setback = work.student.setback
-  if work.student.activity == :buried { return "She's buried! Dig her out, or undo." }
-  if setback == :cut_off {
-    return "Falling grains have cut her off. Send her again, and she'll dig through."
-  }
-
-  if work.stage == :returning and setback is none {
-    return "That's every fossil. Now bring her back to camp."
-  }
-
-  if work.warning is not none and work.spare_props > 0 {
-    if hint.is_offered(work) {
-      return "{warning_words}. Try a prop behind her, or ask for a hint."
-    }
-
-    return "{warning_words}. Set a prop before you send her back."
-  }
-
-  if work.warning is not none {
-    return "{warning_words}, and no props are left. Move one, or risk it."
-  }
-
-  if setback == :warned { return "She stopped for fear of the roof. Send her again." }
-  if work.heap.spoil.is_empty() { return "Click a fossil, and the student will dig toward it." }
-  work.bank.advice
+  if work.verdict is some(verdict) and setback is none { return :verdict(verdict) }
+  if work.student.activity == :buried { return :buried }
+  if setback == :cut_off { return :cut_off }
+  if work.stage == :returning and setback is none { return :call_home }
+  if work.warning is not none { return :warning }
+  if setback == :warned { return :lapsed_warning }
+  if work.heap.spoil.is_empty() { :first_click } else { :bank_tip }
 }
 
-fn wording(verdict: Verdict) -> Text {
+fn words_for_topic(topic: Topic, work: Excavation) -> Text {
+  match topic {
+    :verdict(verdict) => words_for_verdict(verdict)
+    :buried => "She's buried! Dig her out, or undo."
+    :cut_off => "Falling grains have cut her off. Send her again, and she'll dig through."
+    :call_home => "That's every fossil. Now bring her back to camp."
+    :warning => words_for_warning(work)
+    :lapsed_warning => "She stopped for fear of the roof. Send her again."
+    :first_click => "Click a fossil, and the student will dig toward it."
+    :bank_tip => work.bank.advice
+  }
+}
+
+fn words_for_warning(work: Excavation) -> Text {
+  danger = "One more grain will bring it down"
+  if work.spare_props == 0 {
+    return "{danger}, and no props are left. Move one, or risk it."
+  }
+
+  if hint.is_offered(work) { return "{danger}. Try a prop behind her, or ask for a hint." }
+  "{danger}. Set a prop before you send her back."
+}
+
+fn words_for_verdict(verdict: Verdict) -> Text {
   match verdict {
     :marks(percent) => "She came home with {percent}% of the tunnel standing. {remark(percent)}"
     :no_marks => "Every fossil is home. Scoop or Pour was used, so this dig earns no marks."

@@ -289,8 +289,9 @@ test "whatever is done after the verdict, the page goes on giving it word for wo
   for _ in 0..10 {
     play(edit work, edit chance, Deed.all[chance.below(Deed.all.size)])
     for _ in 0..chance.below(30) { work.tick() }
+    reason = words_for_topic(most_pressing_topic(work), work)
     expect without_reminder(advice(work))
-      == if work.student.setback is none { said } else { "{said} {guidance(work)}" }
+      == if work.student.setback is none { said } else { "{said} {reason}" }
   }
 }
 
