@@ -16,29 +16,50 @@ const prop_range: F32 = 12
 
 const safe_strain: F32 = 0.93
 
-pub type Autopilot { idle_ticks: Int = 0, has_begun: Bool = false }
+// Her order of work. Each job is due once she has been idle for so many ticks. She walks back just
+// once, as Watch begins, and then props and sets out by turns.
+table Job   | due_at: Int {
+  walk_back | 1
+  prop_roof | thinking_ticks
+  set_out   | 2 * thinking_ticks
+}
+
+pub type Autopilot { next_job: Job = :walk_back, idle_ticks: Int = 0 }
 
 pub fn Autopilot.new() -> Autopilot { Autopilot {} }
 
 pub fn Autopilot.tick(edit self, edit work: Excavation) {
-  @idle_ticks = if work.student.plan is none and work.stage != :finished {
-    @idle_ticks + 1
+  if work.student.plan is none and work.stage != :finished {
+    @idle_ticks += 1
+    if @idle_ticks == @next_job.due_at { @do_next_job(edit work) }
   } else {
-    0
+    @wait_for_next_stop()
   }
 
-  if @idle_ticks > 0 and not @has_begun {
-    walk_back(edit work)
-    @has_begun = true
-  }
+  if is_about_to_risk_it(work) { prop_as_last_resort(edit work) }
+}
 
-  if @idle_ticks == thinking_ticks { prop_up(edit work) }
-  if @idle_ticks == 2 * thinking_ticks {
-    work.send_student(next_goal(work))
-    @idle_ticks = 0
+fn Autopilot.do_next_job(edit self, edit work: Excavation) {
+  match @next_job {
+    :walk_back => {
+      walk_back(edit work)
+      @next_job = :prop_roof
+    }
+    :prop_roof => {
+      prop_before_setting_out(edit work)
+      @next_job = :set_out
+    }
+    :set_out => {
+      work.send_student(next_goal(work))
+      @wait_for_next_stop()
+    }
   }
+}
 
-  if is_about_to_risk_it(work) { think_again(edit work) }
+// Whoever sent her, she looks at the roof again wherever she stops.
+fn Autopilot.wait_for_next_stop(edit self) {
+  @idle_ticks = 0
+  if @next_job == :set_out { @next_job = :prop_roof }
 }
 
 fn next_goal(work: Excavation) -> Vec2 { work.buried_fossils().first()?.at else excavation.camp }
@@ -54,22 +75,31 @@ fn walk_back(edit work: Excavation) {
   }
 }
 
-// She sets the nearest prop that leaves a margin of safety, so that they go as far as they can.
-fn prop_up(edit work: Excavation) {
+// ## Her first choice of prop
+
+fn prop_before_setting_out(edit work: Excavation) {
   grain = work.warning?.grain else return
-  chest = work.student.chest()
-  nearby = space.places_along(chest, chest, prop_range).sorted_by(it => space.distance(it, chest))
-  base = nearby.first_where(it => is_good_base(work.heap, it, grain)) else return
-  _ = work.set_prop(space.center(base))
+  if nearest_safe_prop(work, grain) is some(prop) { work.put_up(prop) }
 }
 
-fn is_good_base(heap: Heap, base: Place, grain: Place) -> Bool {
+// Of the props near her that leave a margin of safety, she takes the nearest, so that they go as
+// far as they can. It's none unless a click on its base would set it.
+fn nearest_safe_prop(work: Excavation, grain: Place) -> Prop? {
+  chest = work.student.chest()
+  nearby = space.places_along(chest, chest, prop_range).sorted_by(it => space.distance(it, chest))
+  base = try nearby.first_where(it => is_safe_base(work.heap, it, grain))
+  work.prop_to_set(space.center(base))
+}
+
+fn is_safe_base(heap: Heap, base: Place, grain: Place) -> Bool {
   // She'd soon undermine a prop that stood right at the face.
   is_at_face = (space.center(base).x - space.center(grain).x).abs() < 2
   if is_at_face or props.fit(heap.cells, base)?.base != base { return false }
   var trial = copy heap
   trial.set_prop(base) and warnings.weak_without(trial, grain, safe_strain).is_empty()
 }
+
+// ## Her last resort
 
 // Whether the next tick would have her take the grain that she warned of, with a prop in hand.
 fn is_about_to_risk_it(work: Excavation) -> Bool {
@@ -84,7 +114,7 @@ fn is_about_to_risk_it(work: Excavation) -> Bool {
 
 // Whoever sent her, any prop that ends her warning is better than none, even if it leaves no margin
 // of safety. She can't tell which would while grains are falling, so she waits.
-fn think_again(edit work: Excavation) {
+fn prop_as_last_resort(edit work: Excavation) {
   // She only carries on with her warning still up if all is at rest, and no prop would end it.
   claim if work.student.plan is not none and work.warning is not none {
     (old work).heap.is_at_rest() and every prop in props.all_that_fit((old work).heap.cells) {
@@ -93,14 +123,17 @@ fn think_again(edit work: Excavation) {
   }
 
   if not work.heap.is_at_rest() { return work.halt_student() }
-  grain = work.warning?.grain else panic("she only thinks again about a warning")
+  grain = work.warning?.grain else panic("only a warning calls for a last resort")
+  if best_prop_that_ends_warning(work, grain) is some(prop) { work.put_up(prop) }
+}
+
+// Of all the props in the bank that end her warning, a safe one comes first, and then the nearest.
+fn best_prop_that_ends_warning(work: Excavation, grain: Place) -> Prop? {
   chest = work.student.chest()
   remedies = props.all_that_fit(work.heap.cells).filter(it => ends_warning(copy work, it))
-  best = remedies.min_by(it => {
-    (not is_good_base(work.heap, it.base, grain), space.distance(it.base, chest))
+  remedies.min_by(it => {
+    (not is_safe_base(work.heap, it.base, grain), space.distance(it.base, chest))
   })
-
-  if best is some(prop) { work.put_up(prop) }
 }
 
 fn ends_warning(take trial: Excavation, prop: Prop) -> Bool {

@@ -111,9 +111,9 @@ test "where no prop leaves her a margin of safety, she sets one that just ends h
   (bank, goal) = each((3, vec2(48, 40)), (4, vec2(60, 22)))
   var work = Excavation(banks.all[bank])
   send(edit work, goal)
-  prop_up(edit work)
+  prop_before_setting_out(edit work)
   playing.go_on(edit work)
-  prop_up(edit work)
+  prop_before_setting_out(edit work)
   expect could_be_propped(work)
   work.go_on()
   watch_for_needless_risks(work)
