@@ -2,10 +2,11 @@ import random
 import shading { Rgb, Vec2, rgb, vec2 }
 import test_tabs { BrowserTab, becomes_true, css, open_blank_tab, open_tab, wait }
 import ./game/banks
-import ./game/playing { clicked, pixel }
+import ./game/playing { clicked, first_errand, pixel }
 import ./game/space
 import ./game/tracer
 import ./page/commands { Action }
+import ./page/report { full_marks, warning, warning_without_hint }
 import ./picture/camera { Framing }
 import ./picture/seats
 import ./rules/heap { Heap }
@@ -20,11 +21,11 @@ fn open_page(has_touch: Bool = false) -> BrowserTab {
   tab
 }
 
-fn load_page(has_touch: Bool) -> BrowserTab {
+fn load_page(has_touch: Bool, width: Int = 950, height: Int = 520) -> BrowserTab {
   tab = open_blank_tab()
   tab.add_gpu()
   if has_touch { tab.add_touch_screen() }
-  tab.resize(950, 520)
+  tab.resize(width, height)
   tab.set_frame_rate(10)
   tab.visit("/")
   tab.set_gpu_drawing(false)
@@ -55,8 +56,19 @@ fn point(tab: BrowserTab, at: Vec2) {
 fn use(tab: BrowserTab, tool: Str, at: Vec2) {
   tab.click(tool)
   point(tab, at)
+  click_here(tab)
+}
+
+fn drag(tab: BrowserTab, from: Vec2, to: Vec2) {
+  point(tab, from)
   tab.pointer_down()
+  point(tab, to)
   tab.pointer_up()
+}
+
+// Scoops a gallery that's too wide for its roof.
+fn start_cave_in(tab: BrowserTab) {
+  for x in 50..=66 by 2 { use(tab, "Scoop", vec2(F32(x), 30.3)) }
 }
 
 fn grain_near(x: F32, y: F32) -> Vec2 { seats.seat(space.place_near(vec2(x, y))) }
@@ -140,31 +152,46 @@ test "a strained roof glows red until a prop is set under it" {
   expect color(tab, vec2(60, 30.6)).r > 180
   cap = color(tab, vec2(60.9, grain_near(60, 29.4).y - 0.25))
   expect cap.r > 150 and cap.r > cap.b + 50
-  expect tab.texts(css(".count")) == ["4"]
+  expect props_in_hand(tab) == "4"
 
   use(tab, "Prop", vec2(10, 20))
   expect tab.is_visible("A prop needs a floor, and a roof not far above it.")
 }
 
-// The floor, the walls, what's falling, and the weight.
-fn books(tab: BrowserTab) -> List<Int> {
-  tab.texts(css(".ledger dd")).filter_map(it => it.replace(",", "").replace(" N", "").to_int())
+data Books { floor: Int, walls: Int, falling: Int, weight: Int }
+
+fn adds_up(shown: Books) -> Bool { shown.floor + shown.walls + shown.falling == shown.weight }
+
+// The ledger's figures as whole numbers, once their separator and their unit are left out.
+fn read_books(tab: BrowserTab, separator: Str, unit: Str) -> Books {
+  figures = tab.texts(css(".ledger dd"))
+    .filter_map(it => it.replace(separator, "").replace(unit, "").to_int())
+  [floor, walls, falling, weight] =
+    figures else panic("the ledger doesn't have four figures in that unit")
+  Books { floor, walls, falling, weight }
 }
+
+fn books(tab: BrowserTab) -> Books { read_books(tab, ",", " N") }
 
 test "the ledger adds up before, during and after a collapse" {
   set_time_limit(5m)
   tab = open_page()
   heap = banks.all[0].lay_down()
-  expect books(tab) == [heap.floor_load(), heap.wall_load(), 0, heap.weight()]
+  expect books(tab) == Books {
+    floor: heap.floor_load(),
+    walls: heap.wall_load(),
+    falling: 0,
+    weight: heap.weight(),
+  }
 
-  for x in 50..=66 by 2 { use(tab, "Scoop", vec2(F32(x), 30.3)) }
+  start_cave_in(tab)
   wait(500ms)
   during = books(tab)
-  expect during[2] > 0 and during[..3].sum() == during[3] and during[3] < heap.weight()
+  expect during.falling > 0 and adds_up(during) and during.weight < heap.weight()
 
   wait(8s)
   after = books(tab)
-  expect after[2] == 0 and after[0] + after[1] == during[3] and after[3] == during[3]
+  expect after.falling == 0 and adds_up(after) and after.weight == during.weight
 }
 
 // Whether her orange vest shows, when she stands here on the level of the camp.
@@ -209,43 +236,47 @@ test "with a prop when she asks for one, she reaches a fossil, and it rises into
   expect advice(tab) == "Click a fossil, and the student will dig toward it."
   use(tab, "Dig", ammonite)
   wait(12s)
-  expect advice(tab)
-    == "One more grain will bring it down. Try a prop behind her, or ask for a hint."
+  expect advice(tab) == warning
 
   use(tab, "Prop", vec2(30, 30))
   use(tab, "Dig", ammonite)
   wait(9s)
-  expect tab.texts(css(".progress dd")) == ["The Gravel Pit", "1 of 3", "100% standing"]
+  expect progress(tab)
+    == Figures { bank: "The Gravel Pit", fossils: "1 of 3", tunnel: "100% standing" }
   look(tab)
   expect banks.all[0].fossils.map(it => shows_buried_fossil(tab, it.at)) == [false, true, true]
   expect count_around(tab, vec2(3, 18.5), it => it.r > 200 and it.g > 200) >= 5
 }
 
-const full_marks = "She came home with 100% of the tunnel standing. Full marks!"
+const fresh_weight = 261_550
+
+const weight_at_first_warning = 255_650
 
 test "left alone, she digs the whole bank and goes on to the next, until someone takes over" {
   set_time_limit(5m)
   tab = open_page()
   expect becomes_true(90s, () => advice(tab) == full_marks)
-  expect tab.texts(css(".progress dd")) == ["The Gravel Pit", "3 of 3", "100% standing"]
+  expect progress(tab)
+    == Figures { bank: "The Gravel Pit", fossils: "3 of 3", tunnel: "100% standing" }
   wait(7s)
-  expect tab.texts(css(".progress dd")) == ["Ironstone Ledge", "0 of 3", "100% standing"]
+  expect progress(tab)
+    == Figures { bank: "Ironstone Ledge", fossils: "0 of 3", tunnel: "100% standing" }
   look(tab)
   expect banks.all[1].fossils.all(it => shows_buried_fossil(tab, it.at))
 
-  expect tab.attribute("Watch", "aria-pressed") == "true"
+  expect is_watching(tab)
   tab.click("Dig")
-  expect tab.attribute("Watch", "aria-pressed") == "false"
+  expect not is_watching(tab)
 }
 
 test "keys choose a tool, start over and open the help" {
   set_time_limit(5m)
   tab = open_page()
-  weight = books(tab)[3]
+  weight = weight_of(tab)
   use(tab, "Scoop", vec2(60, 25))
-  expect books(tab)[3] < weight
+  expect weight_of(tab) < weight
   tab.press("r")
-  expect books(tab)[3] == weight
+  expect weight_of(tab) == weight
   tab.press("2")
   expect tab.attribute("Prop", "aria-pressed") == "true"
   tab.press("?")
@@ -272,7 +303,7 @@ test "a collapse raises dust that clears, and what's scooped lands on the spoil 
   set_time_limit(5m)
   tab = open_page()
   tab.click("Sound")
-  for x in 50..=66 by 2 { use(tab, "Scoop", vec2(F32(x), 30.3)) }
+  start_cave_in(tab)
   wait(1s)
   look(tab)
   expect count_around(tab, vec2(58, 26), it => it.r > 95) >= 20
@@ -285,13 +316,7 @@ test "a collapse raises dust that clears, and what's scooped lands on the spoil 
 }
 
 fn open_phone() -> BrowserTab {
-  tab = open_blank_tab()
-  tab.add_gpu()
-  tab.add_touch_screen()
-  tab.resize(390, 800)
-  tab.set_frame_rate(10)
-  tab.visit("/")
-  tab.set_gpu_drawing(false)
+  tab = load_page(true, width: 390, height: 800)
   wait(300ms)
   tab
 }
@@ -304,12 +329,11 @@ test "on a phone the controls fit, a tap scoops, and a pinch doesn't" {
     expect box.x >= 0 and box.x + box.width <= 390
   }
 
-  weight = books(tab)[3]
+  weight = weight_of(tab)
   tab.tap("Scoop")
-  tab.finger_down(css("canvas"), 300.0, 450.0)
-  expect books(tab)[3] < weight
-  tab.finger_down(css("canvas"), 350.0, 450.0, finger: 2)
-  expect books(tab)[3] == weight
+  land_fingers(tab, 300.0, 450.0, () => { expect weight_of(tab) < weight })
+
+  expect weight_of(tab) == weight
 }
 
 // Whether the buttons are all in the window, and below the place where a point of the bank shows.
@@ -394,8 +418,8 @@ test "she comes down from the lip above the mouth by a ladder, and the readings 
   look(tab)
   expect shows_student(tab, 21.5)
   expect reddest_along(tab, pixel(255, 297), 1) > 100
-  expect books(tab) == [255_575, 5475, 0, 261_050]
-  expect tab.texts(css(".progress dd"))[2] == "100% standing" and tab.texts(css(".count")) == ["5"]
+  expect books(tab) == Books { floor: 255_575, walls: 5475, falling: 0, weight: 261_050 }
+  expect progress(tab).tunnel == "100% standing" and props_in_hand(tab) == "5"
 }
 
 test "after a cave-in, Watch sees her home to a verdict and the next bank, and Undo comes back" {
@@ -414,13 +438,14 @@ test "after a cave-in, Watch sees her home to a verdict and the next bank, and U
   expect advice(tab) == "That's every fossil. Now bring her back to camp."
   tab.click("Watch")
   expect becomes_true(30s, () => advice(tab).starts_with("She came home"))
-  figure = tab.texts(css(".progress dd"))[2].replace(" standing", "")
+  figure = progress(tab).tunnel.replace(" standing", "")
   expect advice(tab) == "She came home with {figure} of the tunnel standing. It was a ruin."
   wait(7s)
-  expect tab.texts(css(".progress dd")) == ["Ironstone Ledge", "0 of 3", "100% standing"]
+  expect progress(tab)
+    == Figures { bank: "Ironstone Ledge", fossils: "0 of 3", tunnel: "100% standing" }
 
   tab.press("ctrl+z")
-  expect tab.texts(css(".progress dd"))[..2] == ["The Gravel Pit", "3 of 3"]
+  expect progress(tab).bank == "The Gravel Pit" and progress(tab).fossils == "3 of 3"
 }
 
 test "the page goes on saying why she has stopped, until she's sent again" {
@@ -428,14 +453,14 @@ test "the page goes on saying why she has stopped, until she's sent again" {
   tab = open_page()
   use(tab, "Dig", banks.all[0].fossils[0].at)
   wait(12s)
-  for x in 50..=66 by 2 { use(tab, "Scoop", vec2(F32(x), 30.3)) }
+  start_cave_in(tab)
   wait(1s)
   expect advice(tab) == "She stopped for fear of the roof. Send her again."
   use(tab, "Dig", pixel(240, 310))
   expect advice(tab) == banks.all[0].advice
 }
 
-fn props_in_hand(tab: BrowserTab) -> Text { tab.texts(css(".count"))[0] }
+fn props_in_hand(tab: BrowserTab) -> Text { tab.texts(css(".count")).join(" ") }
 
 fn right_click(tab: BrowserTab, at: Vec2) {
   point(tab, at)
@@ -463,9 +488,9 @@ test "a right click sets and takes props with any tool, until none is left" {
   tab = open_page()
   spots = List.filled_by(6, k => vec2(35 + F32(k) * 8, 30.3))
   for at in spots { use(tab, "Scoop", at) }
-  weight = books(tab)[3]
+  weight = weight_of(tab)
   for at in spots { right_click(tab, at) }
-  expect props_in_hand(tab) == "0" and books(tab)[3] == weight
+  expect props_in_hand(tab) == "0" and weight_of(tab) == weight
   expect tab.is_visible("No props are left. Click one to take it back.")
 
   right_click(tab, spots[0])
@@ -477,16 +502,16 @@ test "a right click sets and takes props with any tool, until none is left" {
 test "holding Pour puts back all that was scooped, and no more" {
   set_time_limit(5m)
   tab = open_page()
-  weight = books(tab)[3]
+  weight = weight_of(tab)
   use(tab, "Scoop", vec2(60, 25))
   tab.click("Pour")
-  expect books(tab)[3] < weight
+  expect weight_of(tab) < weight
   point(tab, vec2(10, 25))
   tab.pointer_down()
   wait(3s)
   tab.pointer_up()
   after = books(tab)
-  expect after[0] + after[1] == weight and after[2..] == [0, weight]
+  expect after.falling == 0 and adds_up(after) and after.weight == weight
 }
 
 test "a drag doesn't overrule her warning, and a new press does" {
@@ -504,7 +529,7 @@ test "a drag doesn't overrule her warning, and a new press does" {
 
   use(tab, "Dig", vec2(60, 30.5))
   wait(1s)
-  expect books(tab)[3] < before[3]
+  expect weight_of(tab) < before.weight
 }
 
 test "Undo leaves her standing, even if she was digging at the time" {
@@ -521,29 +546,46 @@ test "Undo leaves her standing, even if she was digging at the time" {
 
 // ## Marks
 
-fn shows_practice(tab: BrowserTab) -> Bool { tab.texts(css(".progress dd"))[3..] == ["Practice"] }
+data Figures { bank: Text, fossils: Text, tunnel: Text, is_practice: Bool = false }
+
+fn progress(tab: BrowserTab) -> Figures {
+  match tab.texts(css(".progress dd")) {
+    [bank, fossils, tunnel] => Figures { bank, fossils, tunnel }
+    [bank, fossils, tunnel, "Practice"] => Figures { bank, fossils, tunnel, is_practice: true }
+    else => panic("the page has other figures than these")
+  }
+}
+
+fn is_watching(tab: BrowserTab) -> Bool {
+  pressed = tab.attribute("Watch", "aria-pressed")
+  expect pressed == "true" or pressed == "false"
+  pressed == "true"
+}
+
+// It's empty if there's no reading.
+fn reading(tab: BrowserTab) -> List<Text> { tab.texts(css(".reading")) }
 
 test "Practice shows from the first grain that's scooped, until a fresh bank or an Undo" {
   set_time_limit(5m)
   tab = open_page()
-  weight = books(tab)[3]
+  weight = weight_of(tab)
   for tool in ["Scoop", "Pour"] { use(tab, tool, vec2(10, 10)) }
-  expect not shows_practice(tab)
+  expect not progress(tab).is_practice
   use(tab, "Scoop", vec2(60, 15))
-  expect shows_practice(tab)
+  expect progress(tab).is_practice
 
   tab.click("Pour")
   point(tab, vec2(10, 10))
   tab.pointer_down()
-  expect becomes_true(5s, () => books(tab)[3] == weight)
+  expect becomes_true(5s, () => weight_of(tab) == weight)
   tab.pointer_up()
-  expect shows_practice(tab)
+  expect progress(tab).is_practice
 
   for fresh in ["Start over", "Next bank"] {
     tab.click(fresh)
-    expect not shows_practice(tab)
+    expect not progress(tab).is_practice
     tab.click("Undo")
-    expect shows_practice(tab)
+    expect progress(tab).is_practice
   }
 }
 
@@ -557,8 +599,8 @@ test "a scoop that's undone costs no marks, and only Undo to before the verdict 
 
   use(tab, "Scoop", vec2(45, 27))
   wait(3s)
-  expect advice(tab) == full_marks and not shows_practice(tab)
-  expect tab.texts(css(".progress dd"))[2] != "100% standing"
+  expect advice(tab) == full_marks and not progress(tab).is_practice
+  expect progress(tab).tunnel != "100% standing"
 
   tab.click("Undo")
   expect advice(tab) == full_marks
@@ -586,10 +628,11 @@ test "on the narrowest phone, Practice fits beside the Tunnel figure of every ba
     wait(300ms)
     tab.finger_down(css("canvas"), 280.0, 350.0)
     tab.finger_up()
-    boxes = tab.bounding_boxes(css(".progress dd"))
-    expect shows_practice(tab)
-      and boxes[3].x >= boxes[2].x + boxes[2].width
-      and boxes[3].x + boxes[3].width <= 320
+    [_, _, tunnel, practice] =
+      tab.bounding_boxes(css(".progress dd")) else panic("Practice is missing")
+    expect progress(tab).is_practice
+      and practice.x >= tunnel.x + tunnel.width
+      and practice.x + practice.width <= 320
     tab.tap("Next bank")
   }
 }
@@ -598,7 +641,7 @@ test "on the narrowest phone, Practice fits beside the Tunnel figure of every ba
 
 // Which bank it is, what it weighs, and how many props are in hand.
 fn state_of(tab: BrowserTab) -> (Text, Int, Text) {
-  (tab.texts(css(".progress dd"))[0], books(tab)[3], props_in_hand(tab))
+  (progress(tab).bank, weight_of(tab), props_in_hand(tab))
 }
 
 test "Undo comes back from the next bank to the dig, and draws it" {
@@ -698,11 +741,13 @@ test "a late pinch doesn't take back what the first finger has been doing" {
   set_time_limit(5m)
   tab = open_phone()
   untouched = state_of(tab)
-  tab.finger_down(css("canvas"), 300.0, 450.0)
-  wait(3s)
-  dug = state_of(tab)
-  expect dug != untouched
-  tab.finger_down(css("canvas"), 350.0, 450.0, finger: 2)
+  var dug = untouched
+  land_fingers(tab, 300.0, 450.0, () => {
+    wait(3s)
+    dug = state_of(tab)
+    expect dug != untouched
+  })
+
   expect state_of(tab) == dug
 }
 
@@ -710,10 +755,8 @@ test "a pinch doesn't stop her digging by herself" {
   set_time_limit(5m)
   tab = open_phone()
   tab.tap("Watch")
-  tab.finger_down(css("canvas"), 300.0, 450.0)
-  tab.finger_down(css("canvas"), 350.0, 450.0, finger: 2)
-  lift_fingers(tab)
-  expect tab.attribute("Watch", "aria-pressed") == "true"
+  pinch(tab, 300.0, 450.0, 0s)
+  expect is_watching(tab)
 }
 
 fn controls_of(tab: BrowserTab) -> (List<Text>, Bool) {
@@ -727,10 +770,11 @@ test "with any tool or Watch, a pinch changes nothing but the view, and a late o
     for chosen in ["Dig", "Prop", "Scoop", "Pour", "Watch"] {
       tab.tap(chosen)
       var before = (state_of(tab), controls_of(tab))
-      tab.finger_down(css("canvas"), 300.0, 450.0)
-      wait(if is_late { 1s } else { 100ms })
-      if is_late { before = (state_of(tab), controls_of(tab)) }
-      tab.finger_down(css("canvas"), 350.0, 450.0, finger: 2)
+      land_fingers(tab, 300.0, 450.0, () => {
+        wait(if is_late { 1s } else { 100ms })
+        if is_late { before = (state_of(tab), controls_of(tab)) }
+      })
+
       lift_fingers(tab)
       expect (state_of(tab), controls_of(tab)) == before
     }
@@ -771,11 +815,8 @@ test "with every tool, a press, a drag and a look by the keys do just what the m
     before = state_of(by_mouse)
     at += way
     by_mouse.press(tool)
-    point(by_mouse, at)
-    by_mouse.pointer_down()
+    drag(by_mouse, at, at + vec2(1, 0))
     at += vec2(1, 0)
-    point(by_mouse, at)
-    by_mouse.pointer_up()
 
     press_all(by_keys, "{tool} {keys}")
     by_keys.key_down("space")
@@ -791,15 +832,15 @@ test "the keys show where they point, read the grain there, and zoom" {
   tab = open_page()
   expect tab.count(css(".crosshair")) == 0
   press_all(tab, "shift+right shift+right")
-  reading = tab.texts(css(".reading"))
+  first = reading(tab)
   box = tab.bounding_box(css(".crosshair"))
-  expect reading.size == 1 and (box.x + box.width / 2.0).round() == on_screen(vec2(31.5, 0)).0
+  expect first.size == 1 and (box.x + box.width / 2.0).round() == on_screen(vec2(31.5, 0)).0
 
   // Zoomed in, it's the same grain, and the next one is more pixels away.
   for (key, is_zoomed) in [("+", true), ("-", false)] {
     tab.press(key)
     wait(200ms)
-    expect tab.texts(css(".reading")) == reading
+    expect reading(tab) == first
     tab.press("right")
     expect (tab.bounding_box(css(".crosshair")).x - box.x > 11.0) == is_zoomed
     tab.press("left")
@@ -823,7 +864,7 @@ test "a bright pebble and the dim one beside it each give their own load, and st
   for (at, load, other) in [(bright, "7,180", dim), (dim, "945", bright)] {
     point(tab, at)
     look(tab)
-    expect tab.texts(css(".reading")) == gravel_reading(load)
+    expect reading(tab) == gravel_reading(load)
     expect is_dyed(tab, at) and not is_dyed(tab, other)
   }
 }
@@ -833,18 +874,18 @@ test "two pebbles that are drawn close together give their own loads, zoomed in 
   (at, load) = each((vec2(66.54, 29.57), "8,357"), (vec2(67.17, 29.57), "307"))
   tab = open_page()
   point(tab, at)
-  expect tab.texts(css(".reading")) == gravel_reading(load)
+  expect reading(tab) == gravel_reading(load)
 
   tab.focus(css("canvas"))
   press_all(tab, "+ + + +")
   wait(200ms)
-  expect tab.texts(css(".reading")) == gravel_reading(load)
+  expect reading(tab) == gravel_reading(load)
 }
 
 // Whether the page gives the load of the pebble that's drawn nearest, or nothing for an empty
 // place.
 fn reads_nearest(tab: BrowserTab, heap: Heap, at: Vec2) -> Bool {
-  (place, said) = (seats.nearest_of_all(at), tab.texts(css(".reading")))
+  (place, said) = (seats.nearest_of_all(at), reading(tab))
   if heap.cells[place] is :air { return said.is_empty() }
   said.any(it => it.contains(" bears {heap.bearings[place].load.with_commas()} N"))
 }
@@ -902,7 +943,7 @@ test "zooming out in the middle of a press reads the pebble that's then under th
   tab.pointer_down()
   tab.scroll_by(css("canvas"), 0.0, 900.0)
   look(tab)
-  expect tab.texts(css(".reading")) == gravel_reading("7,180") and is_dyed(tab, bright)
+  expect reading(tab) == gravel_reading("7,180") and is_dyed(tab, bright)
 }
 
 type Held = nothing | button | space
@@ -945,7 +986,7 @@ test "however the view is moved, under a press or not, the reading is of what's 
 
 // ## Going on
 
-fn weight_of(tab: BrowserTab) -> Int { books(tab)[3] }
+fn weight_of(tab: BrowserTab) -> Int { books(tab).weight }
 
 // Clicks a point with Dig, and waits for her to stop short.
 fn dig_until_warned(tab: BrowserTab, at: Vec2) {
@@ -959,22 +1000,22 @@ test "Go on is offered while she stands with an errand, works with any tool, and
   tab = open_page()
   tab.press("g")
   expect tab.is_disabled("Go on") and tab.is_disabled("Undo")
-  dig_until_warned(tab, vec2(37.7, 29.8))
+  dig_until_warned(tab, first_errand)
   tab.click("Scoop")
   tab.click("Watch")
   tab.click("Go on")
-  expect tab.is_disabled("Go on") and tab.attribute("Watch", "aria-pressed") == "false"
+  expect tab.is_disabled("Go on") and not is_watching(tab)
   wait(500ms)
-  expect weight_of(tab) < 255_650 and not shows_practice(tab)
+  expect weight_of(tab) < weight_at_first_warning and not progress(tab).is_practice
 
   tab.press("ctrl+z")
-  expect weight_of(tab) == 255_650 and advice(tab).starts_with("One more grain")
+  expect weight_of(tab) == weight_at_first_warning and advice(tab).starts_with("One more grain")
   expect tab.is_enabled("Go on")
   tab.press("r")
   expect tab.is_disabled("Go on")
   tab.press("ctrl+z")
   tab.press("g")
-  expect becomes_true(1s, () => weight_of(tab) < 255_650)
+  expect becomes_true(1s, () => weight_of(tab) < weight_at_first_warning)
 }
 
 // ## The callout
@@ -1042,10 +1083,11 @@ const first_forecast = "A prop here would bear 6,788 N. She'd dig 15 more grains
 test "a forecast comes true a minute later, and so does one for taking the prop back" {
   set_time_limit(10m)
   tab = open_page()
-  dig_until_warned(tab, vec2(37.7, 29.8))
+  dig_until_warned(tab, first_errand)
   expect forecast_at(tab, 35, 29.4).is_empty()
   tab.click("Prop")
-  expect forecast_at(tab, 35, 29.4) == [first_forecast] and weight_of(tab) == 255_650
+  expect forecast_at(tab, 35, 29.4) == [first_forecast]
+    and weight_of(tab) == weight_at_first_warning
   click_here(tab)
   prop_reading = "This prop bears 6,788 N, and its limit is 75,000 N."
   expect callout(tab) == [prop_reading]
@@ -1061,13 +1103,13 @@ test "a forecast comes true a minute later, and so does one for taking the prop 
   expect callout(tab).size == 2 and callout(tab)[0].starts_with("This prop bears")
   click_here(tab)
   expect forecast_at(tab, 28, 30).is_empty()
-  expect becomes_true(20s, () => books(tab)[2] == 0 and tab.is_visible("13% standing"))
+  expect becomes_true(20s, () => books(tab).falling == 0 and tab.is_visible("13% standing"))
 }
 
 test "no outdated forecast shows, after a move of the pointer, a prop, an Undo or a send" {
   set_time_limit(10m)
   tab = open_page()
-  dig_until_warned(tab, vec2(37.7, 29.8))
+  dig_until_warned(tab, first_errand)
   tab.click("Prop")
   expect forecast_at(tab, 35, 29.4) == [first_forecast]
   point(tab, vec2(30, 29.4))
@@ -1092,7 +1134,7 @@ test "no outdated forecast shows, after a move of the pointer, a prop, an Undo o
 test "the keys and a sliding finger get the forecast for the very prop that they then set" {
   set_time_limit(10m)
   tab = open_page(has_touch: true)
-  dig_until_warned(tab, vec2(37.7, 29.8))
+  dig_until_warned(tab, first_errand)
   tab.click("Prop")
   (x, y) = on_screen(vec2(35, 29.4))
   tab.finger_down(css("canvas"), x - 60.0, y)
@@ -1140,14 +1182,14 @@ test "H chalks the best prop and then sets it, G gets her there, and two Undos b
   tab = open_page()
   tab.press("h")
   expect tab.is_disabled("Hint") and hint_note(tab) == ""
-  dig_until_warned(tab, vec2(37.7, 29.8))
+  dig_until_warned(tab, first_errand)
   expect tab.is_enabled("Hint")
   use(tab, "Prop", vec2(35, 29.4))
   expect tab.is_disabled("Hint")
   go_on_to(tab, 1)
 
   dig_until_warned(tab, vec2(52.7, 27.8))
-  (warning, post) = (advice(tab), vec2(45.5, 28.6))
+  post = vec2(45.5, 28.6)
   point(tab, vec2(10, 20))
   ask_for_hint(tab)
   expect hint_note(tab)
@@ -1158,7 +1200,7 @@ test "H chalks the best prop and then sets it, G gets her there, and two Undos b
   tab.press("h")
   expect props_in_hand(tab) == "3" and is_rubbed_out(tab)
   go_on_to(tab, 2)
-  expect weight_of(tab) == 246_250 and not shows_practice(tab)
+  expect weight_of(tab) == 246_250 and not progress(tab).is_practice
 
   press_all(tab, "ctrl+z ctrl+z")
   expect advice(tab) == warning and props_in_hand(tab) == "4" and is_rubbed_out(tab)
@@ -1168,7 +1210,7 @@ test "H chalks the best prop and then sets it, G gets her there, and two Undos b
 test "a hint is rubbed out by a send, Undo or a change to the heap, even in the middle of the sums" {
   set_time_limit(15m)
   tab = open_page()
-  dig_until_warned(tab, vec2(37.7, 29.8))
+  dig_until_warned(tab, first_errand)
   for is_ready in [true, false] {
     for deed in ["Go on", "Dig", "Scoop", "Pour", "Prop", "Start over", "Undo"] {
       // A scoop of the sky changes nothing, but it's a step for Undo.
@@ -1186,7 +1228,9 @@ test "a hint is rubbed out by a send, Undo or a change to the heap, even in the 
       wait(100ms)
       if deed != "Undo" { tab.press("ctrl+z") }
       wait(100ms)
-      expect is_rubbed_out(tab) and tab.is_enabled("Hint") and weight_of(tab) == 255_650
+      expect is_rubbed_out(tab)
+        and tab.is_enabled("Hint")
+        and weight_of(tab) == weight_at_first_warning
     }
   }
 }
@@ -1194,24 +1238,22 @@ test "a hint is rubbed out by a send, Undo or a change to the heap, even in the 
 test "a hint takes over from Watch, and its chalk outlasts a pinch and what changes nothing" {
   set_time_limit(10m)
   tab = open_page(has_touch: true)
-  dig_until_warned(tab, vec2(37.7, 29.8))
+  dig_until_warned(tab, first_errand)
   tab.tap("Watch")
   tab.tap("Hint")
-  expect tab.attribute("Watch", "aria-pressed") == "false"
+  expect not is_watching(tab)
   wait(100ms)
   said = hint_note(tab)
   use(tab, "Scoop", vec2(10, 20))
   use(tab, "Prop", vec2(10, 20))
   tab.tap("Dig")
-  tab.finger_down(css("canvas"), 400.0, 300.0)
-  tab.finger_down(css("canvas"), 450.0, 300.0, finger: 2)
-  lift_fingers(tab)
+  pinch(tab, 400.0, 300.0, 0s)
   wait(1s)
   expect hint_note(tab) == said
 
   tab.tap("Watch")
   tab.tap("Set it")
-  expect tab.attribute("Watch", "aria-pressed") == "false" and props_in_hand(tab) == "4"
+  expect not is_watching(tab) and props_in_hand(tab) == "4"
   tab.tap("Undo")
   expect props_in_hand(tab) == "5" and tab.is_enabled("Hint")
 }
@@ -1219,14 +1261,9 @@ test "a hint takes over from Watch, and its chalk outlasts a pinch and what chan
 test "with the floor scooped too deep for a prop, the hint says that none would do" {
   set_time_limit(10m)
   tab = open_page()
-  dig_until_warned(tab, vec2(37.7, 29.8))
+  dig_until_warned(tab, first_errand)
   tab.click("Scoop")
-  for y in 32..=38 by 2 {
-    point(tab, vec2(23, F32(y)))
-    tab.pointer_down()
-    point(tab, vec2(35, F32(y)))
-    tab.pointer_up()
-  }
+  for y in 32..=38 by 2 { drag(tab, vec2(23, F32(y)), vec2(35, F32(y))) }
 
   wait(3s)
   tab.click("Hint")
@@ -1250,14 +1287,13 @@ test "Help explains her errand, the forecast and the hint, and lists their keys"
 test "once she has walked off from a warning, the advice asks for a prop and not for a hint" {
   set_time_limit(5m)
   tab = open_page()
-  dig_until_warned(tab, vec2(37.7, 29.8))
-  expect advice(tab)
-    == "One more grain will bring it down. Try a prop behind her, or ask for a hint."
+  dig_until_warned(tab, first_errand)
+  expect advice(tab) == warning
 
   use(tab, "Dig", vec2(30, 30))
   wait(3s)
   expect tab.is_disabled("Hint")
-  expect advice(tab) == "One more grain will bring it down. Set a prop before you send her back."
+  expect advice(tab) == warning_without_hint
   use(tab, "Prop", vec2(35, 29.4))
   expect advice(tab) == "When the roof glows red, set a prop under it."
 }
@@ -1265,22 +1301,21 @@ test "once she has walked off from a warning, the advice asks for a prop and not
 test "the advice stops mentioning a hint as soon as she's sent away, and Undo brings that back" {
   set_time_limit(5m)
   tab = open_page()
-  dig_until_warned(tab, vec2(37.7, 29.8))
+  dig_until_warned(tab, first_errand)
   use(tab, "Dig", vec2(10, 30))
   for _ in 0..15 {
-    expect advice(tab) == "One more grain will bring it down. Set a prop before you send her back."
+    expect advice(tab) == warning_without_hint
     wait(200ms)
   }
 
   tab.click("Undo")
-  expect advice(tab)
-    == "One more grain will bring it down. Try a prop behind her, or ask for a hint."
+  expect advice(tab) == warning
 }
 
 test "at 950 by 520, the advice and the hint are off the gauges, the header and the buttons" {
   set_time_limit(5m)
   tab = open_page(has_touch: each(false, true))
-  dig_until_warned(tab, vec2(37.7, 29.8))
+  dig_until_warned(tab, first_errand)
   ask_for_hint(tab)
 
   // No gauge reaches more than 4.3 grains below the floor.
@@ -1338,7 +1373,7 @@ test "the forecast and the reading are in kilonewtons, and switch at once under 
   set_time_limit(10m)
   tab = open_page()
   tab.press("u")
-  dig_until_warned(tab, vec2(37.7, 29.8))
+  dig_until_warned(tab, first_errand)
   tab.click("Prop")
   expect forecast_at(tab, 35, 29.4)
     == ["A prop here would bear 6.8 kN. She'd dig 15 more grains and get there."]
@@ -1380,7 +1415,7 @@ test "switching units doesn't take over from Watch" {
   tab.click("Watch")
   wait(10s)
   tab.press("u")
-  expect is_in_kilonewtons(tab) and tab.attribute("Watch", "aria-pressed") == "true"
+  expect is_in_kilonewtons(tab) and is_watching(tab)
   expect becomes_true(90s, () => advice(tab) == full_marks)
 }
 
@@ -1412,9 +1447,9 @@ test "with every tool, a drag does the same whether or not the units are switche
 }
 
 // The ledger's figures, in tenths of a kilonewton.
-fn tenths(tab: BrowserTab) -> List<Int> {
-  tab.texts(css(".ledger dd")).filter_map(it => it.replace(".", "").replace(" kN", "").to_int())
-}
+fn tenths(tab: BrowserTab) -> Books { read_books(tab, ".", " kN") }
+
+fn figures_of(shown: Books) -> List<Int> { [shown.floor, shown.walls, shown.falling, shown.weight] }
 
 test "in kilonewtons the ledger adds up, at rest and all through a collapse" {
   set_time_limit(5m)
@@ -1422,15 +1457,18 @@ test "in kilonewtons the ledger adds up, at rest and all through a collapse" {
   press_all(tab, "u n n n n")
   expect ledger(tab) == "284.4 kN | 6.6 kN | 0.0 kN | 291.0 kN"
 
-  for x in 50..=66 by 2 { use(tab, "Scoop", vec2(F32(x), 30.3)) }
+  start_cave_in(tab)
   var has_fallen = false
   for _ in 0..20 {
     wait(100ms)
     shown = tenths(tab)
     tab.press("u")
-    expect shown[..3].sum() == shown[3]
-    for k, exact in books(tab) { expect (shown[k] * 100 - exact).abs() < 100 }
-    has_fallen = has_fallen or shown[2] > 0
+    expect adds_up(shown)
+    for k, exact in figures_of(books(tab)) {
+      expect (figures_of(shown)[k] * 100 - exact).abs() < 100
+    }
+
+    has_fallen = has_fallen or shown.falling > 0
     tab.press("u")
   }
 
@@ -1487,19 +1525,14 @@ test "on the narrowest phone, the kN button keeps still through a switch and a g
   set_time_limit(10m)
   tab = open_page(has_touch: true)
   press_all(tab, "n n n n 3")
-  for y in [38, 40] {
-    point(tab, vec2(2, F32(y)))
-    tab.pointer_down()
-    point(tab, vec2(88, F32(y)))
-    tab.pointer_up()
-  }
+  for y in [38, 40] { drag(tab, vec2(2, F32(y)), vec2(88, F32(y))) }
 
   tab.resize(320, 568)
   box = tab.bounding_box("kN")
   var most = 0
   for _ in 0..20 {
     wait(100ms)
-    most = max(most, books(tab)[2])
+    most = max(most, books(tab).falling)
     for is_on in [true, false] {
       tab.tap("kN")
       expect is_in_kilonewtons(tab) == is_on and (tab.bounding_box("kN").x - box.x).abs() < 1.0
@@ -1524,7 +1557,7 @@ fn watch_her_prop_and_finish(tab: BrowserTab) {
 test "Watch props the roof again, after it was undone" {
   set_time_limit(10m)
   tab = open_page()
-  dig_until_warned(tab, vec2(37.7, 29.8))
+  dig_until_warned(tab, first_errand)
   tab.click("Watch")
   wait(1.5s)
   tab.click("Undo")
@@ -1535,8 +1568,8 @@ test "Watch props the roof, though someone took over just after she started by h
   set_time_limit(10m)
   tab = open_page()
   wait(12.5s)
-  expect tab.attribute("Watch", "aria-pressed") == "true"
-  use(tab, "Dig", vec2(37.7, 29.8))
+  expect is_watching(tab)
+  use(tab, "Dig", first_errand)
   wait(20s)
   watch_her_prop_and_finish(tab)
 }
@@ -1553,9 +1586,10 @@ fn opening_of_watch(tab: BrowserTab) -> List<(Text, Int, Text)> {
 test "however and whenever Watch was interrupted, it begins the same way from the same dig" {
   set_time_limit(15m)
   tab = open_page()
-  dig_until_warned(tab, vec2(37.7, 29.8))
+  dig_until_warned(tab, first_errand)
   opening = opening_of_watch(tab)
-  expect opening[0] == ("The Gravel Pit", 255_650, "4") and opening[1].1 < 255_650
+  expect opening[0] == ("The Gravel Pit", weight_at_first_warning, "4")
+    and opening[1].1 < weight_at_first_warning
   tab.press("ctrl+z")
   for (keys, steps) in [("w", 1), ("2 1", 1), ("ctrl+z", 0), ("r", 2), ("right space", 2)] {
     for delay in [600ms, 1.8s] {
@@ -1572,7 +1606,7 @@ test "however and whenever Watch was interrupted, it begins the same way from th
 test "Watch props the roof, though she has walked from her warning to the tent" {
   set_time_limit(10m)
   tab = open_page()
-  dig_until_warned(tab, vec2(37.7, 29.8))
+  dig_until_warned(tab, first_errand)
   use(tab, "Dig", vec2(13.5, 30.4))
   wait(4s)
   expect tab.is_disabled("Go on")
@@ -1581,24 +1615,29 @@ test "Watch props the roof, though she has walked from her warning to the tent" 
 
 // ## A pinch changes only the view
 
-fn pinch(tab: BrowserTab, x: F64, y: F64, gap: Duration) {
+// Lands one finger on a pixel, and then a second beside it.
+fn land_fingers(tab: BrowserTab, x: F64, y: F64, in_between: fn()) {
   tab.finger_down(css("canvas"), x, y)
-  wait(gap)
-  tab.finger_down(css("canvas"), x + 100.0, y, finger: 2)
+  in_between()
+  tab.finger_down(css("canvas"), x + 50.0, y, finger: 2)
+}
+
+fn pinch(tab: BrowserTab, x: F64, y: F64, gap: Duration) {
+  land_fingers(tab, x, y, () => wait(gap))
   lift_fingers(tab)
 }
 
 test "a pinch at a warning leaves the chalk, her errand and Undo, though she warns again meanwhile" {
   set_time_limit(10m)
   tab = open_page(has_touch: true)
-  dig_until_warned(tab, vec2(37.7, 29.8))
+  dig_until_warned(tab, first_errand)
   tab.tap("Hint")
   wait(100ms)
   pinch(tab, 550.0, 270.0, 250ms)
   wait(1s)
   expect tab.is_visible("Set it") and hint_note(tab) == first_forecast
   tab.tap("Undo")
-  expect weight_of(tab) == 261_550 and tab.is_disabled("Undo")
+  expect weight_of(tab) == fresh_weight and tab.is_disabled("Undo")
 }
 
 // Two pages that are the same age, so that she does the same on both.
@@ -1634,7 +1673,7 @@ test "with any tool, pinches on her way to a warning change nothing, nor does on
   for tab in [plain, pinched] {
     // With these, Undo has all the 40 steps that it can hold.
     use(tab, "Scoop", vec2(80, 25))
-    use(tab, "Dig", vec2(37.7, 29.8))
+    use(tab, "Dig", first_errand)
     for _ in 0..38 { click_here(tab) }
   }
 
@@ -1646,29 +1685,30 @@ test "with any tool, pinches on her way to a warning change nothing, nor does on
 
   expect pinched.is_enabled("Hint")
   for _ in 0..40 { pinched.press("ctrl+z") }
-  expect weight_of(pinched) == 261_550 and pinched.is_disabled("Undo")
+  expect weight_of(pinched) == fresh_weight and pinched.is_disabled("Undo")
 }
 
 test "a press that's held through her start, or joined after 0.3 seconds, takes over as one step" {
   set_time_limit(5m)
   tab = open_page(has_touch: true)
   wait(10.8s)
-  tab.finger_down(css("canvas"), 400.0, 300.0)
-  wait(each(300ms, 3s))
-  expect tab.is_enabled("Undo") and tab.attribute("Watch", "aria-pressed") == "false"
-  tab.finger_down(css("canvas"), 500.0, 300.0, finger: 2)
+  land_fingers(tab, 400.0, 300.0, () => {
+    wait(each(300ms, 3s))
+    expect tab.is_enabled("Undo") and not is_watching(tab)
+  })
+
   lift_fingers(tab)
   wait(1s)
-  expect weight_of(tab) < 261_550 and tab.attribute("Watch", "aria-pressed") == "false"
+  expect weight_of(tab) < fresh_weight and not is_watching(tab)
   tab.tap("Undo")
-  expect weight_of(tab) == 261_550 and tab.is_disabled("Undo")
+  expect weight_of(tab) == fresh_weight and tab.is_disabled("Undo")
 }
 
 // ## The zoom keys
 
 fn reading_at(tab: BrowserTab, x: F64, y: F64) -> List<Text> {
   tab.point_at(css("canvas"), x, y)
-  tab.texts(css(".reading"))
+  reading(tab)
 }
 
 const ironstone_reading = "This packed ironstone bears 2,232 N."
@@ -1684,7 +1724,7 @@ test "+ zooms in on a fresh page, and − zooms out after a click on a button" {
   tab.click("Prop")
   tab.point_at(css("canvas"), 725.0, 405.0)
   press_all(tab, "- -")
-  expect tab.texts(css(".reading")) == [ironstone_reading] and tab.is_disabled("Undo")
+  expect reading(tab) == [ironstone_reading] and tab.is_disabled("Undo")
 }
 
 // Whether a key, pressed with the mouse on the bank, brings another pebble under a second pixel.

@@ -23,7 +23,7 @@ const tent = vec2(13.5, 30.4)
 test "she earns full marks from a warning, whether or not she has walked to the tent" {
   set_time_limit(3m)
   (bank, goals) = each(
-    (0, [vec2(37.7, 29.8)].list()),
+    (0, [playing.first_errand].list()),
     (1, [vec2(42.3, 30.4), vec2(60.3, 30.4)].list()),
     (2, [vec2(39, 29)].list()),
   )

@@ -481,7 +481,7 @@ test "a slide that buries the camp cuts her off, and once it's over she can get 
 test "her errand outlasts a warning and a prop, and ends when she gets there" {
   expect first_bank().student.errand is none and not first_bank().can_go_on()
   var work = playing.first_warning()
-  expect work.student.errand == vec2(37.7, 29.8) and work.set_prop(vec2(35, 29.4))
+  expect work.student.errand == playing.first_errand and work.set_prop(vec2(35, 29.4))
   playing.go_on(edit work)
   expect work.found.size == 1 and work.heap.weight() == 254_150
   expect work.student.errand is none and not work.can_go_on()

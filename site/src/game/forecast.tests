@@ -49,7 +49,7 @@ test "there's no forecast while the roof is falling, while she's on her way, or 
   expect work.prop_to_set(vec2(28, 30)) is not none and at_point(work, 28, 30) is none
 
   var without = playing.with_no_props()
-  send(edit without, vec2(37.7, 29.8))
+  send(edit without, playing.first_errand)
   expect at_point(without, 35, 29.4) is none
 }
 

@@ -69,7 +69,7 @@ test "hints and going on work after the verdict, and leave it as it was" {
   set_time_limit(3m)
   var work = with_fossil_at(vec2(30, 30))
   send(edit work, vec2(30, 30))
-  send(edit work, vec2(37.7, 29.8))
+  send(edit work, playing.first_errand)
   expect work.verdict == :marks(100)
   (hint, spoil) = (hinted(work), work.heap.spoil.size)
   work.put_up(hint.prop)
@@ -95,7 +95,7 @@ test "a hint needs a warning, an errand, a spare prop, and all to be still" {
   expect trickling.warning is not none and trickling.can_go_on() and not is_offered(trickling)
 
   var without = playing.with_no_props()
-  send(edit without, vec2(37.7, 29.8))
+  send(edit without, playing.first_errand)
   expect without.warning is not none and not is_offered(without)
 }
 

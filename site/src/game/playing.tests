@@ -12,6 +12,9 @@ pub fn pixel(x: F32, y: F32) -> Vec2 { vec2(x - 25, y - 4.7) / 10 }
 // A click lands on a whole pixel.
 pub fn clicked(at: Vec2) -> Vec2 { pixel((at.x * 10 + 25).round(), (at.y * 10 + 4.7).round()) }
 
+// A point on The Gravel Pit's first fossil.
+pub const first_errand = vec2(37.7, 29.8)
+
 // A point far inside The Gravel Pit, on the level of the camp. Her tunnel to it is level, unlike
 // the one to the first fossil, so a test can aim anywhere along it at one height.
 pub const far_inside = vec2(60, 30.5)
@@ -119,8 +122,8 @@ pub fn up_the_slope() -> Excavation {
   work
 }
 
-// The Gravel Pit, once she has stopped on her first errand. By default that's to the first fossil.
-pub fn first_warning(errand: Vec2 = vec2(37.7, 29.8)) -> Excavation {
+// The Gravel Pit, once she has stopped on her way in.
+pub fn first_warning(errand: Vec2 = first_errand) -> Excavation {
   var work = first_bank()
   send(edit work, errand)
   expect work.warning is not none and work.student.setback == :warned

@@ -40,14 +40,14 @@ test tell_of {
 expect remark(95) == "Full marks!" and remark(94) == "Some of the roof came down."
 expect remark(70) == "Some of the roof came down." and remark(69) == "It was a ruin."
 
-const full_marks = "She came home with 100% of the tunnel standing. Full marks!"
+pub const full_marks = "She came home with 100% of the tunnel standing. Full marks!"
 const no_marks = "Every fossil is home. Scoop or Pour was used, so this dig earns no marks."
 
 // ## Saying why she has stopped
 
-const warning = "One more grain will bring it down. Try a prop behind her, or ask for a hint."
+pub const warning = "One more grain will bring it down. Try a prop behind her, or ask for a hint."
 
-const warning_without_hint =
+pub const warning_without_hint =
   "One more grain will bring it down. Set a prop before you send her back."
 
 const lapsed_warning = "She stopped for fear of the roof. Send her again."
