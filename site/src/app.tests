@@ -1,6 +1,6 @@
 import random
-import shading { Rgb, Vec2, rgb, vec2 }
-import test_tabs { BrowserTab, becomes_true, css, open_blank_tab, open_tab, wait }
+import shading { Vec2, vec2 }
+import test_tabs { BrowserTab, becomes_true, css, open_tab, wait }
 import ./game/banks
 import ./game/playing { clicked, first_errand, pixel }
 import ./game/space
@@ -11,67 +11,21 @@ import ./picture/camera { Framing }
 import ./picture/seats
 import ./rules/heap { Heap }
 import ./rules/lattice
+import ./page_tests/colors {
+  color, count_around, grain_near, look, shows_buried_fossil, shows_student,
+}
+import ./page_tests/doing {
+  ask_for_hint, click_here, dig_until_warned, drag, forecast_at, go_on_to, hold, land_fingers,
+  lift_fingers, load_page, on_screen, open_page, open_phone, pinch, point, press_all, right_click,
+  start_cave_in, use,
+}
+import ./page_tests/words {
+  Books, Figures, adds_up, advice, books, callout, crosshair_of, first_forecast, fresh_weight,
+  gravel_reading, hint_note, is_in_kilonewtons, is_watching, progress, props_in_hand, read_books,
+  reading, readings_of, state_of, weight_at_first_warning, weight_of,
+}
 
 with test_tabs
-
-// In a window of this size, a grain is ten pixels wide.
-fn open_page(has_touch: Bool = false) -> BrowserTab {
-  tab = load_page(has_touch)
-  wait(1s)
-  tab
-}
-
-fn load_page(has_touch: Bool, width: Int = 950, height: Int = 520) -> BrowserTab {
-  tab = open_blank_tab()
-  tab.add_gpu()
-  if has_touch { tab.add_touch_screen() }
-  tab.resize(width, height)
-  tab.set_frame_rate(10)
-  tab.visit("/")
-  tab.set_gpu_drawing(false)
-  tab
-}
-
-fn on_screen(point: Vec2) -> (F64, F64) { (F64(point.x) * 10.0 + 25.0, F64(point.y) * 10.0 + 4.7) }
-
-// Drawing is slow without a real GPU, so it's only turned on for a look.
-fn look(tab: BrowserTab) {
-  tab.set_gpu_drawing(true)
-  wait(200ms)
-  tab.set_gpu_drawing(false)
-}
-
-// Its channels go from 0 to 255.
-fn color(tab: BrowserTab, point: Vec2) -> Rgb {
-  (x, y) = on_screen(point)
-  seen = tab.color_at(css("canvas"), x, y)
-  rgb(F32(seen.r), F32(seen.g), F32(seen.b))
-}
-
-fn point(tab: BrowserTab, at: Vec2) {
-  (x, y) = on_screen(at)
-  tab.point_at(css("canvas"), x, y)
-}
-
-fn use(tab: BrowserTab, tool: Str, at: Vec2) {
-  tab.click(tool)
-  point(tab, at)
-  click_here(tab)
-}
-
-fn drag(tab: BrowserTab, from: Vec2, to: Vec2) {
-  point(tab, from)
-  tab.pointer_down()
-  point(tab, to)
-  tab.pointer_up()
-}
-
-// Scoops a gallery that's too wide for its roof.
-fn start_cave_in(tab: BrowserTab) {
-  for x in 50..=66 by 2 { use(tab, "Scoop", vec2(F32(x), 30.3)) }
-}
-
-fn grain_near(x: F32, y: F32) -> Vec2 { seats.seat(space.place_near(vec2(x, y))) }
 
 test "the first screen has an evening sky, and a bank with pale sand on top" {
   set_time_limit(5m)
@@ -158,21 +112,6 @@ test "a strained roof glows red until a prop is set under it" {
   expect tab.is_visible("A prop needs a floor, and a roof not far above it.")
 }
 
-data Books { floor: Int, walls: Int, falling: Int, weight: Int }
-
-fn adds_up(shown: Books) -> Bool { shown.floor + shown.walls + shown.falling == shown.weight }
-
-// The ledger's figures as whole numbers, once their separator and their unit are left out.
-fn read_books(tab: BrowserTab, separator: Str, unit: Str) -> Books {
-  figures = tab.texts(css(".ledger dd"))
-    .filter_map(it => it.replace(separator, "").replace(unit, "").to_int())
-  [floor, walls, falling, weight] =
-    figures else panic("the ledger doesn't have four figures in that unit")
-  Books { floor, walls, falling, weight }
-}
-
-fn books(tab: BrowserTab) -> Books { read_books(tab, ",", " N") }
-
 test "the ledger adds up before, during and after a collapse" {
   set_time_limit(5m)
   tab = open_page()
@@ -194,14 +133,6 @@ test "the ledger adds up before, during and after a collapse" {
   expect after.falling == 0 and adds_up(after) and after.weight == during.weight
 }
 
-// Whether her orange vest shows, when she stands here on the level of the camp.
-fn shows_student(tab: BrowserTab, x: F32) -> Bool {
-  [vec2(x - 0.15, 30.95), vec2(x - 0.15, 30.5)].any(at => {
-    seen = color(tab, at)
-    seen.r > 200 and seen.r > seen.b + 70
-  })
-}
-
 test "the student leaves her tent, and digs to where the bank is clicked" {
   set_time_limit(5m)
   tab = open_page()
@@ -215,19 +146,6 @@ test "the student leaves her tent, and digs to where the bank is clicked" {
   look(tab)
   expect shows_student(tab, 30.5) and not shows_student(tab, 21.5)
 }
-
-// How many of 25 points around a center have a color that passes a test.
-fn count_around(tab: BrowserTab, center: Vec2, passes: fn(Rgb) -> Bool) -> Int {
-  List
-    .filled_by(25, k => center + vec2(F32(k % 5 - 2), F32(k / 5 - 2)) * 0.43)
-    .count(at => passes(color(tab, at)))
-}
-
-fn shows_buried_fossil(tab: BrowserTab, at: Vec2) -> Bool {
-  count_around(tab, at, it => it.g > 170 and it.g > it.r + 15) >= 5
-}
-
-fn advice(tab: BrowserTab) -> Text { tab.texts(css("footer [role=status]"))[0] }
 
 test "with a prop when she asks for one, she reaches a fossil, and it rises into the sky" {
   set_time_limit(5m)
@@ -247,10 +165,6 @@ test "with a prop when she asks for one, she reaches a fossil, and it rises into
   expect banks.all[0].fossils.map(it => shows_buried_fossil(tab, it.at)) == [false, true, true]
   expect count_around(tab, vec2(3, 18.5), it => it.r > 200 and it.g > 200) >= 5
 }
-
-const fresh_weight = 261_550
-
-const weight_at_first_warning = 255_650
 
 test "left alone, she digs the whole bank and goes on to the next, until someone takes over" {
   set_time_limit(5m)
@@ -315,20 +229,18 @@ test "a collapse raises dust that clears, and what's scooped lands on the spoil 
   expect count_around(tab, vec2(7, 31.2), it => it.b < 35) >= 3
 }
 
-fn open_phone() -> BrowserTab {
-  tab = load_page(true, width: 390, height: 800)
-  wait(300ms)
-  tab
-}
-
-test "on a phone the controls fit, a tap scoops, and a pinch doesn't" {
+test "on a phone the controls fit" {
   set_time_limit(5m)
   tab = open_phone()
   for part in [".ledger", ".progress", ".tools:first-child", ".tools:last-child"] {
     box = tab.bounding_box(css(part))
     expect box.x >= 0 and box.x + box.width <= 390
   }
+}
 
+test "on a phone a tap scoops, and a pinch doesn't" {
+  set_time_limit(5m)
+  tab = open_phone()
   weight = weight_of(tab)
   tab.tap("Scoop")
   land_fingers(tab, 300.0, 450.0, () => { expect weight_of(tab) < weight })
@@ -460,13 +372,6 @@ test "the page goes on saying why she has stopped, until she's sent again" {
   expect advice(tab) == banks.all[0].advice
 }
 
-fn props_in_hand(tab: BrowserTab) -> Text { tab.texts(css(".count")).join(" ") }
-
-fn right_click(tab: BrowserTab, at: Vec2) {
-  point(tab, at)
-  tab.right_click(css("canvas"))
-}
-
 test "an undermined prop goes back to hand" {
   set_time_limit(5m)
   tab = open_page()
@@ -544,27 +449,6 @@ test "Undo leaves her standing, even if she was digging at the time" {
   expect books(tab) == before
 }
 
-// ## Marks
-
-data Figures { bank: Text, fossils: Text, tunnel: Text, is_practice: Bool = false }
-
-fn progress(tab: BrowserTab) -> Figures {
-  match tab.texts(css(".progress dd")) {
-    [bank, fossils, tunnel] => Figures { bank, fossils, tunnel }
-    [bank, fossils, tunnel, "Practice"] => Figures { bank, fossils, tunnel, is_practice: true }
-    else => panic("the page has other figures than these")
-  }
-}
-
-fn is_watching(tab: BrowserTab) -> Bool {
-  pressed = tab.attribute("Watch", "aria-pressed")
-  expect pressed == "true" or pressed == "false"
-  pressed == "true"
-}
-
-// It's empty if there's no reading.
-fn reading(tab: BrowserTab) -> List<Text> { tab.texts(css(".reading")) }
-
 test "Practice shows from the first grain that's scooped, until a fresh bank or an Undo" {
   set_time_limit(5m)
   tab = open_page()
@@ -637,13 +521,6 @@ test "on the narrowest phone, Practice fits beside the Tunnel figure of every ba
   }
 }
 
-// ## Nothing is lost
-
-// Which bank it is, what it weighs, and how many props are in hand.
-fn state_of(tab: BrowserTab) -> (Text, Int, Text) {
-  (progress(tab).bank, weight_of(tab), props_in_hand(tab))
-}
-
 test "Undo comes back from the next bank to the dig, and draws it" {
   set_time_limit(5m)
   tab = open_page()
@@ -659,12 +536,6 @@ test "Undo comes back from the next bank to the dig, and draws it" {
 
   tab.click("Next bank")
   expect state_of(tab).0 == "Ironstone Ledge"
-}
-
-fn hold(tab: BrowserTab, key: Str, repeats: Int) {
-  tab.key_down(key)
-  for _ in 0..repeats { tab.key_repeat(key) }
-  tab.key_up(key)
 }
 
 test "holding R doesn't push the dig out of Undo's reach" {
@@ -732,11 +603,6 @@ test "whichever key is pressed in the middle of a press, Undo gets back to the u
   }
 }
 
-fn lift_fingers(tab: BrowserTab) {
-  tab.finger_up(finger: 2)
-  tab.finger_up()
-}
-
 test "a late pinch doesn't take back what the first finger has been doing" {
   set_time_limit(5m)
   tab = open_phone()
@@ -781,12 +647,6 @@ test "with any tool or Watch, a pinch changes nothing but the view, and a late o
   }
 }
 
-// ## The keyboard alone
-
-fn press_all(tab: BrowserTab, keys: Str) {
-  for key in keys.split(' ') { tab.press(key) }
-}
-
 test "the keys alone can send her to a fossil, prop the roof when she asks, and reach it" {
   set_time_limit(5m)
   tab = open_page()
@@ -796,9 +656,6 @@ test "the keys alone can send her to a fossil, prop the roof when she asks, and 
   expect becomes_true(9s, () => tab.is_visible("1 of 3"))
   expect props_in_hand(tab) == "4" and tab.is_visible("100% standing")
 }
-
-// All that the page says about the dig and the grain under the pointer.
-fn readings_of(tab: BrowserTab) -> List<Text> { tab.texts(css("header dd, .reading, .count")) }
 
 test "with every tool, a press, a drag and a look by the keys do just what the mouse's do" {
   set_time_limit(10m)
@@ -846,10 +703,6 @@ test "the keys show where they point, read the grain there, and zoom" {
     tab.press("left")
   }
 }
-
-// ## Reading the right grain
-
-fn gravel_reading(load: Str) -> List<Text> { ["This packed gravel bears {load} N."] }
 
 fn is_dyed(tab: BrowserTab, at: Vec2) -> Bool {
   seen = color(tab, at)
@@ -900,11 +753,6 @@ fn point_anywhere(tab: BrowserTab, edit chance: random.Rng) -> Vec2 {
 }
 
 fn when_zoomed_out(seen: Vec2) -> Vec2 { Framing(vec2(950, 520), Vec2.zero()).point_under(seen) }
-
-fn crosshair_of(tab: BrowserTab) -> (F64, F64) {
-  box = tab.bounding_box(css(".crosshair"))
-  (box.x + box.width / 2.0, box.y + box.height / 2.0)
-}
 
 test "at any zoom, the mouse, the keys and a finger all read the pebble that's drawn nearest" {
   set_time_limit(10m)
@@ -984,17 +832,6 @@ test "however the view is moved, under a press or not, the reading is of what's 
   }
 }
 
-// ## Going on
-
-fn weight_of(tab: BrowserTab) -> Int { books(tab).weight }
-
-// Clicks a point with Dig, and waits for her to stop short.
-fn dig_until_warned(tab: BrowserTab, at: Vec2) {
-  use(tab, "Dig", at)
-  expect becomes_true(20s, () => tab.is_enabled("Go on"))
-  expect advice(tab).contains("One more grain")
-}
-
 test "Go on is offered while she stands with an errand, works with any tool, and is one step of Undo" {
   set_time_limit(10m)
   tab = open_page()
@@ -1017,8 +854,6 @@ test "Go on is offered while she stands with an errand, works with any tool, and
   tab.press("g")
   expect becomes_true(1s, () => weight_of(tab) < weight_at_first_warning)
 }
-
-// ## The callout
 
 // How many pixels the callout is from a point. It has to be inside the window.
 fn callout_gap(tab: BrowserTab, x: F64, y: F64, width: F64, height: F64) -> F64 {
@@ -1054,31 +889,6 @@ test "on a phone, the reading keeps clear of a finger, even at the window's edge
     expect 48.0 <= callout_gap(tab, x, y, 568.0, 320.0) <= 64.0
   }
 }
-
-// ## The forecast
-
-fn callout(tab: BrowserTab) -> List<Text> { tab.texts(css("#callout p")) }
-
-// Points somewhere, and gives her time for the sums.
-fn forecast_at(tab: BrowserTab, x: F32, y: F32) -> List<Text> {
-  point(tab, vec2(x, y))
-  wait(200ms)
-  tab.texts(css(".forecast"))
-}
-
-fn click_here(tab: BrowserTab) {
-  tab.pointer_down()
-  tab.pointer_up()
-}
-
-// Presses G, and waits until she has this many fossils and has finished digging.
-fn go_on_to(tab: BrowserTab, fossils: Int) {
-  tab.press("g")
-  expect becomes_true(20s, () => tab.is_visible("{fossils} of 3"))
-  wait(3s)
-}
-
-const first_forecast = "A prop here would bear 6,788 N. She'd dig 15 more grains and get there."
 
 test "a forecast comes true a minute later, and so does one for taking the prop back" {
   set_time_limit(10m)
@@ -1156,16 +966,6 @@ test "the keys and a sliding finger get the forecast for the very prop that they
     expect foretold.starts_with("A prop here would bear {load} N")
     tab.press("ctrl+z")
   }
-}
-
-// ## The hint
-
-fn hint_note(tab: BrowserTab) -> Text { tab.texts(css(".hint-note")).join("") }
-
-fn ask_for_hint(tab: BrowserTab) {
-  tab.press("h")
-  wait(100ms)
-  expect tab.is_enabled("Set it") and hint_note(tab).starts_with("A prop here")
 }
 
 fn is_rubbed_out(tab: BrowserTab) -> Bool { not tab.is_visible("Set it") and hint_note(tab) == "" }
@@ -1282,8 +1082,6 @@ test "Help explains her errand, the forecast and the hint, and lists their keys"
   expect tab.has_text(css("dl.shortcuts"), "Go on") and tab.has_text(css("dl.shortcuts"), "Hint")
 }
 
-// ## The advice
-
 test "once she has walked off from a warning, the advice asks for a prop and not for a hint" {
   set_time_limit(5m)
   tab = open_page()
@@ -1329,13 +1127,10 @@ test "at 950 by 520, the advice and the hint are off the gauges, the header and 
   }
 }
 
-// ## Kilonewtons
-
 fn ledger(tab: BrowserTab) -> Text { tab.texts(css(".ledger dd")).join(" | ") }
 
-fn is_in_kilonewtons(tab: BrowserTab) -> Bool { tab.attribute("kN", "aria-pressed") == "true" }
-
 const ledge_in_newtons = "276,314 N | 6,286 N | 0 N | 282,600 N"
+
 const ledge_in_kilonewtons = "276.3 kN | 6.3 kN | 0.0 kN | 282.6 kN"
 
 test "U turns kilonewtons on, and the button turns them off without using the tool in hand" {
@@ -1542,8 +1337,6 @@ test "on the narrowest phone, the kN button keeps still through a switch and a g
   expect most >= 100_000 and box.x + box.width <= 320
 }
 
-// ## Watch at a warning
-
 // Presses Watch, and expects her to set a prop before she digs on, and to earn full marks.
 fn watch_her_prop_and_finish(tab: BrowserTab) {
   (weight, in_hand) = (weight_of(tab), props_in_hand(tab))
@@ -1611,20 +1404,6 @@ test "Watch props the roof, though she has walked from her warning to the tent" 
   wait(4s)
   expect tab.is_disabled("Go on")
   watch_her_prop_and_finish(tab)
-}
-
-// ## A pinch changes only the view
-
-// Lands one finger on a pixel, and then a second beside it.
-fn land_fingers(tab: BrowserTab, x: F64, y: F64, in_between: fn()) {
-  tab.finger_down(css("canvas"), x, y)
-  in_between()
-  tab.finger_down(css("canvas"), x + 50.0, y, finger: 2)
-}
-
-fn pinch(tab: BrowserTab, x: F64, y: F64, gap: Duration) {
-  land_fingers(tab, x, y, () => wait(gap))
-  lift_fingers(tab)
 }
 
 test "a pinch at a warning leaves the chalk, her errand and Undo, though she warns again meanwhile" {
@@ -1703,8 +1482,6 @@ test "a press that's held through her start, or joined after 0.3 seconds, takes 
   tab.tap("Undo")
   expect weight_of(tab) == fresh_weight and tab.is_disabled("Undo")
 }
-
-// ## The zoom keys
 
 fn reading_at(tab: BrowserTab, x: F64, y: F64) -> List<Text> {
   tab.point_at(css("canvas"), x, y)
