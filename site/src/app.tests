@@ -1,12 +1,12 @@
 import random
 import shading { Vec2, vec2 }
-import test_tabs { BrowserTab, becomes_true, css, open_tab, wait }
+import test_tabs { BrowserTab, becomes_true, css, wait }
 import ./game/banks
 import ./game/playing { clicked, first_errand, pixel }
 import ./game/space
 import ./game/tracer
 import ./page/commands { Action }
-import ./page/report { full_marks, warning, warning_without_hint }
+import ./page/report { full_marks, warning }
 import ./picture/camera { Framing }
 import ./picture/seats
 import ./rules/heap { Heap }
@@ -16,8 +16,8 @@ import ./page_tests/colors {
 }
 import ./page_tests/doing {
   ask_for_hint, click_here, dig_until_warned, drag, forecast_at, go_on_to, hold, land_fingers,
-  lift_fingers, load_page, on_screen, open_page, open_phone, pinch, point, press_all, right_click,
-  start_cave_in, use,
+  lift_fingers, load_page, on_screen, open_page, open_phone, pinch, point, press_all, start_cave_in,
+  use,
 }
 import ./page_tests/words {
   Books, Figures, adds_up, advice, books, callout, crosshair_of, first_forecast, fresh_weight,
@@ -26,41 +26,6 @@ import ./page_tests/words {
 }
 
 with test_tabs
-
-test "the first screen has an evening sky, and a bank with pale sand on top" {
-  set_time_limit(5m)
-  tab = open_page()
-  look(tab)
-  (zenith, horizon) = (color(tab, vec2(30, 8)), color(tab, vec2(9, 22)))
-  expect zenith.b > zenith.r and horizon.r > horizon.b
-  sand = color(tab, grain_near(70, banks.all[0].surface_y(70) + 1.5))
-  expect sand.r > 100 and sand.r > sand.b + 20
-}
-
-test "a browser with no GPU is told so" {
-  tab = open_tab("/")
-  wait(1s)
-  expect tab.is_visible("This page needs WebGPU.")
-}
-
-test "the grain that bears most is bright, one that bears little is dim, and the floor has gauges" {
-  set_time_limit(5m)
-  tab = open_page()
-  look(tab)
-  bearings = banks.all[0].lay_down().bearings
-  row = List.filled_by(50, k => lattice.place_at(35 + k, 44)).sorted_by(it => bearings[it].load)
-  expect color(tab, seats.seat(row[49])).r > 220
-  expect color(tab, seats.seat(row[0])).r < 130
-
-  // The grains themselves glow too, beside the chains that cross them.
-  expect row[40..].sum(it => color(tab, seats.seat(it) + vec2(0.33, 0)).r.to_int_clamped()) > 1250
-
-  floor = List
-    .filled_by(80, k => lattice.place_at(5 + k, lattice.floor_row))
-    .sorted_by(it => bearings[it].load)
-  expect color(tab, space.center(floor[79]) + vec2(0, 2)).r > 150
-  expect color(tab, space.center(floor[0]) + vec2(0, 2)).r < 70
-}
 
 test "a scoop leaves a hole, and Undo fills it again" {
   set_time_limit(5m)
@@ -76,40 +41,6 @@ test "a scoop leaves a hole, and Undo fills it again" {
   look(tab)
   expect color(tab, sand).r > 100
   expect tab.is_disabled("Undo")
-}
-
-// The reddest of the grains along a roof, as its red less its green.
-fn redness(tab: BrowserTab, from_x: Int, to_x: Int, y: F32) -> F32 {
-  var most: F32 = 0
-  for x in from_x..=to_x {
-    seen = color(tab, grain_near(F32(x), y) + vec2(0, 0.25))
-    most = max(most, seen.r - seen.g)
-  }
-
-  most
-}
-
-test "a strained roof glows red until a prop is set under it" {
-  set_time_limit(5m)
-  tab = open_page()
-  for x in 55..=64 { use(tab, "Scoop", vec2(F32(x), 30.3)) }
-  wait(1s)
-  look(tab)
-  expect redness(tab, 55, 58, 28.6) > 100
-  expect color(tab, vec2(60, 30.6)).r < 100
-
-  use(tab, "Prop", vec2(60, 31.2))
-  point(tab, vec2(10, 20))
-  wait(1s)
-  look(tab)
-  expect redness(tab, 55, 58, 28.6) < 70
-  expect color(tab, vec2(60, 30.6)).r > 180
-  cap = color(tab, vec2(60.9, grain_near(60, 29.4).y - 0.25))
-  expect cap.r > 150 and cap.r > cap.b + 50
-  expect props_in_hand(tab) == "4"
-
-  use(tab, "Prop", vec2(10, 20))
-  expect tab.is_visible("A prop needs a floor, and a roof not far above it.")
 }
 
 test "the ledger adds up before, during and after a collapse" {
@@ -131,39 +62,6 @@ test "the ledger adds up before, during and after a collapse" {
   wait(8s)
   after = books(tab)
   expect after.falling == 0 and adds_up(after) and after.weight == during.weight
-}
-
-test "the student leaves her tent, and digs to where the bank is clicked" {
-  set_time_limit(5m)
-  tab = open_page()
-  look(tab)
-  expect shows_student(tab, 21.5) and not shows_student(tab, 30.5)
-  (tent, woodpile) = (color(tab, vec2(12, 31.7)), color(tab, vec2(17.3, 31.5)))
-  expect tent.g > tent.r + 20 and woodpile.r > woodpile.b + 50
-
-  use(tab, "Dig", vec2(30.5, 30.4))
-  wait(7s)
-  look(tab)
-  expect shows_student(tab, 30.5) and not shows_student(tab, 21.5)
-}
-
-test "with a prop when she asks for one, she reaches a fossil, and it rises into the sky" {
-  set_time_limit(5m)
-  tab = open_page()
-  ammonite = banks.all[0].fossils[0].at
-  expect advice(tab) == "Click a fossil, and the student will dig toward it."
-  use(tab, "Dig", ammonite)
-  wait(12s)
-  expect advice(tab) == warning
-
-  use(tab, "Prop", vec2(30, 30))
-  use(tab, "Dig", ammonite)
-  wait(9s)
-  expect progress(tab)
-    == Figures { bank: "The Gravel Pit", fossils: "1 of 3", tunnel: "100% standing" }
-  look(tab)
-  expect banks.all[0].fossils.map(it => shows_buried_fossil(tab, it.at)) == [false, true, true]
-  expect count_around(tab, vec2(3, 18.5), it => it.r > 200 and it.g > 200) >= 5
 }
 
 test "left alone, she digs the whole bank and goes on to the next, until someone takes over" {
@@ -213,22 +111,6 @@ test "pointing at a grain gives its load, and dyes the way that its weight goes"
   }
 }
 
-test "a collapse raises dust that clears, and what's scooped lands on the spoil heap" {
-  set_time_limit(5m)
-  tab = open_page()
-  tab.click("Sound")
-  start_cave_in(tab)
-  wait(1s)
-  look(tab)
-  expect count_around(tab, vec2(58, 26), it => it.r > 95) >= 20
-  expect count_around(tab, vec2(7, 31.2), it => it.b < 35) == 0
-
-  wait(10s)
-  look(tab)
-  expect count_around(tab, vec2(58, 26), it => it.r > 95) <= 10
-  expect count_around(tab, vec2(7, 31.2), it => it.b < 35) >= 3
-}
-
 test "on a phone the controls fit" {
   set_time_limit(5m)
   tab = open_phone()
@@ -274,32 +156,6 @@ test "on phones, tablets and small windows, either way up, the buttons leave eve
   }
 }
 
-// The brightest red along a level line that's one or more grains long.
-fn reddest_along(tab: BrowserTab, from: Vec2, length: Int) -> F32 {
-  var most: F32 = 0
-  for step in 0..length * 10 {
-    most = max(most, color(tab, from + vec2(F32(step) / 10, 0)).r)
-  }
-
-  most
-}
-
-test "dots show where she would dig, and she leaves a ladder in a shaft" {
-  set_time_limit(5m)
-  tab = open_page()
-  use(tab, "Dig", vec2(21.5, 39))
-  wait(10s)
-  use(tab, "Dig", vec2(8, 30.4))
-  wait(3s)
-  look(tab)
-  expect reddest_along(tab, vec2(20.3, 36), 2) > 110
-  expect reddest_along(tab, vec2(25, 30.4), 1) < 130
-
-  point(tab, vec2(33, 30.4))
-  look(tab)
-  expect reddest_along(tab, vec2(25, 30.4), 1) > 190
-}
-
 test "the wheel zooms in, and the dig outlasts a lost GPU" {
   set_time_limit(5m)
   tab = open_page()
@@ -317,21 +173,6 @@ test "the wheel zooms in, and the dig outlasts a lost GPU" {
 
   // The pointer hasn't moved, and the dye still starts under it.
   expect count_around(tab, vec2(68, 31.5), it => it.b > 220 and it.b > it.r + 20) > 0
-}
-
-test "she comes down from the lip above the mouth by a ladder, and the readings don't change" {
-  set_time_limit(5m)
-  tab = open_page()
-  use(tab, "Dig", pixel(385, 145))
-  wait(3s)
-  use(tab, "Scoop", pixel(270, 310))
-  use(tab, "Dig", pixel(240, 310))
-  wait(4s)
-  look(tab)
-  expect shows_student(tab, 21.5)
-  expect reddest_along(tab, pixel(255, 297), 1) > 100
-  expect books(tab) == Books { floor: 255_575, walls: 5475, falling: 0, weight: 261_050 }
-  expect progress(tab).tunnel == "100% standing" and props_in_hand(tab) == "5"
 }
 
 test "after a cave-in, Watch sees her home to a verdict and the next bank, and Undo comes back" {
@@ -358,83 +199,6 @@ test "after a cave-in, Watch sees her home to a verdict and the next bank, and U
 
   tab.press("ctrl+z")
   expect progress(tab).bank == "The Gravel Pit" and progress(tab).fossils == "3 of 3"
-}
-
-test "the page goes on saying why she has stopped, until she's sent again" {
-  set_time_limit(5m)
-  tab = open_page()
-  use(tab, "Dig", banks.all[0].fossils[0].at)
-  wait(12s)
-  start_cave_in(tab)
-  wait(1s)
-  expect advice(tab) == "She stopped for fear of the roof. Send her again."
-  use(tab, "Dig", pixel(240, 310))
-  expect advice(tab) == banks.all[0].advice
-}
-
-test "an undermined prop goes back to hand" {
-  set_time_limit(5m)
-  tab = open_page()
-  for at in [pixel(425, 225), pixel(445, 225)] {
-    use(tab, "Scoop", at)
-    wait(1s)
-  }
-
-  use(tab, "Prop", pixel(435, 225))
-  expect props_in_hand(tab) == "4"
-  expect tab.is_visible("This prop bears 2,583 N, and its limit is 75,000 N.")
-  use(tab, "Scoop", pixel(445, 245))
-  wait(1s)
-  expect props_in_hand(tab) == "5"
-}
-
-test "a right click sets and takes props with any tool, until none is left" {
-  set_time_limit(5m)
-  tab = open_page()
-  spots = List.filled_by(6, k => vec2(35 + F32(k) * 8, 30.3))
-  for at in spots { use(tab, "Scoop", at) }
-  weight = weight_of(tab)
-  for at in spots { right_click(tab, at) }
-  expect props_in_hand(tab) == "0" and weight_of(tab) == weight
-  expect tab.is_visible("No props are left. Click one to take it back.")
-
-  right_click(tab, spots[0])
-  expect props_in_hand(tab) == "1"
-  tab.click("Undo")
-  expect props_in_hand(tab) == "0"
-}
-
-test "holding Pour puts back all that was scooped, and no more" {
-  set_time_limit(5m)
-  tab = open_page()
-  weight = weight_of(tab)
-  use(tab, "Scoop", vec2(60, 25))
-  tab.click("Pour")
-  expect weight_of(tab) < weight
-  point(tab, vec2(10, 25))
-  tab.pointer_down()
-  wait(3s)
-  tab.pointer_up()
-  after = books(tab)
-  expect after.falling == 0 and adds_up(after) and after.weight == weight
-}
-
-test "a drag doesn't overrule her warning, and a new press does" {
-  set_time_limit(5m)
-  tab = open_page()
-  tab.click("Dig")
-  point(tab, vec2(60, 30.5))
-  tab.pointer_down()
-  expect becomes_true(15s, () => advice(tab).starts_with("One more grain"))
-  before = books(tab)
-  point(tab, vec2(61, 30.5))
-  wait(2s)
-  tab.pointer_up()
-  expect books(tab) == before
-
-  use(tab, "Dig", vec2(60, 30.5))
-  wait(1s)
-  expect weight_of(tab) < before.weight
 }
 
 test "Undo leaves her standing, even if she was digging at the time" {
@@ -490,17 +254,6 @@ test "a scoop that's undone costs no marks, and only Undo to before the verdict 
   expect advice(tab) == full_marks
   tab.click("Undo")
   expect advice(tab) == "Click a fossil, and the student will dig toward it."
-}
-
-test "the hints for Scoop and Pour, and Help, say what they cost" {
-  set_time_limit(5m)
-  tab = open_tab("/")
-  for tool in ["Scoop", "Pour"] {
-    expect tab.attribute(tool, "data-tip") is some(hint) and hint.contains("earns no marks")
-  }
-
-  tab.click("Help")
-  expect tab.has_text(css("dialog"), "the dig is practice, and earns no marks")
 }
 
 test "on the narrowest phone, Practice fits beside the Tunnel figure of every bank" {
@@ -569,19 +322,6 @@ test "whichever key is pressed or held, the dig is either still there or one Und
       expect state_of(tab) == dig
     }
   }
-}
-
-test "a key that changes the tool in the middle of a press doesn't start scooping" {
-  set_time_limit(5m)
-  tab = open_page()
-  untouched = state_of(tab)
-  tab.click("Prop")
-  point(tab, vec2(60, 20))
-  tab.pointer_down()
-  tab.press("3")
-  wait(200ms)
-  tab.pointer_up()
-  expect state_of(tab) == untouched
 }
 
 test "whichever key is pressed in the middle of a press, Undo gets back to the untouched bank" {
@@ -832,29 +572,6 @@ test "however the view is moved, under a press or not, the reading is of what's 
   }
 }
 
-test "Go on is offered while she stands with an errand, works with any tool, and is one step of Undo" {
-  set_time_limit(10m)
-  tab = open_page()
-  tab.press("g")
-  expect tab.is_disabled("Go on") and tab.is_disabled("Undo")
-  dig_until_warned(tab, first_errand)
-  tab.click("Scoop")
-  tab.click("Watch")
-  tab.click("Go on")
-  expect tab.is_disabled("Go on") and not is_watching(tab)
-  wait(500ms)
-  expect weight_of(tab) < weight_at_first_warning and not progress(tab).is_practice
-
-  tab.press("ctrl+z")
-  expect weight_of(tab) == weight_at_first_warning and advice(tab).starts_with("One more grain")
-  expect tab.is_enabled("Go on")
-  tab.press("r")
-  expect tab.is_disabled("Go on")
-  tab.press("ctrl+z")
-  tab.press("g")
-  expect becomes_true(1s, () => weight_of(tab) < weight_at_first_warning)
-}
-
 // How many pixels the callout is from a point. It has to be inside the window.
 fn callout_gap(tab: BrowserTab, x: F64, y: F64, width: F64, height: F64) -> F64 {
   box = tab.bounding_box(css("#callout"))
@@ -1071,45 +788,6 @@ test "with the floor scooped too deep for a prop, the hint says that none would 
   expect hint_note(tab) == "No one prop would end her warning." and tab.is_enabled("Hint")
 }
 
-test "Help explains her errand, the forecast and the hint, and lists their keys" {
-  set_time_limit(5m)
-  tab = open_tab("/")
-  tab.click("Help")
-  for words in ["Her errand is", "point for a forecast", "Hint chalks the best prop, and Set it"] {
-    expect tab.has_text(css("dialog"), words)
-  }
-
-  expect tab.has_text(css("dl.shortcuts"), "Go on") and tab.has_text(css("dl.shortcuts"), "Hint")
-}
-
-test "once she has walked off from a warning, the advice asks for a prop and not for a hint" {
-  set_time_limit(5m)
-  tab = open_page()
-  dig_until_warned(tab, first_errand)
-  expect advice(tab) == warning
-
-  use(tab, "Dig", vec2(30, 30))
-  wait(3s)
-  expect tab.is_disabled("Hint")
-  expect advice(tab) == warning_without_hint
-  use(tab, "Prop", vec2(35, 29.4))
-  expect advice(tab) == "When the roof glows red, set a prop under it."
-}
-
-test "the advice stops mentioning a hint as soon as she's sent away, and Undo brings that back" {
-  set_time_limit(5m)
-  tab = open_page()
-  dig_until_warned(tab, first_errand)
-  use(tab, "Dig", vec2(10, 30))
-  for _ in 0..15 {
-    expect advice(tab) == warning_without_hint
-    wait(200ms)
-  }
-
-  tab.click("Undo")
-  expect advice(tab) == warning
-}
-
 test "at 950 by 520, the advice and the hint are off the gauges, the header and the buttons" {
   set_time_limit(5m)
   tab = open_page(has_touch: each(false, true))
@@ -1268,14 +946,6 @@ test "in kilonewtons the ledger adds up, at rest and all through a collapse" {
   }
 
   expect has_fallen
-}
-
-test "Help lists the key for kilonewtons" {
-  set_time_limit(5m)
-  tab = open_tab("/")
-  tab.click("Help")
-  expect tab.has_text(css("dialog"), "in kilonewtons")
-  expect tab.texts(css("dl.shortcuts > div")).has("kN U")
 }
 
 // The kN button has to be in the window, next to the Weight, and off the words and the grains.

@@ -31,7 +31,9 @@ pub fn open_phone() -> BrowserTab {
 
 // ## The mouse
 
-pub fn on_screen(point: Vec2) -> (F64, F64) { (F64(point.x) * 10.0 + 25.0, F64(point.y) * 10.0 + 4.7) }
+pub fn on_screen(point: Vec2) -> (F64, F64) {
+  (F64(point.x) * 10.0 + 25.0, F64(point.y) * 10.0 + 4.7)
+}
 
 pub fn point(tab: BrowserTab, at: Vec2) {
   (x, y) = on_screen(at)
