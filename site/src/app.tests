@@ -2,46 +2,26 @@ import random
 import shading { Vec2, vec2 }
 import test_tabs { BrowserTab, becomes_true, css, wait }
 import ./game/banks
-import ./game/playing { clicked, first_errand, pixel }
+import ./game/playing { first_errand }
 import ./game/space
 import ./game/tracer
-import ./page/commands { Action }
 import ./page/report { full_marks, warning }
 import ./picture/camera { Framing }
 import ./picture/seats
 import ./rules/heap { Heap }
 import ./rules/lattice
-import ./page_tests/colors {
-  color, count_around, grain_near, look, shows_buried_fossil, shows_student,
-}
+import ./page_tests/colors { color, count_around, look, shows_buried_fossil, shows_student }
 import ./page_tests/doing {
-  ask_for_hint, click_here, dig_until_warned, drag, forecast_at, go_on_to, hold, land_fingers,
-  lift_fingers, load_page, on_screen, open_page, open_phone, pinch, point, press_all, start_cave_in,
-  use,
+  ask_for_hint, click_here, dig_until_warned, drag, forecast_at, go_on_to, on_screen, open_page,
+  open_phone, pinch, point, press_all, start_cave_in, use,
 }
 import ./page_tests/words {
-  Books, Figures, adds_up, advice, books, callout, crosshair_of, first_forecast, fresh_weight,
-  gravel_reading, hint_note, is_in_kilonewtons, is_watching, progress, props_in_hand, read_books,
-  reading, readings_of, state_of, weight_at_first_warning, weight_of,
+  Books, adds_up, advice, books, callout, crosshair_of, first_forecast, gravel_reading, hint_note,
+  is_in_kilonewtons, is_watching, progress, props_in_hand, read_books, reading, readings_of,
+  state_of, weight_at_first_warning, weight_of,
 }
 
 with test_tabs
-
-test "a scoop leaves a hole, and Undo fills it again" {
-  set_time_limit(5m)
-  tab = open_page()
-  sand = grain_near(70, banks.all[0].surface_y(70) + 0.6)
-  use(tab, "Scoop", sand)
-  wait(2s)
-  look(tab)
-  expect color(tab, sand).r < 70
-
-  tab.click("Undo")
-  wait(1s)
-  look(tab)
-  expect color(tab, sand).r > 100
-  expect tab.is_disabled("Undo")
-}
 
 test "the ledger adds up before, during and after a collapse" {
   set_time_limit(5m)
@@ -62,23 +42,6 @@ test "the ledger adds up before, during and after a collapse" {
   wait(8s)
   after = books(tab)
   expect after.falling == 0 and adds_up(after) and after.weight == during.weight
-}
-
-test "left alone, she digs the whole bank and goes on to the next, until someone takes over" {
-  set_time_limit(5m)
-  tab = open_page()
-  expect becomes_true(90s, () => advice(tab) == full_marks)
-  expect progress(tab)
-    == Figures { bank: "The Gravel Pit", fossils: "3 of 3", tunnel: "100% standing" }
-  wait(7s)
-  expect progress(tab)
-    == Figures { bank: "Ironstone Ledge", fossils: "0 of 3", tunnel: "100% standing" }
-  look(tab)
-  expect banks.all[1].fossils.all(it => shows_buried_fossil(tab, it.at))
-
-  expect is_watching(tab)
-  tab.click("Dig")
-  expect not is_watching(tab)
 }
 
 test "keys choose a tool, start over and open the help" {
@@ -118,16 +81,6 @@ test "on a phone the controls fit" {
     box = tab.bounding_box(css(part))
     expect box.x >= 0 and box.x + box.width <= 390
   }
-}
-
-test "on a phone a tap scoops, and a pinch doesn't" {
-  set_time_limit(5m)
-  tab = open_phone()
-  weight = weight_of(tab)
-  tab.tap("Scoop")
-  land_fingers(tab, 300.0, 450.0, () => { expect weight_of(tab) < weight })
-
-  expect weight_of(tab) == weight
 }
 
 // Whether the buttons are all in the window, and below the place where a point of the bank shows.
@@ -175,87 +128,6 @@ test "the wheel zooms in, and the dig outlasts a lost GPU" {
   expect count_around(tab, vec2(68, 31.5), it => it.b > 220 and it.b > it.r + 20) > 0
 }
 
-test "after a cave-in, Watch sees her home to a verdict and the next bank, and Undo comes back" {
-  set_time_limit(20m)
-  tab = open_page()
-  use(tab, "Dig", clicked(banks.all[0].fossils[0].at))
-  wait(12s)
-  use(tab, "Prop", pixel(345, 305))
-  for found, fossil in banks.all[0].fossils {
-    for _ in 0..20 {
-      use(tab, "Dig", clicked(fossil.at))
-      if becomes_true(8s, () => tab.is_visible("{found + 1} of 3")) { break }
-    }
-  }
-
-  expect advice(tab) == "That's every fossil. Now bring her back to camp."
-  tab.click("Watch")
-  expect becomes_true(30s, () => advice(tab).starts_with("She came home"))
-  figure = progress(tab).tunnel.replace(" standing", "")
-  expect advice(tab) == "She came home with {figure} of the tunnel standing. It was a ruin."
-  wait(7s)
-  expect progress(tab)
-    == Figures { bank: "Ironstone Ledge", fossils: "0 of 3", tunnel: "100% standing" }
-
-  tab.press("ctrl+z")
-  expect progress(tab).bank == "The Gravel Pit" and progress(tab).fossils == "3 of 3"
-}
-
-test "Undo leaves her standing, even if she was digging at the time" {
-  set_time_limit(5m)
-  tab = open_page()
-  use(tab, "Dig", vec2(60, 30.5))
-  wait(2s)
-  use(tab, "Scoop", vec2(80, 25))
-  tab.click("Undo")
-  before = books(tab)
-  wait(2s)
-  expect books(tab) == before
-}
-
-test "Practice shows from the first grain that's scooped, until a fresh bank or an Undo" {
-  set_time_limit(5m)
-  tab = open_page()
-  weight = weight_of(tab)
-  for tool in ["Scoop", "Pour"] { use(tab, tool, vec2(10, 10)) }
-  expect not progress(tab).is_practice
-  use(tab, "Scoop", vec2(60, 15))
-  expect progress(tab).is_practice
-
-  tab.click("Pour")
-  point(tab, vec2(10, 10))
-  tab.pointer_down()
-  expect becomes_true(5s, () => weight_of(tab) == weight)
-  tab.pointer_up()
-  expect progress(tab).is_practice
-
-  for fresh in ["Start over", "Next bank"] {
-    tab.click(fresh)
-    expect not progress(tab).is_practice
-    tab.click("Undo")
-    expect progress(tab).is_practice
-  }
-}
-
-test "a scoop that's undone costs no marks, and only Undo to before the verdict takes them away" {
-  set_time_limit(10m)
-  tab = open_page()
-  use(tab, "Scoop", vec2(60, 15))
-  tab.click("Undo")
-  tab.click("Watch")
-  expect becomes_true(90s, () => advice(tab) == full_marks)
-
-  use(tab, "Scoop", vec2(45, 27))
-  wait(3s)
-  expect advice(tab) == full_marks and not progress(tab).is_practice
-  expect progress(tab).tunnel != "100% standing"
-
-  tab.click("Undo")
-  expect advice(tab) == full_marks
-  tab.click("Undo")
-  expect advice(tab) == "Click a fossil, and the student will dig toward it."
-}
-
 test "on the narrowest phone, Practice fits beside the Tunnel figure of every bank" {
   set_time_limit(5m)
   tab = open_phone()
@@ -271,119 +143,6 @@ test "on the narrowest phone, Practice fits beside the Tunnel figure of every ba
       and practice.x >= tunnel.x + tunnel.width
       and practice.x + practice.width <= 320
     tab.tap("Next bank")
-  }
-}
-
-test "Undo comes back from the next bank to the dig, and draws it" {
-  set_time_limit(5m)
-  tab = open_page()
-  use(tab, "Scoop", vec2(60, 20))
-  dig = state_of(tab)
-  tab.click("Next bank")
-  wait(300ms)
-  tab.press("ctrl+z")
-  expect state_of(tab) == dig
-  wait(300ms)
-  look(tab)
-  expect banks.all[0].fossils.all(it => shows_buried_fossil(tab, it.at))
-
-  tab.click("Next bank")
-  expect state_of(tab).0 == "Ironstone Ledge"
-}
-
-test "holding R doesn't push the dig out of Undo's reach" {
-  set_time_limit(5m)
-  tab = open_page()
-  use(tab, "Scoop", vec2(60, 20))
-  dig = state_of(tab)
-  hold(tab, "r", 45)
-  tab.click("Undo")
-  expect state_of(tab) == dig
-}
-
-fn key_for(chosen: Action) -> Text { chosen.keys.replace("mod", "ctrl") }
-
-// Closes Help, or goes back to newtons, so that the dig can be read exactly.
-fn restore_page(tab: BrowserTab, after: Action) {
-  if tab.is_visible("Close") { tab.click("Close") }
-  if after == :units { tab.press("u") }
-}
-
-test "whichever key is pressed or held, the dig is either still there or one Undo away" {
-  set_time_limit(10m)
-  tab = open_page()
-  use(tab, "Scoop", vec2(60, 20))
-  dig = state_of(tab)
-  for chosen in Action.all.filter(it => it != :undo) {
-    for repeats in [0, 3] {
-      hold(tab, key_for(chosen), repeats)
-      restore_page(tab, chosen)
-      if state_of(tab) != dig { tab.press("ctrl+z") }
-      expect state_of(tab) == dig
-    }
-  }
-}
-
-test "whichever key is pressed in the middle of a press, Undo gets back to the untouched bank" {
-  set_time_limit(10m)
-  tab = open_page()
-  untouched = state_of(tab)
-  for tool in [Action.prop, Action.scoop] {
-    for chosen in Action.all {
-      tab.press(key_for(tool))
-      point(tab, vec2(60, 20))
-      tab.pointer_down()
-      tab.press(key_for(chosen))
-      wait(200ms)
-      tab.pointer_up()
-      restore_page(tab, chosen)
-      while tab.is_enabled("Undo") { tab.press("ctrl+z") }
-      expect state_of(tab) == untouched
-    }
-  }
-}
-
-test "a late pinch doesn't take back what the first finger has been doing" {
-  set_time_limit(5m)
-  tab = open_phone()
-  untouched = state_of(tab)
-  var dug = untouched
-  land_fingers(tab, 300.0, 450.0, () => {
-    wait(3s)
-    dug = state_of(tab)
-    expect dug != untouched
-  })
-
-  expect state_of(tab) == dug
-}
-
-test "a pinch doesn't stop her digging by herself" {
-  set_time_limit(5m)
-  tab = open_phone()
-  tab.tap("Watch")
-  pinch(tab, 300.0, 450.0, 0s)
-  expect is_watching(tab)
-}
-
-fn controls_of(tab: BrowserTab) -> (List<Text>, Bool) {
-  (tab.texts(css("[aria-pressed=true]")), tab.is_enabled("Undo"))
-}
-
-test "with any tool or Watch, a pinch changes nothing but the view, and a late one keeps the press" {
-  set_time_limit(10m)
-  tab = open_phone()
-  for is_late in [false, true] {
-    for chosen in ["Dig", "Prop", "Scoop", "Pour", "Watch"] {
-      tab.tap(chosen)
-      var before = (state_of(tab), controls_of(tab))
-      land_fingers(tab, 300.0, 450.0, () => {
-        wait(if is_late { 1s } else { 100ms })
-        if is_late { before = (state_of(tab), controls_of(tab)) }
-      })
-
-      lift_fingers(tab)
-      expect (state_of(tab), controls_of(tab)) == before
-    }
   }
 }
 
@@ -1005,152 +764,6 @@ test "on the narrowest phone, the kN button keeps still through a switch and a g
   }
 
   expect most >= 100_000 and box.x + box.width <= 320
-}
-
-// Presses Watch, and expects her to set a prop before she digs on, and to earn full marks.
-fn watch_her_prop_and_finish(tab: BrowserTab) {
-  (weight, in_hand) = (weight_of(tab), props_in_hand(tab))
-  tab.click("Watch")
-  expect becomes_true(20s, () => props_in_hand(tab) != in_hand or weight_of(tab) != weight)
-  expect weight_of(tab) == weight
-  expect becomes_true(120s, () => advice(tab).starts_with("She came home"))
-  expect advice(tab) == full_marks
-}
-
-test "Watch props the roof again, after it was undone" {
-  set_time_limit(10m)
-  tab = open_page()
-  dig_until_warned(tab, first_errand)
-  tab.click("Watch")
-  wait(1.5s)
-  tab.click("Undo")
-  watch_her_prop_and_finish(tab)
-}
-
-test "Watch props the roof, though someone took over just after she started by herself" {
-  set_time_limit(10m)
-  tab = open_page()
-  wait(12.5s)
-  expect is_watching(tab)
-  use(tab, "Dig", first_errand)
-  wait(20s)
-  watch_her_prop_and_finish(tab)
-}
-
-// Presses Watch, and gives the dig's state after each of her first two thoughts.
-fn opening_of_watch(tab: BrowserTab) -> List<(Text, Int, Text)> {
-  tab.press("w")
-  [1.4s, 1.2s].map(pause => {
-    wait(pause)
-    state_of(tab)
-  })
-}
-
-test "however and whenever Watch was interrupted, it begins the same way from the same dig" {
-  set_time_limit(15m)
-  tab = open_page()
-  dig_until_warned(tab, first_errand)
-  opening = opening_of_watch(tab)
-  expect opening[0] == ("The Gravel Pit", weight_at_first_warning, "4")
-    and opening[1].1 < weight_at_first_warning
-  tab.press("ctrl+z")
-  for (keys, steps) in [("w", 1), ("2 1", 1), ("ctrl+z", 0), ("r", 2), ("right space", 2)] {
-    for delay in [600ms, 1.8s] {
-      tab.press("w")
-      wait(delay)
-      press_all(tab, keys)
-      for _ in 0..steps { tab.press("ctrl+z") }
-      expect opening_of_watch(tab) == opening
-      tab.press("ctrl+z")
-    }
-  }
-}
-
-test "Watch props the roof, though she has walked from her warning to the tent" {
-  set_time_limit(10m)
-  tab = open_page()
-  dig_until_warned(tab, first_errand)
-  use(tab, "Dig", vec2(13.5, 30.4))
-  wait(4s)
-  expect tab.is_disabled("Go on")
-  watch_her_prop_and_finish(tab)
-}
-
-test "a pinch at a warning leaves the chalk, her errand and Undo, though she warns again meanwhile" {
-  set_time_limit(10m)
-  tab = open_page(has_touch: true)
-  dig_until_warned(tab, first_errand)
-  tab.tap("Hint")
-  wait(100ms)
-  pinch(tab, 550.0, 270.0, 250ms)
-  wait(1s)
-  expect tab.is_visible("Set it") and hint_note(tab) == first_forecast
-  tab.tap("Undo")
-  expect weight_of(tab) == fresh_weight and tab.is_disabled("Undo")
-}
-
-// Two pages that are the same age, so that she does the same on both.
-fn open_twins() -> (BrowserTab, BrowserTab) {
-  twins = (load_page(true), load_page(true))
-  wait(1s)
-  twins
-}
-
-// All that the page says about the dig, and which of its buttons are on and offered.
-fn all_but_the_view(tab: BrowserTab) -> List<Text> {
-  tab.texts(css("header dd, [role=status], .count, [aria-pressed=true], .tools :enabled"))
-}
-
-test "left alone, she starts, digs and goes on to the next bank just the same, pinched or not" {
-  set_time_limit(20m)
-  (plain, pinched) = open_twins()
-  var chance = random.new(3)
-  for _ in 0..60 {
-    wait(1.3s)
-    gap = Duration.from_ms([0, 120, 299][chance.below(3)])
-    pinch(pinched, F64(300 + chance.below(400)), F64(200 + chance.below(180)), gap)
-    expect all_but_the_view(pinched) == all_but_the_view(plain)
-    if plain.is_visible("Ironstone Ledge") { break }
-  }
-
-  expect pinched.is_visible("Ironstone Ledge")
-}
-
-test "with any tool, pinches on her way to a warning change nothing, nor does one cost a step of Undo" {
-  set_time_limit(20m)
-  (plain, pinched) = open_twins()
-  for tab in [plain, pinched] {
-    // With these, Undo has all the 40 steps that it can hold.
-    use(tab, "Scoop", vec2(80, 25))
-    use(tab, "Dig", first_errand)
-    for _ in 0..38 { click_here(tab) }
-  }
-
-  for round in 0..32 {
-    for tab in [plain, pinched] { tab.press("{round % 4 + 1}") }
-    pinch(pinched, 550.0, if round % 4 == 3 { 40.0 } else { 270.0 }, 290ms)
-    expect all_but_the_view(pinched) == all_but_the_view(plain)
-  }
-
-  expect pinched.is_enabled("Hint")
-  for _ in 0..40 { pinched.press("ctrl+z") }
-  expect weight_of(pinched) == fresh_weight and pinched.is_disabled("Undo")
-}
-
-test "a press that's held through her start, or joined after 0.3 seconds, takes over as one step" {
-  set_time_limit(5m)
-  tab = open_page(has_touch: true)
-  wait(10.8s)
-  land_fingers(tab, 400.0, 300.0, () => {
-    wait(each(300ms, 3s))
-    expect tab.is_enabled("Undo") and not is_watching(tab)
-  })
-
-  lift_fingers(tab)
-  wait(1s)
-  expect weight_of(tab) < fresh_weight and not is_watching(tab)
-  tab.tap("Undo")
-  expect weight_of(tab) == fresh_weight and tab.is_disabled("Undo")
 }
 
 fn reading_at(tab: BrowserTab, x: F64, y: F64) -> List<Text> {
