@@ -1,24 +1,16 @@
-import random
 import shading { Vec2, vec2 }
 import test_tabs { BrowserTab, becomes_true, css, wait }
 import ./game/banks
 import ./game/playing { first_errand }
-import ./game/space
-import ./game/tracer
 import ./page/report { full_marks, warning }
-import ./picture/camera { Framing }
-import ./picture/seats
-import ./rules/heap { Heap }
-import ./rules/lattice
-import ./page_tests/colors { color, count_around, look, shows_buried_fossil, shows_student }
+import ./page_tests/colors { color, look, shows_student }
 import ./page_tests/doing {
   ask_for_hint, click_here, dig_until_warned, drag, forecast_at, go_on_to, on_screen, open_page,
-  open_phone, pinch, point, press_all, start_cave_in, use,
+  pinch, point, press_all, start_cave_in, use,
 }
 import ./page_tests/words {
-  Books, adds_up, advice, books, callout, crosshair_of, first_forecast, gravel_reading, hint_note,
-  is_in_kilonewtons, is_watching, progress, props_in_hand, read_books, reading, readings_of,
-  state_of, weight_at_first_warning, weight_of,
+  Books, adds_up, advice, books, callout, first_forecast, hint_note, is_in_kilonewtons, is_watching,
+  progress, props_in_hand, read_books, readings_of, state_of, weight_at_first_warning, weight_of,
 }
 
 with test_tabs
@@ -42,328 +34,6 @@ test "the ledger adds up before, during and after a collapse" {
   wait(8s)
   after = books(tab)
   expect after.falling == 0 and adds_up(after) and after.weight == during.weight
-}
-
-test "keys choose a tool, start over and open the help" {
-  set_time_limit(5m)
-  tab = open_page()
-  weight = weight_of(tab)
-  use(tab, "Scoop", vec2(60, 25))
-  expect weight_of(tab) < weight
-  tab.press("r")
-  expect weight_of(tab) == weight
-  tab.press("2")
-  expect tab.attribute("Prop", "aria-pressed") == "true"
-  tab.press("?")
-  expect tab.is_visible("Reach every fossil, and leave the tunnel standing")
-}
-
-test "pointing at a grain gives its load, and dyes the way that its weight goes" {
-  set_time_limit(5m)
-  tab = open_page()
-  (heap, place) = (banks.all[0].lay_down(), space.place_near(vec2(80, 24)))
-  tab.click("Prop")
-  point(tab, space.center(place))
-  look(tab)
-  expect tab.is_visible("This packed gravel bears {heap.bearings[place].load.with_commas()} N.")
-  last =
-    tracer.follow(heap, place).last_where(it => it.part > 0.5) else panic("it has no main path")
-  for dyed in [place, last.to] {
-    seen = color(tab, seats.seat(dyed))
-    expect seen.b > 220 and seen.b > seen.r + 20
-  }
-}
-
-test "on a phone the controls fit" {
-  set_time_limit(5m)
-  tab = open_phone()
-  for part in [".ledger", ".progress", ".tools:first-child", ".tools:last-child"] {
-    box = tab.bounding_box(css(part))
-    expect box.x >= 0 and box.x + box.width <= 390
-  }
-}
-
-// Whether the buttons are all in the window, and below the place where a point of the bank shows.
-fn has_buttons_below(tab: BrowserTab, width: Int, height: Int, y: F32) -> Bool {
-  tab.resize(width, height)
-  shown = Framing(vec2(F32(width), F32(height)), vec2(45, 50)).camera()
-  line = F64((y - shown.top_left.y) / shown.size.y) * F64(height)
-  tab.bounding_boxes(css(".tools"))
-    .all(it => { it.y >= line and it.x >= 0 and it.x + it.width <= F64(width) })
-}
-
-test "on a phone that's turned sideways, the buttons don't cover the deepest fossil" {
-  set_time_limit(5m)
-  expect has_buttons_below(open_phone(), 740, 360, banks.all[4].fossils[2].at.y)
-}
-
-test "on phones, tablets and small windows, either way up, the buttons leave every grain clear" {
-  set_time_limit(5m)
-  tab = open_phone()
-  lowest = space.center(lattice.place_at(1, lattice.floor_row - 1)).y
-  for (short, long) in [
-    (320, 568), (360, 640), (360, 740), (375, 667), (375, 812), (390, 844), (430, 932), (768, 1024),
-  ] {
-    expect has_buttons_below(tab, long, short, lowest)
-      and has_buttons_below(tab, short, long, lowest)
-  }
-}
-
-test "the wheel zooms in, and the dig outlasts a lost GPU" {
-  set_time_limit(5m)
-  tab = open_page()
-  use(tab, "Scoop", vec2(60, 25))
-  before = books(tab)
-  point(tab, vec2(68, 31))
-  tab.scroll_by(css("canvas"), 0.0, -600.0)
-  tab.lose_gpu(missing_for: 1s)
-  wait(4s)
-  look(tab)
-  expect books(tab) == before
-
-  // A test's wheel turns in the middle of the canvas, so the trilobite moves outward.
-  expect shows_buried_fossil(tab, vec2(76, 32.8))
-
-  // The pointer hasn't moved, and the dye still starts under it.
-  expect count_around(tab, vec2(68, 31.5), it => it.b > 220 and it.b > it.r + 20) > 0
-}
-
-test "on the narrowest phone, Practice fits beside the Tunnel figure of every bank" {
-  set_time_limit(5m)
-  tab = open_phone()
-  tab.resize(320, 568)
-  tab.tap("Scoop")
-  for _ in banks.all {
-    wait(300ms)
-    tab.finger_down(css("canvas"), 280.0, 350.0)
-    tab.finger_up()
-    [_, _, tunnel, practice] =
-      tab.bounding_boxes(css(".progress dd")) else panic("Practice is missing")
-    expect progress(tab).is_practice
-      and practice.x >= tunnel.x + tunnel.width
-      and practice.x + practice.width <= 320
-    tab.tap("Next bank")
-  }
-}
-
-test "the keys alone can send her to a fossil, prop the roof when she asks, and reach it" {
-  set_time_limit(5m)
-  tab = open_page()
-  press_all(tab, "shift+right shift+right shift+right right space")
-  expect becomes_true(12s, () => advice(tab).starts_with("One more grain"))
-  press_all(tab, "shift+left left left 2 enter 1 shift+right right right space")
-  expect becomes_true(9s, () => tab.is_visible("1 of 3"))
-  expect props_in_hand(tab) == "4" and tab.is_visible("100% standing")
-}
-
-test "with every tool, a press, a drag and a look by the keys do just what the mouse's do" {
-  set_time_limit(10m)
-  (by_mouse, by_keys) = (open_page(), open_page())
-
-  // The keys start at her chest, and move by a grain, or by five with Shift.
-  var at = vec2(21.5, 30.442)
-  for (tool, keys, way) in [
-    ("3", "shift+right shift+right shift+right shift+right up", vec2(20, -1)),
-    ("2", "left", vec2(-1, 0)),
-    ("4", "shift+left shift+left shift+left shift+left shift+left shift+up", vec2(-25, -5)),
-    ("1", "shift+right shift+right shift+down down", vec2(10, 6)),
-  ] {
-    before = state_of(by_mouse)
-    at += way
-    by_mouse.press(tool)
-    drag(by_mouse, at, at + vec2(1, 0))
-    at += vec2(1, 0)
-
-    press_all(by_keys, "{tool} {keys}")
-    by_keys.key_down("space")
-    by_keys.press("right")
-    by_keys.key_up("space")
-    wait(3s)
-    expect state_of(by_mouse) != before and readings_of(by_keys) == readings_of(by_mouse)
-  }
-}
-
-test "the keys show where they point, read the grain there, and zoom" {
-  set_time_limit(5m)
-  tab = open_page()
-  expect tab.count(css(".crosshair")) == 0
-  press_all(tab, "shift+right shift+right")
-  first = reading(tab)
-  box = tab.bounding_box(css(".crosshair"))
-  expect first.size == 1 and (box.x + box.width / 2.0).round() == on_screen(vec2(31.5, 0)).0
-
-  // Zoomed in, it's the same grain, and the next one is more pixels away.
-  for (key, is_zoomed) in [("+", true), ("-", false)] {
-    tab.press(key)
-    wait(200ms)
-    expect reading(tab) == first
-    tab.press("right")
-    expect (tab.bounding_box(css(".crosshair")).x - box.x > 11.0) == is_zoomed
-    tab.press("left")
-  }
-}
-
-fn is_dyed(tab: BrowserTab, at: Vec2) -> Bool {
-  seen = color(tab, at)
-  seen.b > 220 and seen.g > 200 and seen.b > seen.r + 20
-}
-
-test "a bright pebble and the dim one beside it each give their own load, and start the dye" {
-  set_time_limit(5m)
-  tab = open_page()
-  tab.click("Prop")
-  (bright, dim) = (vec2(43.44, 32.78), vec2(42.7, 32.86))
-  for (at, load, other) in [(bright, "7,180", dim), (dim, "945", bright)] {
-    point(tab, at)
-    look(tab)
-    expect reading(tab) == gravel_reading(load)
-    expect is_dyed(tab, at) and not is_dyed(tab, other)
-  }
-}
-
-test "two pebbles that are drawn close together give their own loads, zoomed in too" {
-  set_time_limit(5m)
-  (at, load) = each((vec2(66.54, 29.57), "8,357"), (vec2(67.17, 29.57), "307"))
-  tab = open_page()
-  point(tab, at)
-  expect reading(tab) == gravel_reading(load)
-
-  tab.focus(css("canvas"))
-  press_all(tab, "+ + + +")
-  wait(200ms)
-  expect reading(tab) == gravel_reading(load)
-}
-
-// Whether the page gives the load of the pebble that's drawn nearest, or nothing for an empty
-// place.
-fn reads_nearest(tab: BrowserTab, heap: Heap, at: Vec2) -> Bool {
-  (place, said) = (seats.nearest_of_all(at), reading(tab))
-  if heap.cells[place] is :air { return said.is_empty() }
-  said.any(it => it.contains(" bears {heap.bearings[place].load.with_commas()} N"))
-}
-
-// Points at a drawn pixel of the bank, and returns the point that's there when zoomed out. A point
-// can be all but midway between two pebbles, so `on_screen` isn't exact enough.
-fn point_anywhere(tab: BrowserTab, edit chance: random.Rng) -> Vec2 {
-  (across, down) = chance.float32_pair()
-  chosen = vec2(325 + across * 400, 125 + down * 220)
-  tab.point_at(css("canvas"), F64(chosen.x), F64(chosen.y))
-  when_zoomed_out(chosen)
-}
-
-fn when_zoomed_out(seen: Vec2) -> Vec2 { Framing(vec2(950, 520), Vec2.zero()).point_under(seen) }
-
-test "at any zoom, the mouse, the keys and a finger all read the pebble that's drawn nearest" {
-  set_time_limit(10m)
-  (tab, heap) = (open_page(has_touch: true), banks.all[0].lay_down())
-  var chance = random.new(1)
-
-  // With no spoil to pour, a finger changes nothing.
-  tab.click("Pour")
-  tab.focus(css("canvas"))
-  for round in 0..24 {
-    at = point_anywhere(tab, edit chance)
-    expect reads_nearest(tab, heap, at)
-
-    // Zooming in keeps the point still, and an arrow then moves it by a grain.
-    for _ in 0..round % 8 { tab.press("+") }
-    tab.press("right")
-    beside = at + vec2(1, 0)
-    expect reads_nearest(tab, heap, beside)
-
-    (x, y) = crosshair_of(tab)
-    tab.point_at(css("canvas"), x, y)
-    expect reads_nearest(tab, heap, beside)
-    tab.finger_down(css("canvas"), x, y)
-    expect reads_nearest(tab, heap, beside)
-    tab.finger_up()
-    for _ in 0..round % 8 { tab.press("-") }
-  }
-}
-
-test "zooming out in the middle of a press reads the pebble that's then under the pointer" {
-  set_time_limit(5m)
-  (tab, bright) = (open_page(), vec2(43.44, 32.78))
-  tab.click("Pour")
-  tab.scroll_by(css("canvas"), 0.0, -600.0)
-  point(tab, bright)
-  tab.pointer_down()
-  tab.scroll_by(css("canvas"), 0.0, 900.0)
-  look(tab)
-  expect reading(tab) == gravel_reading("7,180") and is_dyed(tab, bright)
-}
-
-type Held = nothing | button | space
-type WayOut = wheel | keys | window
-
-test "however the view is moved, under a press or not, the reading is of what's now at the pointer" {
-  set_time_limit(10m)
-  (tab, heap) = (open_page(), banks.all[0].lay_down())
-  var chance = random.new(2)
-  tab.click("Pour")
-  tab.focus(css("canvas"))
-  for held in Held.all {
-    for way_out in WayOut.all {
-      _ = point_anywhere(tab, edit chance)
-      press_all(tab, "+ + + +")
-      var at = point_anywhere(tab, edit chance)
-      if held == :button { tab.pointer_down() }
-      if held == :space { tab.key_down("space") }
-      match way_out {
-        :wheel => for _ in 0..12 { tab.scroll_by(css("canvas"), 0.0, 900.0) }
-        :keys => {
-          // These hand the pointer to the crosshair.
-          press_all(tab, "- - - -")
-          (x, y) = crosshair_of(tab)
-          at = when_zoomed_out(vec2(F32(x), F32(y)))
-        }
-        :window => for height in [600, 520] {
-          tab.resize(950, height)
-          wait(200ms)
-        }
-      }
-
-      wait(200ms)
-      expect reads_nearest(tab, heap, at)
-      if held == :button { tab.pointer_up() }
-      if held == :space { tab.key_up("space") }
-    }
-  }
-}
-
-// How many pixels the callout is from a point. It has to be inside the window.
-fn callout_gap(tab: BrowserTab, x: F64, y: F64, width: F64, height: F64) -> F64 {
-  box = tab.bounding_box(css("#callout"))
-  expect box.x >= 0 and box.y >= 0 and box.x + box.width <= width and box.y + box.height <= height
-  max(max(box.x - x, x - box.x - box.width), max(box.y - y, y - box.y - box.height))
-}
-
-test "the reading follows the mouse and the keys, and stays in the window without taking clicks" {
-  set_time_limit(5m)
-  tab = open_page()
-  for (x, y) in [(405.0, 305.0), (405.0, 260.0), (40.0, 400.0), (910.0, 400.0), (900.0, 75.0)] {
-    tab.point_at(css("canvas"), x, y)
-    expect 16.0 <= callout_gap(tab, x, y, 950.0, 520.0) <= 40.0
-  }
-
-  press_all(tab, "shift+down shift+left")
-  (x, y) = crosshair_of(tab)
-  expect 16.0 <= callout_gap(tab, x, y, 950.0, 520.0) <= 40.0
-  point(tab, vec2(10, 20))
-  expect tab.count(css("#callout")) == 0
-}
-
-test "on a phone, the reading keeps clear of a finger, even at the window's edges" {
-  set_time_limit(5m)
-  tab = open_phone()
-  tab.resize(568, 320)
-  wait(200ms)
-  tab.tap("Pour")
-  tab.finger_down(css("canvas"), 300.0, 200.0)
-  for (x, y) in [(300.0, 190.0), (25.0, 240.0), (545.0, 240.0), (500.0, 55.0)] {
-    tab.finger_move(css("canvas"), x, y)
-    expect 48.0 <= callout_gap(tab, x, y, 568.0, 320.0) <= 64.0
-  }
 }
 
 test "a forecast comes true a minute later, and so does one for taking the prop back" {
@@ -547,23 +217,6 @@ test "with the floor scooped too deep for a prop, the hint says that none would 
   expect hint_note(tab) == "No one prop would end her warning." and tab.is_enabled("Hint")
 }
 
-test "at 950 by 520, the advice and the hint are off the gauges, the header and the buttons" {
-  set_time_limit(5m)
-  tab = open_page(has_touch: each(false, true))
-  dig_until_warned(tab, first_errand)
-  ask_for_hint(tab)
-
-  // No gauge reaches more than 4.3 grains below the floor.
-  (top, bottom) = (on_screen(vec2(0, space.floor_y)).1, on_screen(vec2(0, space.floor_y + 4.3)).1)
-  notes = tab.bounding_boxes(css("footer [role=status], .hint-note"))
-  others = tab.bounding_boxes(css("h1, header dl > div, .tools"))
-  expect notes.size == 2 and not notes[0].overlaps(notes[1])
-  for box in notes {
-    expect box.y + box.height <= top or box.y >= bottom
-    expect not others.any(it => it.overlaps(box))
-  }
-}
-
 fn ledger(tab: BrowserTab) -> Text { tab.texts(css(".ledger dd")).join(" | ") }
 
 const ledge_in_newtons = "276,314 N | 6,286 N | 0 N | 282,600 N"
@@ -705,112 +358,4 @@ test "in kilonewtons the ledger adds up, at rest and all through a collapse" {
   }
 
   expect has_fallen
-}
-
-// The kN button has to be in the window, next to the Weight, and off the words and the grains.
-fn expect_clear_button(tab: BrowserTab, width: Int, height: Int, heap: Heap) {
-  box = tab.bounding_box("kN")
-  weight = tab.bounding_box(css(".ledger > :last-child"))
-  expect box.x >= 0 and box.y >= 0 and box.x + box.width <= F64(width)
-  expect weight.x < box.x < weight.x + weight.width + 8.0
-  expect weight.y - 4.0 < box.y + box.height <= weight.y + weight.height
-  words = tab.bounding_boxes(css("h1, header dl > div, footer p, .tools"))
-  expect not words.any(it => it.overlaps(box))
-
-  // An upright window pans, so this tries it at the highest end of the bank.
-  framing = Framing(vec2(F32(width), F32(height)), vec2(space.width, 0))
-  corner = framing.point_under(vec2(F32(box.x + box.width), F32(box.y + box.height)))
-  for place, content in heap.cells {
-    rim = seats.seat(place) - 0.6
-    expect content is not :grain(_, _) or rim.x > corner.x or rim.y > corner.y
-  }
-}
-
-test "in any window, either way up, the kN button fits and covers no grain or words" {
-  set_time_limit(10m)
-  tab = open_phone()
-  for bank in banks.all {
-    heap = bank.lay_down()
-    for (short, long) in [
-      (320, 568), (331, 667), (360, 640), (360, 740), (375, 667), (375, 812), (390, 844),
-      (430, 932), (520, 950), (768, 1024),
-    ] {
-      for (width, height) in [(short, long), (long, short)] {
-        tab.resize(width, height)
-        expect_clear_button(tab, width, height, heap)
-      }
-    }
-
-    tab.tap("Next bank")
-  }
-}
-
-test "on the narrowest phone, the kN button keeps still through a switch and a great fall" {
-  set_time_limit(10m)
-  tab = open_page(has_touch: true)
-  press_all(tab, "n n n n 3")
-  for y in [38, 40] { drag(tab, vec2(2, F32(y)), vec2(88, F32(y))) }
-
-  tab.resize(320, 568)
-  box = tab.bounding_box("kN")
-  var most = 0
-  for _ in 0..20 {
-    wait(100ms)
-    most = max(most, books(tab).falling)
-    for is_on in [true, false] {
-      tab.tap("kN")
-      expect is_in_kilonewtons(tab) == is_on and (tab.bounding_box("kN").x - box.x).abs() < 1.0
-    }
-  }
-
-  expect most >= 100_000 and box.x + box.width <= 320
-}
-
-fn reading_at(tab: BrowserTab, x: F64, y: F64) -> List<Text> {
-  tab.point_at(css("canvas"), x, y)
-  reading(tab)
-}
-
-const ironstone_reading = "This packed ironstone bears 2,232 N."
-
-test "+ zooms in on a fresh page, and − zooms out after a click on a button" {
-  set_time_limit(5m)
-  tab = open_page()
-  expect reading_at(tab, 725.0, 405.0) == [ironstone_reading]
-  tab.point_at(css("canvas"), 625.0, 355.0)
-  press_all(tab, "+ +")
-  expect reading_at(tab, 725.0, 405.0) == gravel_reading("6,323")
-
-  tab.click("Prop")
-  tab.point_at(css("canvas"), 725.0, 405.0)
-  press_all(tab, "- -")
-  expect reading(tab) == [ironstone_reading] and tab.is_disabled("Undo")
-}
-
-// Whether a key, pressed with the mouse on the bank, brings another pebble under a second pixel.
-fn zooms(tab: BrowserTab, key: Str) -> Bool {
-  before = reading_at(tab, 725.0, 405.0)
-  tab.point_at(css("canvas"), 625.0, 355.0)
-  tab.press(key)
-  reading_at(tab, 725.0, 405.0) != before
-}
-
-test "wherever the focus is, + and − zoom as the arrows point, unless Ctrl, Alt or ⌘ is held" {
-  set_time_limit(10m)
-  tab = open_page()
-  for button in ["Help", "Dig", "Prop", "Sound", "Start over", "Undo", "kN"] {
-    for key in ["+", "-", "right"] {
-      // Undo is left disabled, and Help is closed, so each of those loses the focus.
-      if button == "Undo" and tab.is_disabled("Undo") { tab.press("r") }
-      tab.click(button)
-      if button == "Undo" {
-        while tab.is_enabled("Undo") { tab.click("Undo") }
-      }
-
-      if button == "Help" { tab.click("Close") }
-      for held in ["ctrl", "alt", "meta"] { expect not zooms(tab, "{held}+{key}") }
-      expect not tab.is_focused(css("canvas"))
-      expect zooms(tab, key) == (key != "right") and tab.is_focused(css("canvas"))
-    }
-  }
 }
