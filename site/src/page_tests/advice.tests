@@ -1,11 +1,11 @@
 // The advice, as the page shows it. page/report.tests has more on its words.
 import shading { vec2 }
-import test_tabs { wait }
+import test_tabs { becomes_true, wait }
 import ../game/banks
 import ../game/playing { first_errand, pixel }
 import ../page/report { warning, warning_without_hint }
 import ./doing { dig_until_warned, open_page, start_cave_in, use }
-import ./words { advice }
+import ./words { advice, weight_at_first_warning, weight_of }
 
 with test_tabs
 
@@ -47,4 +47,16 @@ test "the advice stops mentioning a hint as soon as she's sent away, and Undo br
 
   tab.click("Undo")
   expect advice(tab) == warning
+}
+
+test "a prop that's set and taken back ends her warning, and she warns again before she digs on" {
+  set_time_limit(5m)
+  tab = open_page()
+  dig_until_warned(tab, first_errand)
+  for _ in 0..2 { use(tab, "Prop", vec2(35, 29.4)) }
+  expect advice(tab) == "When the roof glows red, set a prop under it."
+  expect tab.is_enabled("Go on") and tab.is_disabled("Hint")
+  tab.press("g")
+  expect becomes_true(5s, () => tab.is_enabled("Hint"))
+    and weight_of(tab) == weight_at_first_warning
 }

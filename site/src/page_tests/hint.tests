@@ -1,14 +1,15 @@
 // Hint and Set it.
 import shading { Vec2, vec2 }
-import test_tabs { BrowserTab, wait }
+import test_tabs { BrowserTab, becomes_true, wait }
 import ../game/playing { first_errand }
-import ../page/report { warning }
+import ../page/report { full_marks, warning }
 import ./colors { color, look }
 import ./doing {
   ask_for_hint, dig_until_warned, drag, go_on_to, open_page, pinch, point, press_all, use,
 }
 import ./words {
-  advice, hint_note, is_watching, progress, props_in_hand, weight_at_first_warning, weight_of,
+  Books, advice, books, hint_note, is_watching, progress, props_in_hand, weight_at_first_warning,
+  weight_of,
 }
 
 with test_tabs
@@ -114,4 +115,23 @@ test "with the floor scooped too deep for a prop, the hint says that none would 
   tab.click("Hint")
   wait(100ms)
   expect hint_note(tab) == "No one prop would end her warning." and tab.is_enabled("Hint")
+}
+
+// This is the example in README.md.
+test "a click on each fossil, and H, H and G at each warning, earn full marks on the first bank" {
+  set_time_limit(15m)
+  tab = open_page()
+  for found, (fossil, load, grains) in [
+    (vec2(38, 30), "6,788", 15), (vec2(53, 28), "11,456", 40), (vec2(68, 31), "13,665", 40),
+  ] {
+    dig_until_warned(tab, fossil)
+    ask_for_hint(tab)
+    expect hint_note(tab)
+      == "A prop here would bear {load} N. She'd dig {grains} more grains and get there."
+    tab.press("h")
+    go_on_to(tab, found + 1)
+  }
+
+  expect becomes_true(30s, () => advice(tab) == full_marks) and props_in_hand(tab) == "2"
+  expect books(tab) == Books { floor: 233_275, walls: 5475, falling: 0, weight: 238_750 }
 }

@@ -1,11 +1,11 @@
 // Undo, which has to come back from everything.
 import shading { vec2 }
-import test_tabs { BrowserTab, wait }
+import test_tabs { BrowserTab, css, wait }
 import ../game/banks
 import ../page/commands { Action }
 import ./colors { color, grain_near, look, shows_buried_fossil }
-import ./doing { hold, open_page, point, use }
-import ./words { books, state_of }
+import ./doing { click_here, hold, open_page, point, use }
+import ./words { books, fresh_weight, progress, props_in_hand, state_of, weight_of }
 
 with test_tabs
 
@@ -104,4 +104,47 @@ test "whichever key is pressed in the middle of a press, Undo gets back to the u
       expect state_of(tab) == untouched
     }
   }
+}
+
+test "every click with Dig is a step, so forty put a scoop out of Undo's reach" {
+  set_time_limit(10m)
+  tab = open_page()
+  use(tab, "Scoop", vec2(60, 25))
+  use(tab, "Dig", vec2(10, 30))
+  for _ in 1..40 { click_here(tab) }
+  for _ in 0..39 { tab.press("ctrl+z") }
+  expect tab.is_enabled("Undo")
+  tab.click("Undo")
+  expect tab.is_disabled("Undo") and weight_of(tab) == 260_750 and progress(tab).is_practice
+}
+
+test "holding Ctrl+Z undoes another step each time that it repeats" {
+  set_time_limit(5m)
+  tab = open_page()
+  for x in [50, 60, 70] { use(tab, "Scoop", vec2(F32(x), 25)) }
+  expect weight_of(tab) == 259_150
+  tab.key_down("ctrl")
+  hold(tab, "z", 1)
+  tab.key_up("ctrl")
+  expect weight_of(tab) == 260_750 and tab.is_enabled("Undo")
+}
+
+test "a right click ends a press that it interrupts, and each of the two is a step" {
+  set_time_limit(5m)
+  tab = open_page()
+  tab.click("Scoop")
+  point(tab, vec2(60, 25))
+  tab.focus(css("canvas"))
+  tab.key_down("space")
+  weight = weight_of(tab)
+  tab.right_click(css("canvas"))
+  expect props_in_hand(tab) == "4"
+  tab.press("shift+right")
+  tab.key_up("space")
+  expect weight_of(tab) == weight
+
+  tab.click("Undo")
+  expect weight_of(tab) == weight and props_in_hand(tab) == "5"
+  tab.click("Undo")
+  expect weight_of(tab) == fresh_weight and tab.is_disabled("Undo")
 }

@@ -3,12 +3,12 @@ import shading { vec2 }
 import test_tabs { BrowserTab, becomes_true, wait }
 import ../game/banks
 import ../game/playing { clicked, first_errand, pixel }
-import ../page/report { full_marks }
+import ../page/report { full_marks, warning }
 import ./colors { look, shows_buried_fossil }
-import ./doing { dig_until_warned, open_page, press_all, use }
+import ./doing { dig_until_warned, open_page, press_all, right_click, use }
 import ./words {
-  Figures, advice, is_watching, progress, props_in_hand, state_of, weight_at_first_warning,
-  weight_of,
+  Figures, advice, fresh_weight, is_watching, progress, props_in_hand, state_of,
+  weight_at_first_warning, weight_of,
 }
 
 with test_tabs
@@ -123,4 +123,51 @@ test "Watch props the roof, though she has walked from her warning to the tent" 
   wait(4s)
   expect tab.is_disabled("Go on")
   watch_her_prop_and_finish(tab)
+}
+
+test "Watch goes on through Start over and Next bank" {
+  set_time_limit(15m)
+  tab = open_page()
+  for button in ["Watch", "Start over", "Next bank"] {
+    tab.click(button)
+    expect is_watching(tab)
+    wait(5s)
+  }
+
+  expect becomes_true(180s, () => advice(tab) == full_marks) and is_watching(tab)
+  expect state_of(tab) == ("Ironstone Ledge", 251_500, "1")
+}
+
+test "she starts by herself after a switch of units, Sound and pointing, even while Help is open" {
+  set_time_limit(5m)
+  tab = open_page()
+  press_all(tab, "u s right ?")
+  wait(19s)
+  expect tab.is_visible("Close")
+  tab.click("Close")
+  tab.press("u")
+  expect is_watching(tab) and weight_of(tab) < fresh_weight
+}
+
+test "she doesn't start by herself after Start over, or once a tool is chosen" {
+  set_time_limit(5m)
+  tab = open_page()
+  tab.press(each("r", "2"))
+  wait(19s)
+  expect not is_watching(tab) and weight_of(tab) == fresh_weight
+}
+
+test "a right click that misses takes over from Watch, lets her finish her trip, and is no step" {
+  set_time_limit(5m)
+  tab = open_page()
+  tab.click("Watch")
+  wait(5s)
+  right_click(tab, vec2(10, 20))
+  expect tab.is_visible("A prop needs a floor, and a roof not far above it.")
+    and not is_watching(tab)
+  expect becomes_true(20s, () => advice(tab) == warning)
+  wait(3s)
+  expect props_in_hand(tab) == "5" and weight_of(tab) == weight_at_first_warning
+  tab.click("Undo")
+  expect weight_of(tab) == fresh_weight and tab.is_disabled("Undo")
 }
