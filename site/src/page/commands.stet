@@ -1,5 +1,6 @@
 // What the buttons and the keys can do.
 import widgets/shortcuts { Command }
+import ./history
 import ./session
 import ./sound
 import ./sums
@@ -37,11 +38,16 @@ pub fn perform(chosen: Action) {
     :go_on => session.go_on()
     :hint => sums.take_hint()
     :watch => session.toggle_watching()
-    :undo => session.take_back()
+    :undo => undo()
     :start_over => session.start_over()
     :next_bank => session.next_bank()
     :sound => sound.toggle()
     :units => session.switch_units()
     :help => @shows_help = not @shows_help
   }
+}
+
+fn undo() {
+  session.take_over()
+  history.undo_last()
 }

@@ -1,11 +1,11 @@
 // The page's state: the excavation, the tool in hand, the unit for loads and the pointer.
 import shading { Vec2 }
-import extra/undo { History }
 import widgets/toasts
 import ../game/autopilot { Autopilot }
 import ../game/banks { Bank }
 import ../game/excavation { Excavation }
 import ../rules/props { Prop }
+import ./history
 import ./units { Unit }
 
 pub table Tool | hint: Str {
@@ -25,8 +25,7 @@ const rest = 6s
 const pinch_delay_ms = 300.0
 
 pub var work = Excavation(banks.all[0])
-var history = History<Excavation>.new(max_steps: 40)
-pub live can_undo = @history.can_undo() or (@held is not none and @tool != :prop)
+pub live can_undo = history.has_steps or (@held is not none and @tool != :prop)
 pub var tool = Tool.dig
 pub var unit = Unit.newtons
 pub live bank_name = @work.bank.name
@@ -68,18 +67,31 @@ task go_on_alone {
 
   await sleep(rest)
   await until @is_watching
-  @work = Excavation(banks.after(@work.bank))
+  open(banks.after(@work.bank))
+}
+
+// Carries the dig on. This alone makes no step of Undo.
+pub fn change<T>(deed: fn(edit Excavation) -> T) -> T { deed(edit @work) }
+
+// Goes to another dig, or to an earlier moment of this one.
+pub fn jump<T>(deed: fn(edit Excavation) -> T) -> T {
   @era += 1
+  change(deed)
+}
+
+// Goes to a fresh bank, and returns the dig that was left.
+pub fn open(bank: Bank) -> ignorable Excavation {
+  jump((edit it) => replace(edit it, Excavation(bank)))
 }
 
 pub fn toggle_watching() {
   if @is_watching { return take_over() }
-  @history.record(@work)
+  history.record(@work)
   (@pilot, @is_untouched) = (Autopilot(), false)
 }
 
 pub fn take_over() {
-  if @held.take() is some(ended) and @tool != :prop { @history.record(ended.before) }
+  if @held.take() is some(ended) and @tool != :prop { history.record(ended.before) }
   (@pilot, @is_untouched) = (none, false)
 }
 
@@ -144,7 +156,7 @@ fn use_tool(from: Vec2, to: Vec2) {
 pub fn move_prop(at: Vec2) {
   take_over()
   before = @work
-  if @work.take_prop(at) or @work.set_prop(at) { return @history.record(before) }
+  if @work.take_prop(at) or @work.set_prop(at) { return history.record(before) }
   toasts.show(
     if @work.spare_props == 0 {
       "No props are left. Click one to take it back."
@@ -156,22 +168,13 @@ pub fn move_prop(at: Vec2) {
 
 pub fn put_up(prop: Prop) {
   take_over()
-  @history.record(@work)
-  @work.put_up(prop)
+  history.change((edit it) => it.put_up(prop))
 }
 
 pub fn go_on() {
   if not @work.can_go_on() { return }
   take_over()
-  @history.record(@work)
-  @work.go_on()
-}
-
-pub fn take_back() {
-  take_over()
-  if not @history.undo(edit @work) { return }
-  @work.halt_student()
-  @era += 1
+  history.change((edit it) => it.go_on())
 }
 
 pub fn start_over() { begin(@work.bank) }
@@ -179,8 +182,7 @@ pub fn next_bank() { begin(banks.after(@work.bank)) }
 
 fn begin(bank: Bank) {
   @is_untouched = false
-  @history.record(replace(edit @work, Excavation(bank)))
-  @era += 1
+  history.record(open(bank))
 }
 
 pub fn pass_time(seconds: F32) {
