@@ -1,9 +1,11 @@
 // What the buttons and the keys can do.
 import widgets/shortcuts { Command }
+import ../game/banks { Bank }
 import ./history
-import ./session
+import ./session { Tool }
 import ./sound
 import ./sums
+import ./watch
 
 pub table Action | label: Str   | keys: Str {
   dig            | "Dig"        | "1"
@@ -31,23 +33,39 @@ pub fn perform(chosen: Action) {
   // Switching units does neither, and has to leave the dig alone.
   if chosen != :units { session.end_press() }
   match chosen {
-    :dig => session.choose(:dig)
-    :prop => session.choose(:prop)
-    :scoop => session.choose(:scoop)
-    :pour => session.choose(:pour)
-    :go_on => session.go_on()
+    :dig => choose(:dig)
+    :prop => choose(:prop)
+    :scoop => choose(:scoop)
+    :pour => choose(:pour)
+    :go_on => go_on()
     :hint => sums.take_hint()
-    :watch => session.toggle_watching()
+    :watch => watch.toggle()
     :undo => undo()
-    :start_over => session.start_over()
-    :next_bank => session.next_bank()
+    :start_over => begin(session.work.bank)
+    :next_bank => begin(banks.after(session.work.bank))
     :sound => sound.toggle()
     :units => session.switch_units()
     :help => @shows_help = not @shows_help
   }
 }
 
+fn choose(tool: Tool) {
+  watch.take_over()
+  session.choose(tool)
+}
+
+fn go_on() {
+  if not session.work.can_go_on() { return }
+  watch.take_over()
+  history.change((edit work) => work.go_on())
+}
+
 fn undo() {
-  session.take_over()
+  watch.take_over()
   history.undo_last()
+}
+
+fn begin(bank: Bank) {
+  watch.call_off_her_start()
+  history.record(session.open(bank))
 }

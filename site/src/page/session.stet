@@ -1,12 +1,11 @@
 // The page's state: the excavation, the tool in hand, the unit for loads and the pointer.
 import shading { Vec2 }
 import widgets/toasts
-import ../game/autopilot { Autopilot }
 import ../game/banks { Bank }
 import ../game/excavation { Excavation }
-import ../rules/props { Prop }
 import ./history
 import ./units { Unit }
+import ./watch
 
 pub table Tool | hint: Str {
   dig          | "Click or drag, and the student digs her way there."
@@ -14,12 +13,6 @@ pub table Tool | hint: Str {
   scoop        | "Drag anywhere in the bank to lift grains out. Before the verdict, that makes the dig practice, which earns no marks."
   pour         | "Hold in the open to pour the spoil back. Before the verdict, that makes the dig practice, which earns no marks."
 }
-
-// Left alone for this long at first, she starts by herself.
-const patience = 12s
-
-// While she's digging by herself, she admires a finished bank for this long.
-const rest = 6s
 
 // The two fingers of a pinch land less than this many milliseconds apart.
 const pinch_delay_ms = 300.0
@@ -36,10 +29,7 @@ pub data Stamp { era: Int, revision: Int }
 var era = 0
 pub live stamp = Stamp { era: @era, revision: @work.revision }
 
-// Each Watch has an autopilot of its own, so that none takes up where another left off.
-var pilot: Autopilot? = none
-pub live is_watching = @pilot is not none and @held is none
-var is_untouched = true
+pub live is_held = @held is not none
 
 // Where the pointer is in the world, while it's over the picture.
 pub var pointer: Vec2? = none
@@ -53,22 +43,6 @@ var ticks_since_press = 0
 
 // The part of a tick that has passed since the last one.
 var unspent: F32 = 0
-
-task start_alone {
-  run while @is_untouched
-
-  await sleep(patience)
-  @pilot = Autopilot()
-}
-
-// This needs no step of its own, since Undo goes back to when Watch was pressed.
-task go_on_alone {
-  run while @pilot is not none and @work.stage == :finished
-
-  await sleep(rest)
-  await until @is_watching
-  open(banks.after(@work.bank))
-}
 
 // Carries the dig on. This alone makes no step of Undo.
 pub fn change<T>(deed: fn(edit Excavation) -> T) -> T { deed(edit @work) }
@@ -84,21 +58,7 @@ pub fn open(bank: Bank) -> ignorable Excavation {
   jump((edit it) => replace(edit it, Excavation(bank)))
 }
 
-pub fn toggle_watching() {
-  if @is_watching { return take_over() }
-  history.record(@work)
-  (@pilot, @is_untouched) = (Autopilot(), false)
-}
-
-pub fn take_over() {
-  if @held.take() is some(ended) and @tool != :prop { history.record(ended.before) }
-  (@pilot, @is_untouched) = (none, false)
-}
-
-pub fn choose(chosen: Tool) {
-  take_over()
-  @tool = chosen
-}
+pub fn choose(chosen: Tool) { @tool = chosen }
 
 pub fn switch_units() {
   @unit = if @unit == :newtons { :kilonewtons } else { :newtons }
@@ -122,8 +82,13 @@ pub fn release() {
   end_press()
 }
 
+fn commit_press() {
+  if @held.take() is some(ended) and @tool != :prop { history.record(ended.before) }
+  watch.take_over()
+}
+
 pub fn end_press() {
-  if @held is not none { take_over() }
+  if @held is not none { commit_press() }
   @is_pressed = false
 }
 
@@ -154,7 +119,7 @@ fn use_tool(from: Vec2, to: Vec2) {
 }
 
 pub fn move_prop(at: Vec2) {
-  take_over()
+  commit_press()
   before = @work
   if @work.take_prop(at) or @work.set_prop(at) { return history.record(before) }
   toasts.show(
@@ -164,25 +129,6 @@ pub fn move_prop(at: Vec2) {
       "A prop needs a floor, and a roof not far above it."
     }
   )
-}
-
-pub fn put_up(prop: Prop) {
-  take_over()
-  history.change((edit it) => it.put_up(prop))
-}
-
-pub fn go_on() {
-  if not @work.can_go_on() { return }
-  take_over()
-  history.change((edit it) => it.go_on())
-}
-
-pub fn start_over() { begin(@work.bank) }
-pub fn next_bank() { begin(banks.after(@work.bank)) }
-
-fn begin(bank: Bank) {
-  @is_untouched = false
-  history.record(open(bank))
 }
 
 pub fn pass_time(seconds: F32) {
@@ -196,7 +142,7 @@ pub fn pass_time(seconds: F32) {
 fn tick() {
   @ticks_since_press += 1
   if @is_pressed and @tool is :scoop | :pour and @pointer is some(at) { use_tool(at, at) }
-  if @is_watching and edit @pilot is some(pilot) { pilot.tick(edit @work) }
+  watch.tick()
   warned_of = @work.warning?.grain
   @work.tick()
 

@@ -6,7 +6,9 @@ import ../game/excavation { Excavation }
 import ../game/forecast { Forecast, Move }
 import ../game/hint { Hint }
 import ../rules/props { Prop }
+import ./history
 import ./session { Stamp }
+import ./watch
 
 // ## The forecast
 
@@ -52,10 +54,15 @@ pub live chalked: Prop? = if @hinting is :chalked(best) { best.prop } else { non
 
 // Asks for a hint, or sets the prop that's chalked.
 pub fn take_hint() {
-  if @chalked is some(prop) { return session.put_up(prop) }
+  if @chalked is some(prop) { return set_it(prop) }
   if not hint.is_offered(session.work) { return }
-  session.take_over()
+  watch.take_over()
   if @hinting == :unasked { @latest_hint = (session.stamp, :thinking) }
+}
+
+fn set_it(prop: Prop) {
+  watch.take_over()
+  history.change((edit work) => work.put_up(prop))
 }
 
 task find_hint {

@@ -5,6 +5,7 @@ import ./commands { Action, perform }
 import ./session { Tool }
 import ./sound
 import ./sums
+import ./watch
 
 pub view Toolbar() {
   <div class="toolbar">
@@ -41,7 +42,7 @@ pub view Toolbar() {
     <div class="tools">
       <button
         class="ghost"
-        aria-pressed={session.is_watching}
+        aria-pressed={watch.is_on}
         data-tip="Let her dig by herself."
         on.click={perform(:watch)}
       >
@@ -71,7 +72,7 @@ view ToolButton(does: Action, tool: Tool, children: view()) {
   <button
     class="ghost"
     aria-label={does.label}
-    aria-pressed={session.tool == tool and not session.is_watching}
+    aria-pressed={session.tool == tool and not watch.is_on}
     data-tip={tool.hint}
     data-tip-keys={does.keys}
     on.click={perform(does)}
