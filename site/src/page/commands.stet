@@ -2,6 +2,7 @@
 import widgets/shortcuts { Command }
 import ../game/banks { Bank }
 import ./history
+import ./pointer
 import ./session { Tool }
 import ./sound
 import ./sums
@@ -28,10 +29,12 @@ pub const all: List<Command<Action>> =
 
 pub var shows_help = false
 
+pub live can_undo = history.has_steps or pointer.has_pending_step
+
 pub fn perform(chosen: Action) {
   // A press that went on would use another tool, or change another dig, with no step for Undo.
   // Switching units does neither, and has to leave the dig alone.
-  if chosen != :units { session.end_press() }
+  if chosen != :units { pointer.end_press() }
   match chosen {
     :dig => choose(:dig)
     :prop => choose(:prop)

@@ -1,4 +1,4 @@
-// The canvas: it draws the excavation at each frame, and passes the pointer on to the session. The
+// The canvas: it draws the excavation at each frame, and passes its input on to pointer.stet. The
 // keys move the same pointer.
 import browser
 import gpu
@@ -9,9 +9,11 @@ import ../game/excavation
 import ../picture/camera { Framing }
 import ../picture/guides { Aim }
 import ../picture/scene { Scene }
+import ./pointer
 import ./session
 import ./sound
 import ./sums
+import ./ticks
 
 // A hidden tab gets no frames, so the time between two is limited.
 const longest_frame_ms = 100.0
@@ -32,7 +34,7 @@ var screen: HTMLCanvasElement? = none
 pub var has_gpu: Bool? = none
 
 // What shows at the pointer. If the view moves in mid-press this follows it, and the tool doesn't.
-pub live pointed: Vec2? = session.pointer.map(_ => @framing.point_under(@hovered_pixel))
+pub live pointed: Vec2? = pointer.position.map(_ => @framing.point_under(@hovered_pixel))
 
 // A browser may take its GPU away, as after a long sleep, and then have none for a while.
 task find_gpu {
@@ -57,7 +59,7 @@ task play {
     now = await Window.next_frame()
     seconds = F32(min(now - last_frame, longest_frame_ms) / 1000.0)
     last_frame = now
-    session.pass_time(seconds)
+    ticks.pass_time(seconds)
     events = session.take_events()
     sound.play(events)
     picture.follow(session.work, events, seconds)
@@ -68,7 +70,7 @@ task play {
 }
 
 fn aim() -> Aim? {
-  at = try session.pointer
+  at = try pointer.position
   match session.tool {
     :dig => Aim.dig(at)
     :prop => Aim.prop(at)
@@ -79,13 +81,13 @@ fn aim() -> Aim? {
 // The view holds still under a pressed pointer, or a drag would chase its own tail.
 fn frame_the_student(canvas: HTMLCanvasElement, seconds: F32) {
   @framing.resize(vec2(F32(max(canvas.client_width, 1)), F32(max(canvas.client_height, 1))))
-  if session.work.student.plan is not none and not session.is_pressed {
+  if session.work.student.plan is not none and not pointer.is_using_tool {
     @framing.drift_toward(session.work.student.chest() + lead, seconds * 2)
   }
 
   // The view may have moved under a pointer that's keeping still.
-  if session.pointer is not none and not session.is_pressed {
-    session.move(@framing.point_under(@hovered_pixel))
+  if pointer.position is not none and not pointer.is_using_tool {
+    pointer.move(@framing.point_under(@hovered_pixel))
   }
 }
 
@@ -98,21 +100,21 @@ fn hover(event: PointerEvent) {
 }
 
 fn press(event: PointerEvent) {
-  if event.button == 2 { session.move_prop(point_of(event)) }
+  if event.button == 2 { pointer.move_prop(point_of(event)) }
   if event.button != 0 { return }
   hover(event)
   @fingers.press(event)
   if @fingers.count() == 1 {
-    session.press(point_of(event), event.time_stamp)
+    pointer.press(point_of(event), event.time_stamp)
   } else {
-    session.begin_pinch(event.time_stamp)
+    pointer.begin_pinch(event.time_stamp)
   }
 }
 
 fn move(event: PointerEvent) {
   hover(event)
   motion = @fingers.move(event)
-  if @fingers.count() < 2 { return session.move(point_of(event)) }
+  if @fingers.count() < 2 { return pointer.move(point_of(event)) }
   if motion is some(pinch) { reframe(pinch) }
 }
 
@@ -153,10 +155,10 @@ pub fn steer(event: KeyEvent) {
 
 // Returns where the pointer is now. It starts at the student.
 fn nudge(step: Vec2) -> Vec2 {
-  from = session.pointer else session.work.student.chest()
+  from = pointer.position else session.work.student.chest()
   (@hovered_pixel, @pointer_kind) = (@framing.bring_into_view(from + step), :keys)
   to = @framing.point_under(@hovered_pixel)
-  session.move(to)
+  pointer.move(to)
   to
 }
 
@@ -165,9 +167,9 @@ fn is_button(event: KeyEvent) -> Bool { event.key is " " | "Enter" }
 fn press_key(event: KeyEvent) {
   if is_button(event) and not event.repeat {
     // A nudge may round the point, and the click has to be at the very one that was forecast.
-    aimed = session.pointer
+    aimed = pointer.position
     shown = nudge(Vec2.zero())
-    session.press(aimed else shown, event.time_stamp)
+    pointer.press(aimed else shown, event.time_stamp)
   }
 }
 
@@ -182,20 +184,20 @@ pub view Stage() {
     on.pointermove={move(event)}
     on.pointerup={
       @fingers.lift(event)
-      session.release()
+      pointer.release()
     }
     on.pointercancel={
       @fingers.cancel(event)
-      session.leave()
+      pointer.leave()
     }
-    on.pointerleave={session.leave()}
+    on.pointerleave={pointer.leave()}
     on.wheel.prevent={reframe(gestures.wheel(event, always_zooms: true))}
     on.contextmenu={event.prevent_default()}
     on.keydown={press_key(event)}
-    on.keyup={if is_button(event) { session.release() }}
-    on.blur={session.end_press()}
+    on.keyup={if is_button(event) { pointer.release() }}
+    on.blur={pointer.end_press()}
   ></canvas>
-  if @pointer_kind == :keys and session.pointer is not none {
+  if @pointer_kind == :keys and pointer.position is not none {
     <div class="crosshair" style.left="{@hovered_pixel.x}px" style.top="{@hovered_pixel.y}px"></div>
   }
 }

@@ -7,6 +7,7 @@ import ../game/forecast { Forecast, Move }
 import ../game/hint { Hint }
 import ../rules/props { Prop }
 import ./history
+import ./pointer
 import ./session { Stamp }
 import ./watch
 
@@ -14,7 +15,7 @@ import ./watch
 
 data Question { stamp: Stamp, move: Move }
 
-live question: Question? = if session.tool == :prop and session.pointer is some(at) {
+live question: Question? = if session.tool == :prop and pointer.position is some(at) {
   forecast.move_at(session.work, at).map(move => Question { stamp: session.stamp, move })
 } else {
   none

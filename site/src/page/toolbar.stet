@@ -49,7 +49,7 @@ pub view Toolbar() {
         <Icon name={icons.eye}/>
         "Watch"
       </button>
-      <IconButton does={:undo} disabled={not session.can_undo}>
+      <IconButton does={:undo} disabled={not commands.can_undo}>
         <Icon name={icons.undo_2}/>
       </IconButton>
       <IconButton does={:start_over}><Icon name={icons.rotate_ccw}/></IconButton>

@@ -2,6 +2,7 @@
 import ../game/autopilot { Autopilot }
 import ../game/banks
 import ./history
+import ./pointer
 import ./session
 
 // Left alone for this long at first, she starts by herself.
@@ -16,7 +17,7 @@ type Digger = nobody_yet | player | autopilot(Autopilot)
 var digger = Digger.nobody_yet
 
 // A press only pauses Watch until it ends, since it may turn out to be the start of a pinch.
-pub live is_on = @digger is :autopilot(_) and not session.is_held
+pub live is_on = @digger is :autopilot(_) and not pointer.is_pressed
 
 task start_alone {
   run while @digger is :nobody_yet
